@@ -1,0 +1,30 @@
+// The change to be split, once its names and paths have been resolved to numbers.
+
+pub type Lines = Int where it >= 0
+pub type FileId = Size  // a position in Change.files
+pub type Person = Size  // a position in Change.reviewers
+
+// `capacity` is how many changed lines they can review in one round.
+pub data Reviewer { name: Text, capacity: Lines }
+
+pub data File {
+  path: Text,
+  lines: Lines,
+  author: Person? = none,  // This is none if the author isn't one of the reviewers.
+  owners: List<Person> = [],
+  depends_on: List<FileId> = [],
+}
+
+pub data Change { files: List<File>, reviewers: List<Reviewer> }
+
+// The people who may approve this file.
+pub fn File.entitled(self) -> List<Person> {
+  claim every person: Person {
+    result.has(person) == (@owners.has(person) and @author != person)
+  }
+
+  @owners.filter(owner => @author != owner)
+}
+
+expect File { path: "a", lines: 1, author: 1, owners: [0, 1, 2] }.entitled() == [0, 2]
+expect File { path: "a", lines: 1, owners: [0, 1] }.entitled() == [0, 1]
