@@ -1,0 +1,60 @@
+const sample = `
+  {
+    "author": "@Ann",
+    "files": [
+      {"path": "web/page.ts", "lines": 30, "author": "zed", "depends_on": ["api/a.go", "api/a.go"]},
+      {"path": "api/a.go", "lines": 12}
+    ],
+    "rules": [
+      {"folder": "/", "owners": ["bo"]},
+      {"folder": "api/", "owners": ["ANN"], "inherit": true}
+    ],
+    "reviewers": [{"name": "Bo", "capacity": 200}, {"name": "ann", "capacity": 0}]
+  }
+  `
+
+test "names and paths are resolved, however a name is spelled" {
+  expect read(sample) == Change {
+    files: [
+      File { path: "api/a.go", lines: 12, author: 0, owners: [0, 1] },
+      File { path: "web/page.ts", lines: 30, owners: [1], depends_on: [0] },
+    ],
+    reviewers: [Reviewer { name: "ann", capacity: 0 }, Reviewer { name: "Bo", capacity: 200 }],
+  }
+}
+
+// The message for the sample with one piece replaced.
+fn refusal(piece: Str, replacement: Str) -> Text {
+  _ = read(sample.replace(piece, replacement)) catch e { return e.message }
+  "accepted"
+}
+
+test "mistakes in the files are refused" {
+  expect refusal("web/page.ts", "api/a.go") == `file "api/a.go" is listed twice`
+  expect refusal("web/page.ts", "web/../x") == `file "web/../x" isn't a plain path, such as a/b.c`
+  expect refusal(`"api/a.go"]`, `"b"]`) == `file "web/page.ts" depends on "b", which isn't listed`
+  expect refusal(`"author": "@Ann",`, "") == `file "api/a.go" has no author`
+  expect refusal("zed", " ") == `file "web/page.ts" has no author`
+  expect refusal("12", "{Int.max_value()}") == "the files have too many lines to add up"
+  expect refusal("12", "-1").starts_with(`"files[1].lines"`)
+  expect refusal("depends_on", "depends").contains("depends")
+}
+
+test "mistakes in the rules and reviewers are refused" {
+  expect refusal(`"api/",`, `".",`) == `folder "." has two rules`
+  expect refusal(`"api/",`, `"*.go",`) == `folder "*.go" isn't a plain path, such as a/b`
+  expect refusal("ANN", "anne") == `owner "anne" of "api/" isn't a listed reviewer`
+  expect refusal("Bo", "@ann") == `reviewer "ann" is listed twice`
+  expect refusal("Bo", "@") == "a reviewer has no name"
+  expect refusal("200", "-1").starts_with(`"reviewers[0].capacity"`)
+}
+
+test "damaged input is read or refused, and never panics" (position: u16, new_byte: u8?) {
+  var source = copy sample.bytes
+  at = Int(position) % source.size
+  if new_byte is some(byte) { source[at] = byte } else { source.truncate(at) }
+  _ = read(source) catch e {
+    expect not e.message.is_empty()
+    return
+  }
+}
