@@ -1,0 +1,116 @@
+// A finished plan. The planner only proposes a Draft, and nothing can be reported until it has
+// passed the check here, so the planner is free to be clever.
+import ./change { Change, File, FileId, Person }
+
+pub type ReviewId = Size  // a position in Plan.reviews
+pub type Round = Size     // counted from 0
+
+pub data Placement { review: ReviewId, approver: Person }
+
+// A round for each review, and a placement for each file.
+pub data Draft { rounds: List<Round>, placements: List<Placement> }
+
+pub data Review { round: Round, files: List<FileId> }
+
+pub type Plan {
+  pub readonly change: Change,
+  pub readonly placements: List<Placement>,
+  pub readonly reviews: List<Review>,
+}
+  claim @placements.size == @change.files.size
+  claim every placement in @placements { placement.review < @reviews.size }
+  // Every file is listed once in its own review, and in no other.
+  claim every id, review in @reviews {
+    every file, placement in @placements {
+      review.files.count_of(file) == if placement.review == id { 1 } else { 0 }
+    }
+  }
+  // Every file's approver owns it, and didn't write it.
+  claim every id, file in @change.files {
+    file.owners.has(@placements[id].approver) and file.author != @placements[id].approver
+  }
+  // What a file depends on is in the same review, or in an earlier round.
+  claim every id, file in @change.files {
+    every needed in file.depends_on {
+      needed < @placements.size
+        and (@placements[needed].review == @placements[id].review
+          or @reviews[@placements[needed].review].round < @reviews[@placements[id].review].round)
+    }
+  }
+
+// Returns none if the draft breaks one of Plan's rules.
+pub fn Plan.of(take change: Change, draft: Draft) -> Plan? {
+  claim if result is some(plan) {
+    plan.change == old change and plan.placements == draft.placements
+  }
+
+  if draft.placements.size != change.files.size { return none }
+  if not draft.placements.all(placement => placement.review < draft.rounds.size) { return none }
+  for id, file in change.files {
+    placement = draft.placements[id]
+    if not file.entitled().has(placement.approver) { return none }
+    if not file.depends_on.all(needed => draft.comes_in_time(needed, placement.review)) {
+      return none
+    }
+  }
+
+  Plan { change, placements: draft.placements, reviews: draft.reviews() }
+}
+
+fn Draft.comes_in_time(self, needed: FileId, review: ReviewId) -> Bool {
+  placement = @placements.get(needed) else return false
+  placement.review == review or @rounds[placement.review] < @rounds[review]
+}
+
+fn Draft.reviews(self) -> List<Review> {
+  claim result.size == @rounds.size
+  claim every id, review in result { review.round == @rounds[id] }
+  claim every id, review in result {
+    every file, placement in @placements {
+      review.files.count_of(file) == if placement.review == id { 1 } else { 0 }
+    }
+  }
+
+  var reviews = @rounds.map(round => Review { round, files: [] })
+  for done, next in @placements {
+    invariant reviews.size == @rounds.size
+    invariant every id, review in reviews { review.round == @rounds[id] }
+    invariant every id, review in reviews {
+      every file, placement in @placements {
+        review.files.count_of(file) == if file < done and placement.review == id { 1 } else { 0 }
+      }
+    }
+
+    reviews[next.review].files.push(done)
+  }
+
+  reviews
+}
+
+pub fn Plan.round_of(self, file: FileId) -> Round { @reviews[@placements[file].review].round }
+
+// Whether each of these files depends on the next.
+spec fn is_chain(files: [File], chain: [FileId]) -> Bool {
+  chain.size > 0
+    and (every file in chain { file < files.size })
+    and every i in 1..chain.size { files[chain[i - 1]].depends_on.has(chain[i]) }
+}
+
+// Nobody has to review a file before what it needs, however long the chain that links them.
+pub proof fn chains_are_in_order(plan: Plan, chain: [FileId]) {
+  require is_chain(plan.change.files, chain)
+  claim plan.placements[chain[0]].review == plan.placements[chain[chain.size - 1]].review
+    or plan.round_of(chain[chain.size - 1]) < plan.round_of(chain[0])
+
+  if chain.size > 1 { chains_are_in_order(plan, chain[..chain.size - 1]) }
+}
+
+// Two files that depend on each other, directly or through others, are in one review.
+pub proof fn cycles_stay_together(plan: Plan, there: [FileId], back: [FileId]) {
+  require is_chain(plan.change.files, there), is_chain(plan.change.files, back)
+  require there[there.size - 1] == back[0], back[back.size - 1] == there[0]
+  claim plan.placements[there[0]].review == plan.placements[back[0]].review
+
+  chains_are_in_order(plan, there)
+  chains_are_in_order(plan, back)
+}
