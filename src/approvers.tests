@@ -1,0 +1,45 @@
+fn job(lines: Lines, candidates: List<Person>) -> Job { Job { lines, candidates } }
+
+test "one person who can take everything is better than two favorites" {
+  expect assign_fewest([job(5, [0, 2]), job(5, [1, 2])], _ => 10) == [2, 2]
+}
+
+test "a greedy choice that leaves a later file stranded is undone" {
+  expect assign([job(5, [0, 1]), job(5, [0])], [], 2, _ => 5) == [1, 0]
+}
+
+test "someone who's already on the review needs no seat" {
+  expect assign([job(5, [0, 1])], [1], each(0, 1), _ => 5) == [1]
+  expect assign([job(5, [0, 1])], [2], 0, _ => 5) is none
+}
+
+test "work that can't fit goes where it does least harm" {
+  jobs = [job(50, [0, 1]), job(5, [1, 0])]
+  expect assign_fewest(jobs, person => 10 + person) is none
+  expect assign_overloaded(jobs, person => 10 + person) == [1, 0]
+}
+
+test "a hopeless search gives up" {
+  jobs = List.filled(41, job(1, [0, 1, 2, 3]))
+  expect assign_fewest(jobs, _ => 10) is none
+}
+
+type Few = Int where 0 <= it <= 9
+
+// Tries all 256 ways to give four jobs to four people.
+test "a small search finds the fewest people possible" (
+  drawn: [(Few, [Bool; 4]); 4],
+  rooms: [Few; 4],
+) {
+  people: List<Person> = [0, 1, 2, 3]
+  jobs = drawn.map(((lines, may)) => job(lines, people.filter(person => may[person])))
+  ways = List.filled_by(256, way => people.map(at => Size((way >> (2 * at)) & 3)))
+  valid = ways.filter(picks => people.all(n => {
+    given = people.sum(at => if picks[at] == n { jobs[at].lines } else { 0 })
+    jobs[n].candidates.has(picks[n]) and given <= 2 * rooms[n]
+  }))
+
+  found = assign_fewest(jobs, person => 2 * rooms[person])
+  expect found.map(picks => Set.of(picks).size) == valid.map(picks => Set.of(picks).size).min()
+  if found is some(picks) { expect valid.has(picks) }
+}
