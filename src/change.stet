@@ -28,3 +28,15 @@ pub fn File.entitled(self) -> List<Person> {
 
 expect File { path: "a", lines: 1, author: 1, owners: [0, 1, 2] }.entitled() == [0, 2]
 expect File { path: "a", lines: 1, owners: [0, 1] }.entitled() == [0, 1]
+
+pub type Limit = Int where it >= 1
+
+// What one review may hold, unless it can't be split.
+pub data Limits { max_lines: Limit, max_approvers: Limit }
+
+// The lines that they can be given in a round. Someone with no capacity only gets files that nobody
+// else can take. They get a review's worth at a time, since a round for each file would help
+// nobody.
+pub fn Reviewer.allowance(self, limits: Limits) -> Lines {
+  if @capacity > 0 { @capacity } else { limits.max_lines }
+}

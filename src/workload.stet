@@ -1,0 +1,74 @@
+// What the planner knows before it places anything: the groups, and who could take each one.
+import ./approvers { Job }
+import ./change { Change, FileId, Limits, Lines, Person }
+import ./groups { Group }
+
+// The files that nobody may approve.
+pub data Unapprovable { files: List<FileId> }
+
+pub data Task {
+  group: Group,
+  files: List<FileId>,  // the group's files, in the order of `jobs`
+  jobs: List<Job>,  // Those with the fewest candidates come first, which keeps the search short.
+  best_picks: List<Person>,  // who would approve each job if everyone were idle
+  seats: Size,  // how many different people that is
+  overloads: Map<Person, Int>,  // who may go over their allowance for this task, and how far in all
+}
+
+// `tasks` is indexed by GroupId, and `allowances` by Person.
+pub data Workload { tasks: List<Task>, allowances: List<Lines>, limits: Limits }
+
+pub fn Workload.of(change: Change, limits: Limits) -> Workload {
+  var jobs = change.files.map(file => {
+    entitled = file.entitled()
+    available = entitled.filter(person => change.reviewers[person].capacity > 0)
+    Job { lines: file.lines, candidates: if available.is_empty() { entitled } else { available } }
+  })
+
+  var stranded = List<FileId>()
+  for file, job in jobs {
+    if job.candidates.is_empty() { stranded.push(file) }
+  }
+
+  if not stranded.is_empty() { fail Unapprovable { files: stranded } }
+
+  allowances = change.reviewers.map(reviewer => reviewer.allowance(limits))
+  demand = expected_rounds(jobs, allowances)
+  for edit job in jobs { job.candidates.sort_by(person => demand[person]) }
+
+  tasks = groups.groups_of(change).map(group => task_for(group, jobs, allowances))
+  Workload { tasks, allowances, limits }
+}
+
+// How many rounds of work each person would have if every file were shared evenly among its
+// candidates. Preferring those with least keeps the others free for what only they can approve.
+fn expected_rounds(jobs: [Job], allowances: [Lines]) -> List<F64> {
+  var rounds = List.filled(allowances.size, 0.0)
+  for job in jobs {
+    for person in job.candidates {
+      rounds[person] += F64(job.lines) / F64(job.candidates.size) / F64(allowances[person])
+    }
+  }
+
+  rounds
+}
+
+fn task_for(group: Group, all_jobs: [Job], allowances: [Lines]) -> Task {
+  files = group.files.sorted_by(file => (all_jobs[file].candidates.size, -all_jobs[file].lines))
+  jobs = files.map(file => all_jobs[file])
+  best_picks = approvers.assign_fewest(jobs, person => allowances[person])
+    else approvers.assign_overloaded(jobs, person => allowances[person])
+
+  var overloads = approvers.shares_of(jobs, best_picks)
+  seats = overloads.size
+  overloads.retain((person, share) => share > allowances[person])
+
+  // A file that's too large for anyone can go to any of those who are equally close to fitting it.
+  if jobs is [job] and not overloads.is_empty() {
+    for peer in job.candidates {
+      if allowances[peer] == allowances[best_picks[0]] { overloads[peer] = job.lines }
+    }
+  }
+
+  Task { group, files, jobs, best_picks, seats, overloads }
+}
