@@ -1,0 +1,143 @@
+// A plan in the making. It says where a group would fit, and leaves the choice to the planner.
+import ./approvers
+import ./change { Person }
+import ./groups { GroupId }
+import ./plan { Draft, Placement, ReviewId, Round }
+import ./workload { Task, Workload }
+
+// Where a group goes, with an approver for each of its task's jobs.
+pub data Slot { review: ReviewId, picks: List<Person> }
+
+// `approvers` counts the files that each person approves.
+pub data OpenReview { round: Round, lines: Int = 0, approvers: Map<Person, Int> = Map() }
+
+// The round of a group's nearest neighbors. If they're all in one review, the group may share that
+// round by joining it.
+pub data Bound { round: Round, only_review: ReviewId? }
+
+pub type Board {
+  pub readonly work: read Workload,
+  pub readonly slots: List<Slot?>,  // indexed by GroupId
+  pub readonly reviews: List<OpenReview> = [],
+  loads: Map<(Round, Person), Int> = Map(),
+  queues: Map<(Round, Person), List<ReviewId>> = Map(),
+}
+
+pub fn Board.new(work: Workload) -> Board {
+  Board { work, slots: List.filled(work.tasks.size, none) }
+}
+
+// The last round that holds something that this group needs.
+pub fn Board.lower_bound(self, group: GroupId) -> Bound? {
+  @bound(@work.tasks[group].group.needs, (round, other) => round > other)
+}
+
+fn Board.bound(self, neighbors: [GroupId], is_nearer: fn(Round, Round) -> Bool) -> Bound? {
+  var nearest: Bound? = none
+  for neighbor in neighbors {
+    slot = @slots[neighbor] else continue
+    round = @reviews[slot.review].round
+    if nearest is some(bound) and not is_nearer(round, bound.round) {
+      if round == bound.round and bound.only_review != slot.review {
+        nearest = Bound { round, only_review: none }
+      }
+    } else {
+      nearest = Bound { round, only_review: slot.review }
+    }
+  }
+
+  nearest
+}
+
+// The lines of this task that a person could still take in a round. Only someone who's idle can be
+// overloaded, and their room is then negative, so they get nothing more.
+fn Board.room(self, task: Task, round: Round, person: Person) -> Int {
+  load = @loads.get((round, person)) else 0
+  if load == 0 and task.overloads.get(person) is some(stretched) { return stretched }
+  @work.allowances[person] - load
+}
+
+// A slot in this review, if the group fits there with at most `max_new` more approvers.
+pub fn Board.slot_in(self, group: GroupId, id: ReviewId, max_new: Int) -> Slot? {
+  task = @work.tasks[group]
+  review = @reviews[id]
+  free_seats = @work.limits.max_approvers - review.approvers.size
+  if free_seats < 0 or review.lines + task.group.lines > @work.limits.max_lines { return none }
+
+  picks = try approvers.assign(
+    task.jobs,
+    review.approvers.keys(),
+    min(max_new, free_seats),
+    person => @room(task, review.round, person),
+  )
+
+  Slot { review: id, picks }
+}
+
+// A slot in one of this round's reviews that someone who could take the group is already on.
+pub fn Board.slot_in_round(self, group: GroupId, round: Round, max_new: Int) -> Slot? {
+  task = @work.tasks[group]
+  for person in task.jobs[0].candidates {
+    if @room(task, round, person) < task.jobs[0].lines { continue }
+    for review in @queues.get((round, person)) else continue {
+      if @slot_in(group, review, max_new) is some(slot) { return slot }
+    }
+  }
+
+  none
+}
+
+// Starts a review for the group, if enough people have room. They always do in an empty round.
+pub fn Board.open_slot(edit self, group: GroupId, round: Round) -> Slot? {
+  picks = try @picks_for_new_review(@work.tasks[group], round)
+  @reviews.push(OpenReview { round })
+  Slot { review: @reviews.size - 1, picks }
+}
+
+fn Board.picks_for_new_review(self, task: Task, round: Round) -> List<Person>? {
+  first = task.jobs[0]
+  if first.candidates.all(person => @room(task, round, person) < first.lines) { return none }
+
+  shares = approvers.shares_of(task.jobs, task.best_picks)
+  if shares.all((person, share) => share <= @room(task, round, person)) { return task.best_picks }
+  approvers.assign(task.jobs, [], task.seats, person => @room(task, round, person))
+}
+
+pub fn Board.put(edit self, group: GroupId, take slot: Slot) {
+  require @slots[group] is none
+
+  edit review = @reviews[slot.review]
+  for at, person in slot.picks {
+    lines = @work.tasks[group].jobs[at].lines
+    if not review.approvers.has(person) {
+      @queues.get_or_insert((review.round, person), []).push(slot.review)
+    }
+
+    review.approvers.increment(person)
+    review.lines += lines
+    @loads.get_or_insert((review.round, person), 0) += lines
+  }
+
+  @slots[group] = slot
+}
+
+// Numbers the reviews in the order of their rounds.
+pub fn Board.draft(self) -> Draft {
+  ids = List.filled_by(@reviews.size, id => Size(id)).sorted_by(id => @reviews[id].round)
+  var rounds = List<Round>(), numbers = Map<ReviewId, ReviewId>()
+  for id in ids {
+    numbers[id] = rounds.size
+    rounds.push(@reviews[id].round)
+  }
+
+  var placed = List<(Size, Placement)>()
+  for group, task in @work.tasks {
+    slot = @slots[group] else panic("every group has been placed")
+    for at, file in task.files {
+      placed.push((file, Placement { review: numbers[slot.review], approver: slot.picks[at] }))
+    }
+  }
+
+  placed.sort_by(((file, _)) => file)
+  Draft { rounds, placements: placed.map(((_, placement)) => placement) }
+}

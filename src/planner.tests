@@ -1,0 +1,52 @@
+import ./change { File, FileId, Lines, Person }
+import ./samples { change_of, file, limits }
+
+// Each review's round and files.
+fn layout(files: List<File>, capacities: List<Lines>) -> List<(Size, List<FileId>)> {
+  split(change_of(files, capacities), limits).reviews.map(review => (review.round, review.files))
+}
+
+fn approvers_of(files: List<File>, capacities: List<Lines>) -> List<Person> {
+  split(change_of(files, capacities), limits).placements.map(placement => placement.approver)
+}
+
+expect layout([], []) == []
+
+test "files with different owners go side by side in separate reviews" {
+  expect layout([file(10, [0]), file(10, [1]), file(10, [0])], [99, 99]) == [(0, [0, 2]), (0, [1])]
+}
+
+test "a review is filled to the size limit and no further" {
+  expect layout([file(60, [0]), file(40, [0]), file(1, [0])], [999]) == [(0, [0, 1]), (0, [2])]
+}
+
+test "work beyond someone's capacity goes to another owner, or else waits a round" {
+  expect approvers_of([file(30, [0, 1]), file(30, [0, 1])], [50, 50]) == [0, 1]
+  expect layout([file(30, [0]), file(20, [0]), file(1, [0])], [50]) == [(0, [0, 1]), (1, [2])]
+}
+
+test "a file joins the review that it depends on, if there's space and a seat" {
+  chain: List<File> = [file(10, [0]), file(10, [1], [0]), file(10, [2], [1])]
+  expect layout(chain[..2], [99, 99]) == [(0, [0, 1])]
+  expect layout(chain, [99, 99, 99]) == [(0, [0, 1]), (1, [2])]
+  expect layout([file(95, [0]), file(10, [0], [0])], [999]) == [(0, [0]), (1, [1])]
+}
+
+test "a file that depends on two reviews comes after both" {
+  expect layout([file(10, [0]), file(10, [1]), file(10, [0], [0, 1])], [99, 99])
+    == [(0, [0]), (0, [1]), (1, [2])]
+}
+
+test "a cycle over the size limit stays together, and nothing joins it" {
+  expect layout([file(60, [0], [1]), file(60, [0], [0]), file(0, [0])], [999])
+    == [(0, [0, 1]), (0, [2])]
+}
+
+test "someone who's overloaded gets nothing else in that round" {
+  expect layout([file(30, [0]), file(30, [0]), file(0, [0])], [20]).map(((round, _)) => round)
+    == [0, 1, 2]
+}
+
+test "an only owner with no capacity gets one review's worth in each round" {
+  expect layout([file(50, [0]), file(50, [0]), file(50, [0])], [0]) == [(0, [0, 1]), (1, [2])]
+}
