@@ -1,0 +1,95 @@
+// Lays a report out for a terminal. The summary comes last, since a long plan scrolls past.
+import printf
+import unicode
+import ./change { File, Limits }
+import ./report { Report, ReviewEntry }
+
+pub fn as_text(report: Report) -> Text {
+  var lines = List<Text>(), round = 0
+  for review in report.reviews {
+    if review.round != round { lines.push("Round {review.round}") }
+    round = review.round
+    lines.append(review_lines(review))
+    lines.push("")
+  }
+
+  lines.push(summary(report))
+  lines.append(section("Flagged", report.reviews.flat_map(review => flags(review, report.limits))))
+
+  // Names and paths are other people's text, and mustn't be able to forge a line of the plan.
+  lines.map(line => "{printf.replace_control_chars(line)}\n").join("")
+}
+
+fn review_lines(review: ReviewEntry) -> List<Text> {
+  var title = "  Review {review.number} for {listed(review.approvers)}: "
+  title += "{counted(review.files.size, "file")}, {counted(review.lines, "line")}"
+  if not review.after.is_empty() { title += ", after {numbered("review", review.after)}" }
+  if review.over_size_limit or review.over_approver_limit { title += " (flagged)" }
+
+  rows: List<List<Text>> = review.files.map(file => {
+    var row: List<Text> = [file.lines.with_commas(), file.path]
+    if review.approvers.size > 1 { row.push(file.approver) }
+    row
+  })
+
+  [title] + unicode.format_table(rows, [:right]).lines().map(row => "    {row}")
+}
+
+fn summary(report: Report) -> Text {
+  files = counted(report.reviews.sum(review => review.files.size), "file")
+  lines = counted(report.reviews.sum(review => review.lines), "changed line")
+  reviews = counted(report.reviews.size, "review")
+  "{files} and {lines}, in {reviews} over {counted(report.rounds, "round")}."
+}
+
+fn flags(review: ReviewEntry, limits: Limits) -> List<Text> {
+  reason = match review.files.size {
+    1 => "it's a single file"
+    else => "its {review.files.size.with_commas()} files depend on each other"
+  }
+
+  var excesses = List<Text>()
+  if review.over_size_limit {
+    excesses.push("{counted(review.lines, "line")} (limit {limits.max_lines.with_commas()})")
+  }
+
+  if review.over_approver_limit {
+    excesses.push("{review.approvers.size} approvers (limit {limits.max_approvers})")
+  }
+
+  if excesses.is_empty() { return [] }
+  ["Review {review.number} has {listed(excesses)}, because {reason}."]
+}
+
+fn section(title: Str, items: [Text]) -> List<Text> {
+  if items.is_empty() { return [] }
+  heading: List<Text> = ["", "{title}:"]
+  heading + items.map(item => "  {item}")
+}
+
+fn counted(count: Int, noun: Str) -> Text { count.with_noun(noun, "{noun}s") }
+
+// As in "review 1" or "reviews 1, 2 and 5".
+fn numbered(noun: Str, numbers: [Int]) -> Text {
+  "{noun}{if numbers.size == 1 { "" } else { "s" }} {listed(numbers.map(number => "{number}"))}"
+}
+
+fn listed(items: [Text]) -> Text {
+  if items.size < 2 { return items.join("") }
+  "{items[..items.size - 1].join(", ")} and {items[items.size - 1]}"
+}
+
+// Says why each of these files has no approver.
+pub fn why_unapprovable(files: [File]) -> Text {
+  files
+    .map(file => {
+      reason = if file.owners.is_empty() {
+        "nobody owns it"
+      } else {
+        "its only owner is its author"
+      }
+
+      "  {printf.replace_control_chars(file.path)}: {reason}"
+    })
+    .join("\n")
+}

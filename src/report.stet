@@ -1,0 +1,54 @@
+// A plan as its readers see it: with names and paths, and with reviews and rounds counted from 1.
+import ./change { Limits }
+import ./plan { Plan, ReviewId }
+
+pub data Report { limits: Limits, rounds: Int, reviews: List<ReviewEntry> }
+
+pub data ReviewEntry {
+  number: Int,
+  round: Int,
+  lines: Int,
+  approvers: List<Text>,
+  after: List<Int>,  // the reviews that this one depends on directly
+  over_size_limit: Bool,
+  over_approver_limit: Bool,
+  files: List<FileEntry>,
+}
+
+pub data FileEntry { path: Text, lines: Int, approver: Text }
+
+pub fn Report.of(plan: Plan, limits: Limits) -> Report {
+  reviews = List.filled_by(plan.reviews.size, id => review_entry(plan, id, limits))
+  Report { limits, rounds: reviews.map(review => review.round).max() else 0, reviews }
+}
+
+fn review_entry(plan: Plan, id: ReviewId, limits: Limits) -> ReviewEntry {
+  claim result.over_size_limit == (result.files.sum(file => file.lines) > limits.max_lines)
+
+  review = plan.reviews[id]
+  files = review.files.map(file => FileEntry {
+    path: plan.change.files[file].path,
+    lines: plan.change.files[file].lines,
+    approver: plan.change.reviewers[plan.placements[file].approver].name,
+  })
+
+  lines = files.sum(file => file.lines)
+  approvers = Set.of(files.map(file => file.approver)).keys()
+  ReviewEntry {
+    number: id + 1,
+    round: review.round + 1,
+    lines,
+    approvers,
+    after: needed_reviews(plan, id).map(needed => needed + 1),
+    over_size_limit: lines > limits.max_lines,
+    over_approver_limit: approvers.size > limits.max_approvers,
+    files,
+  }
+}
+
+fn needed_reviews(plan: Plan, id: ReviewId) -> List<ReviewId> {
+  needed = plan.reviews[id].files
+    .flat_map(file => plan.change.files[file].depends_on)
+    .map(file => plan.placements[file].review)
+  Set.of(needed).keys().filter(review => review != id).sorted()
+}
