@@ -3,6 +3,7 @@
 // Exits with 1 if some file has no possible approver, 2 for bad input and 3 if output was lost.
 import cli
 import io
+import json
 import system
 import ./change { Limit, Limits }
 import ./display
@@ -21,6 +22,7 @@ data Options {
   file: cli.FileOrDash?,
   max_lines: Limit = 400,    // the most changed lines in one review
   max_approvers: Limit = 2,  // the most approvers for one review
+  json: Bool,                // print the plan as JSON
 }
 
 Options is cli.Cli { file as "FILE" }
@@ -45,7 +47,13 @@ fn main() -> u8 {
     return 1
   }
 
-  output = display.as_text(Report.of(plan, limits))
+  report = Report.of(plan, limits)
+  output = if options.json {
+    "{json.pretty(json.encode(report))}\n"
+  } else {
+    display.as_text(report)
+  }
+
   io.with_stdout(add => add(output)) catch e {
     return report_error(3, "the output is incomplete: {e.text()}")
   }

@@ -1,4 +1,5 @@
 // These tests run the real main on a simulated machine.
+import json
 import server/scenarios { CommandResult, run_command, start_command }
 
 const example: Str = embed "../examples/rename.json"
@@ -13,6 +14,20 @@ test "the example's plan, from a file or standard input" with scenarios {
     expect run_command("in") == CommandResult { stdout: example_plan }
     expect run_command("", input: example) == CommandResult { stdout: example_plan }
     expect run_command("-", input: example) == CommandResult { stdout: example_plan }
+  })
+}
+
+test "--json gives the same plan to other programs" with scenarios {
+  with_tool(() => {
+    printed = run_command("in --json").stdout
+    expect display.as_text(json.decode_strict<Report>(printed)) == example_plan
+
+    review = json.parse(printed).at("reviews").item(0).json()
+    expect review.replace(" ", "").replace("\n", "")
+      == `{"number":1,"round":1,"lines":210,"approvers":["bo"],"after":[],`
+        + `"over_size_limit":false,"over_approver_limit":false,"files":[`
+        + `{"path":"core/money.go","lines":120,"approver":"bo"},`
+        + `{"path":"core/money_test.go","lines":90,"approver":"bo"}]}`
   })
 }
 

@@ -1,8 +1,11 @@
 // A plan as its readers see it: with names and paths, and with reviews and rounds counted from 1.
+import json { Json }
 import ./change { Limits }
 import ./plan { Plan, ReviewId }
 
 pub data Report { limits: Limits, rounds: Int, reviews: List<ReviewEntry> }
+
+Report is Json
 
 pub data ReviewEntry {
   number: Int,
