@@ -1,0 +1,192 @@
+// Checks the rules in NOTES.md on random changes, from the JSON that goes in to the report that
+// comes out. The model here is written from the rules' words, and shares no code with the planner.
+import json { Json }
+import random
+import ./change { Limits }
+import ./input
+import ./planner
+import ./report { Report, ReviewEntry }
+
+data World is Json { files: List<Edit>, rules: List<Rule>, reviewers: List<Member> }
+data Edit { path: Text, lines: Int, author: Text, depends_on: List<Text> }
+data Rule { folder: Text, owners: List<Text>, inherit: Bool }
+data Member { name: Text, capacity: Int }
+
+const folders: List<Text> = ["", "a/", "ab/", "b/", "a/x/", "a/y/", "b/x/", "a/x/z/"]
+
+// Most dependencies point to earlier files, and the few that don't may make cycles.
+fn random_world(seed: u64, file_count: Size) -> World {
+  var rng = random.new(seed)
+  reviewers = List.filled_by(3 + rng.below(5), id => Member {
+    name: "p{id}",
+    capacity: if rng.chance(0.15) { 0 } else { 10 * rng.between(1, 15) },
+  })
+
+  names = reviewers.map(member => member.name)
+  var rules = List<Rule>()
+  for folder in folders {
+    if folder != "" and rng.chance(0.3) { continue }
+    rules.push(Rule {
+      folder,
+      owners: rng.sample(names, rng.between(1, 2)),
+      inherit: rng.chance(0.3),
+    })
+  }
+
+  paths = List.filled_by(file_count, id => "{folders[rng.below(folders.size)]}f{id}")
+  density = rng.below(3)
+  var world = World { files: [], rules, reviewers }
+  for id, path in paths {
+    depends_on = List.filled_by(rng.between(0, density), _ => {
+      paths[rng.below(if rng.chance(0.2) { file_count } else { id + 1 })]
+    })
+
+    may_be_insider = world.owners(path).size > 1 or rng.chance(0.1 / F64(file_count))
+    author = if may_be_insider { names[rng.below(names.size)] } else { "outsider" }
+    lines = if rng.chance(0.05) { rng.below(200) } else { 5 * rng.below(9) }
+    world.files.push(Edit { path, lines, author, depends_on })
+  }
+
+  world
+}
+
+fn World.owners(self, path: Str) -> Set<Text> {
+  var owners = Set<Text>()
+  for rule in @rules.sorted_by(rule => rule.folder.size) {
+    if not path.starts_with(rule.folder) { continue }
+    if not rule.inherit { owners = Set() }
+    owners.extend(rule.owners)
+  }
+
+  owners
+}
+
+fn World.entitled(self, file: Edit) -> List<Text> {
+  @owners(file.path).keys().filter(name => name != file.author)
+}
+
+fn World.is_possible(self) -> Bool { @files.all(file => not @entitled(file).is_empty()) }
+
+fn World.file(self, path: Str) -> read Edit {
+  @files.first_where(file => file.path == path) else panic("no such file")
+}
+
+fn World.capacity(self, name: Str) -> Int {
+  @reviewers.first_where(member => member.name == name)?.capacity else panic("no such reviewer")
+}
+
+// This file, and all that it depends on, directly or not.
+fn World.reach(self, path: Str) -> Set<Text> {
+  var found = Set<Text>(), waiting: List<Text> = [path]
+  while waiting.pop() is some(next) {
+    if found.add(next) { waiting.extend(@file(next).depends_on) }
+  }
+
+  found
+}
+
+fn World.is_inseparable(self, paths: [Text]) -> Bool {
+  paths.all(path => @reach(path).has_all(Set.of(paths)))
+}
+
+fn World.report(self, limits: Limits) -> Report {
+  Report.of(planner.split(input.read(json.encode(self)), limits), limits)
+}
+
+fn expect_rules(world: World, limits: Limits) {
+  report = world.report(limits) catch _ {
+    expect not world.is_possible()
+    return
+  }
+
+  listed = report.reviews.flat_map(review => review.files.map(file => (file.path, file.lines)))
+  expect listed.sorted() == world.files.map(file => (file.path, file.lines)).sorted()
+  expect Set.of(report.reviews.map(review => review.round)).keys()
+    == List.filled_by(report.rounds, round => round + 1)
+
+  var numbers = Map<Text, Int>()
+  for at, review in report.reviews {
+    expect review.number == at + 1 and not review.files.is_empty()
+    for file in review.files { numbers[file.path] = review.number }
+  }
+
+  for review in report.reviews {
+    expect_approvers(world, review)
+    expect_limits(world, review, limits)
+
+    needed =
+      review.files.flat_map(file => world.file(file.path).depends_on).map(path => numbers[path])
+    expect Set.of(review.after) == Set.of(needed.filter(number => number != review.number))
+    expect review.after.all(number => report.reviews[number - 1].round < review.round)
+  }
+
+  for member in world.reviewers { expect_not_buried(world, report, member) }
+}
+
+fn expect_approvers(world: World, review: ReviewEntry) {
+  expect review.approvers.sorted()
+    == Set.of(review.files.map(file => file.approver)).keys().sorted()
+  for file in review.files {
+    entitled = world.entitled(world.file(file.path))
+    expect entitled.has(file.approver)
+    expect world.capacity(file.approver) > 0 or entitled.all(name => world.capacity(name) == 0)
+  }
+}
+
+fn expect_limits(world: World, review: ReviewEntry, limits: Limits) {
+  expect review.lines == review.files.sum(file => file.lines)
+  expect review.over_size_limit == (review.lines > limits.max_lines)
+  expect review.over_approver_limit == (review.approvers.size > limits.max_approvers)
+  if review.over_size_limit or review.over_approver_limit {
+    expect world.is_inseparable(review.files.map(file => file.path))
+  }
+}
+
+fn expect_not_buried(world: World, report: Report, member: Member) {
+  allowed = if member.capacity == 0 { report.limits.max_lines } else { member.capacity }
+  for reviews in report.reviews.chunks_by(review => review.round) {
+    given = reviews
+      .flat_map(review => review.files)
+      .filter(file => file.approver == member.name and file.lines > 0)
+    if given.sum(file => file.lines) <= allowed { continue }
+
+    // It's one piece of work, and if it's no part of a cycle, nobody else had more room for it.
+    expect world.is_inseparable(given.map(file => file.path))
+    path = given[0].path
+    if world.reach(path).all(other => other == path or not world.reach(other).has(path)) {
+      expect world.entitled(world.file(path)).all(name => world.capacity(name) <= member.capacity)
+    }
+  }
+}
+
+type FileCount = Int where 0 <= it <= 30
+type MaxLines = Int where 1 <= it <= 150
+type MaxApprovers = Int where 1 <= it <= 3
+
+test "plans for small changes keep every rule" (
+  seed: u64,
+  file_count: FileCount,
+  max_lines: MaxLines,
+  max_approvers: MaxApprovers,
+) {
+  expect_rules(random_world(seed, file_count), Limits { max_lines, max_approvers })
+}
+
+test "plans for nine hundred files keep every rule" {
+  world = random_world(u64(each(1..7)), 900)
+  expect world.is_possible()
+  expect_rules(world, Limits { max_lines: 100, max_approvers: 2 })
+}
+
+test "the order of the input doesn't affect the plan" (seed: u64, file_count: FileCount) {
+  limits = Limits { max_lines: 100, max_approvers: 2 }
+  var world = random_world(seed, file_count), rng = random.new(seed)
+  before = world.report(limits) catch _ { return }
+
+  rng.shuffle(edit world.files)
+  rng.shuffle(edit world.rules)
+  rng.shuffle(edit world.reviewers)
+  for edit file in world.files { rng.shuffle(edit file.depends_on) }
+  for edit rule in world.rules { rng.shuffle(edit rule.owners) }
+  expect world.report(limits) == before
+}
