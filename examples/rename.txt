@@ -26,3 +26,8 @@ Round 4
 
 Flagged:
   Review 4 has 450 lines (limit 400), because its 2 files depend on each other.
+
+Owners who will hold things up:
+  dee has 630 lines to review, and capacity for 250 a round.
+    Nobody else may approve 630 of those lines.
+    Work in reviews 5 and 6 waits for them to have room.

@@ -2,7 +2,7 @@
 import printf
 import unicode
 import ./change { File, Limits }
-import ./report { Report, ReviewEntry }
+import ./report { HoldUpEntry, Report, ReviewEntry }
 
 pub fn as_text(report: Report) -> Text {
   var lines = List<Text>(), round = 0
@@ -15,6 +15,8 @@ pub fn as_text(report: Report) -> Text {
 
   lines.push(summary(report))
   lines.append(section("Flagged", report.reviews.flat_map(review => flags(review, report.limits))))
+  lines.append(section("Owners who will hold things up", report.hold_ups.flat_map(hold_up_lines)))
+  if report.hold_ups.is_empty() { lines.append(["", "No owner holds things up."]) }
 
   // Names and paths are other people's text, and mustn't be able to forge a line of the plan.
   lines.map(line => "{printf.replace_control_chars(line)}\n").join("")
@@ -59,6 +61,30 @@ fn flags(review: ReviewEntry, limits: Limits) -> List<Text> {
 
   if excesses.is_empty() { return [] }
   ["Review {review.number} has {listed(excesses)}, because {reason}."]
+}
+
+fn hold_up_lines(owner: HoldUpEntry) -> List<Text> {
+  capacity = match owner.capacity {
+    0 => "no free capacity"
+    else => "capacity for {owner.capacity.with_commas()} a round"
+  }
+
+  var lines: List<Text> = [
+    "{owner.name} has {counted(owner.lines, "line")} to review, and {capacity}.",
+  ]
+  if owner.sole_lines > 0 {
+    lines.push("  Nobody else may approve {owner.sole_lines.with_commas()} of those lines.")
+  }
+
+  if not owner.delayed_reviews.is_empty() {
+    lines.push("  Work in {numbered("review", owner.delayed_reviews)} waits for them to have room.")
+  }
+
+  if not owner.overloaded_rounds.is_empty() {
+    lines.push("  They're over capacity in {numbered("round", owner.overloaded_rounds)}.")
+  }
+
+  lines
 }
 
 fn section(title: Str, items: [Text]) -> List<Text> {

@@ -33,8 +33,9 @@ test "--json gives the same plan to other programs" with scenarios {
 
 test "a change with no files has an empty plan" with scenarios {
   with_tool(() => {
-    expect run_command("", input: `{"files": [], "rules": [], "reviewers": []}`)
-      == CommandResult { stdout: "0 files and 0 changed lines, in 0 reviews over 0 rounds.\n" }
+    expect run_command("", input: `{"files": [], "rules": [], "reviewers": []}`) == CommandResult {
+      stdout: "0 files and 0 changed lines, in 0 reviews over 0 rounds.\n\nNo owner holds things up.\n",
+    }
   })
 }
 

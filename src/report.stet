@@ -1,9 +1,15 @@
 // A plan as its readers see it: with names and paths, and with reviews and rounds counted from 1.
 import json { Json }
 import ./change { Limits }
+import ./holdups { HoldUp }
 import ./plan { Plan, ReviewId }
 
-pub data Report { limits: Limits, rounds: Int, reviews: List<ReviewEntry> }
+pub data Report {
+  limits: Limits,
+  rounds: Int,
+  reviews: List<ReviewEntry>,
+  hold_ups: List<HoldUpEntry>,
+}
 
 Report is Json
 
@@ -20,9 +26,32 @@ pub data ReviewEntry {
 
 pub data FileEntry { path: Text, lines: Int, approver: Text }
 
+// holdups.HoldUp says what these mean.
+pub data HoldUpEntry {
+  name: Text,
+  capacity: Int,
+  lines: Int,
+  sole_lines: Int,
+  delayed_reviews: List<Int>,
+  overloaded_rounds: List<Int>,
+}
+
 pub fn Report.of(plan: Plan, limits: Limits) -> Report {
   reviews = List.filled_by(plan.reviews.size, id => review_entry(plan, id, limits))
-  Report { limits, rounds: reviews.map(review => review.round).max() else 0, reviews }
+  hold_ups = holdups.find(plan, limits).map(hold_up => hold_up_entry(plan, hold_up))
+  Report { limits, rounds: reviews.map(review => review.round).max() else 0, reviews, hold_ups }
+}
+
+fn hold_up_entry(plan: Plan, hold_up: HoldUp) -> HoldUpEntry {
+  reviewer = plan.change.reviewers[hold_up.person]
+  HoldUpEntry {
+    name: reviewer.name,
+    capacity: reviewer.capacity,
+    lines: hold_up.lines,
+    sole_lines: hold_up.sole_lines,
+    delayed_reviews: hold_up.delayed_reviews.map(review => review + 1),
+    overloaded_rounds: hold_up.overloaded_rounds.map(round => round + 1),
+  }
 }
 
 fn review_entry(plan: Plan, id: ReviewId, limits: Limits) -> ReviewEntry {

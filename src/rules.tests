@@ -121,6 +121,44 @@ fn expect_rules(world: World, limits: Limits) {
   }
 
   for member in world.reviewers { expect_not_buried(world, report, member) }
+  expect_hold_ups(world, report)
+}
+
+fn lines_for(name: Str, reviews: [ReviewEntry]) -> Int {
+  reviews
+    .flat_map(review => review.files)
+    .filter(file => file.approver == name)
+    .sum(file => file.lines)
+}
+
+fn expect_hold_ups(world: World, report: Report) {
+  rounds = report.reviews.group_by(review => review.round)
+  for member in world.reviewers {
+    named = report.hold_ups.first_where(owner => owner.name == member.name)
+    overloaded = rounds.keys().filter(round => {
+      has_work = rounds[round].any(review => review.approvers.has(member.name))
+      has_work and (member.capacity == 0 or lines_for(member.name, rounds[round]) > member.capacity)
+    })
+
+    expect (named?.overloaded_rounds else []) == overloaded
+    if named is some(owner) { expect owner.lines == lines_for(member.name, report.reviews) }
+  }
+
+  // A review that no dependency keeps out of the round before is waiting for somebody.
+  for review in report.reviews {
+    if review.round == 1 { continue }
+    if review.after.any(number => report.reviews[number - 1].round == review.round - 1) { continue }
+    expect report.hold_ups.any(owner => owner.delayed_reviews.has(review.number))
+  }
+
+  // Nobody is blamed for a review that they had the capacity to take a round sooner.
+  for owner in report.hold_ups {
+    for number in owner.delayed_reviews {
+      review = report.reviews[number - 1]
+      expect review.approvers.has(owner.name)
+      expect lines_for(owner.name, rounds[review.round - 1] + [review]) > owner.capacity
+    }
+  }
 }
 
 fn expect_approvers(world: World, review: ReviewEntry) {
