@@ -9,7 +9,12 @@ import ./workload { Task, Workload }
 pub data Slot { review: ReviewId, picks: List<Person> }
 
 // `approvers` counts the files that each person approves.
-pub data OpenReview { round: Round, lines: Int = 0, approvers: Map<Person, Int> = Map() }
+pub data OpenReview {
+  round: Round,
+  lines: Int = 0,
+  approvers: Map<Person, Int> = Map(),
+  groups: Set<GroupId> = Set(),
+}
 
 // The round of a group's nearest neighbors. If they're all in one review, the group may share that
 // round by joining it.
@@ -32,6 +37,11 @@ pub fn Board.lower_bound(self, group: GroupId) -> Bound? {
   @bound(@work.tasks[group].group.needs, (round, other) => round > other)
 }
 
+// The first round that holds something that needs this group.
+pub fn Board.upper_bound(self, group: GroupId) -> Bound? {
+  @bound(@work.tasks[group].group.needed_by, (round, other) => round < other)
+}
+
 fn Board.bound(self, neighbors: [GroupId], is_nearer: fn(Round, Round) -> Bool) -> Bound? {
   var nearest: Bound? = none
   for neighbor in neighbors {
@@ -49,12 +59,14 @@ fn Board.bound(self, neighbors: [GroupId], is_nearer: fn(Round, Round) -> Bool) 
   nearest
 }
 
+pub fn Board.load(self, round: Round, person: Person) -> Int { @loads.get((round, person)) else 0 }
+
 // The lines of this task that a person could still take in a round. Only someone who's idle can be
-// overloaded, and their room is then negative, so they get nothing more.
+// overloaded, and they then get no more lines.
 fn Board.room(self, task: Task, round: Round, person: Person) -> Int {
-  load = @loads.get((round, person)) else 0
+  load = @load(round, person)
   if load == 0 and task.overloads.get(person) is some(stretched) { return stretched }
-  @work.allowances[person] - load
+  max(@work.allowances[person] - load, 0)
 }
 
 // A slot in this review, if the group fits there with at most `max_new` more approvers.
@@ -118,14 +130,47 @@ pub fn Board.put(edit self, group: GroupId, take slot: Slot) {
     @loads.get_or_insert((review.round, person), 0) += lines
   }
 
+  review.groups.add(group)
   @slots[group] = slot
 }
 
-// Numbers the reviews in the order of their rounds.
+// Undoes `put`.
+pub fn Board.take_out(edit self, group: GroupId) -> Slot {
+  slot = @slots[group].take() else panic("the group has been placed")
+  edit review = @reviews[slot.review]
+  for at, person in slot.picks {
+    lines = @work.tasks[group].jobs[at].lines
+    review.approvers[person] -= 1
+    review.lines -= lines
+    @loads[(review.round, person)] -= lines
+    if review.approvers[person] == 0 {
+      _ = review.approvers.swap_remove(person)
+      @queues[(review.round, person)].retain(id => id != slot.review)
+    }
+  }
+
+  _ = review.groups.swap_remove(group)
+  slot
+}
+
+// Only an empty review can be moved, since the loads are kept by round.
+pub fn Board.move(edit self, review: ReviewId, round: Round) {
+  require @reviews[review].groups.is_empty()
+
+  @reviews[review].round = round
+}
+
+// The reviews that aren't empty, in the order of their rounds.
+pub fn Board.used_reviews(self) -> List<ReviewId> {
+  List
+    .filled_by(@reviews.size, id => Size(id))
+    .filter(id => not @reviews[id].groups.is_empty())
+    .sorted_by(id => @reviews[id].round)
+}
+
 pub fn Board.draft(self) -> Draft {
-  ids = List.filled_by(@reviews.size, id => Size(id)).sorted_by(id => @reviews[id].round)
   var rounds = List<Round>(), numbers = Map<ReviewId, ReviewId>()
-  for id in ids {
+  for id in @used_reviews() {
     numbers[id] = rounds.size
     rounds.push(@reviews[id].round)
   }

@@ -32,7 +32,7 @@ pub fn find(plan: Plan, limits: Limits) -> List<HoldUp> {
 
   for (review, person), lines in ready_sooner(plan, limits) {
     load = loads.get((Size(plan.reviews[review].round - 1), person)) else 0
-    if load > 0 and load + lines > reviewers[person].allowance(limits) {
+    if load > 0 and lines > 0 and load + lines > reviewers[person].allowance(limits) {
       found[person].delayed_reviews.push(review)
     }
   }

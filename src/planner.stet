@@ -4,6 +4,7 @@ import ./board { Board, Slot }
 import ./change { Change, Limits }
 import ./groups { GroupId }
 import ./plan { Plan }
+import ./tidy
 import ./workload { Task, Workload }
 
 // Fails with workload.Unapprovable if there's a file that nobody may approve.
@@ -15,6 +16,7 @@ pub fn split(take change: Change, limits: Limits) -> Plan {
     board.put(group, slot)
   }
 
+  tidy.improve(edit board)
   Plan.of(change, board.draft()) else panic("the planner keeps the rules of a plan")
 }
 

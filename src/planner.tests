@@ -33,8 +33,23 @@ test "a file joins the review that it depends on, if there's space and a seat" {
 }
 
 test "a file that depends on two reviews comes after both" {
-  expect layout([file(10, [0]), file(10, [1]), file(10, [0], [0, 1])], [99, 99])
+  expect layout([file(10, [0]), file(10, [1]), file(10, [2], [0, 1])], [99, 99, 99])
     == [(0, [0]), (0, [1]), (1, [2])]
+}
+
+test "a small review is folded into a later one for the same approver" {
+  files: List<File> = [file(10, [0]), file(95, [1]), file(10, [0], [1])]
+  expect layout(files, [99, 99]) == [(0, [1]), (1, [0, 2])]
+}
+
+test "it isn't folded if that would pass a file that needs it" {
+  files: List<File> = [file(10, [0]), file(95, [1], [0]), file(10, [0], [1])]
+  expect layout(files, [99, 99]) == [(0, [0]), (1, [1]), (2, [2])]
+}
+
+test "a review moves up into the room that folding leaves" {
+  files: List<File> = [file(10, [0]), file(95, [1]), file(10, [0], [1]), file(25, [0])]
+  expect layout(files, [30, 99]) == [(0, [1]), (0, [3]), (1, [0, 2])]
 }
 
 test "a cycle over the size limit stays together, and nothing joins it" {
@@ -42,9 +57,10 @@ test "a cycle over the size limit stays together, and nothing joins it" {
     == [(0, [0, 1]), (0, [2])]
 }
 
-test "someone who's overloaded gets nothing else in that round" {
-  expect layout([file(30, [0]), file(30, [0]), file(0, [0])], [20]).map(((round, _)) => round)
-    == [0, 1, 2]
+test "someone who's overloaded gets no more lines in that round" {
+  expect layout([file(30, [0]), file(30, [0]), file(1, [0])], [20])
+    == [(0, [0]), (1, [1]), (2, [2])]
+  expect layout([file(30, [0]), file(30, [0]), file(0, [0])], [20]) == [(0, [0, 2]), (1, [1])]
 }
 
 test "an only owner with no capacity gets one review's worth in each round" {
