@@ -3,21 +3,48 @@
 import ./board { Board, Slot }
 import ./change { Change, Limits }
 import ./groups { GroupId }
-import ./plan { Plan }
+import ./plan { Draft, Plan }
 import ./tidy
 import ./workload { Task, Workload }
 
+// No one order suits every change, so this tries a few and keeps the best plan.
 // Fails with workload.Unapprovable if there's a file that nobody may approve.
 pub fn split(take change: Change, limits: Limits) -> Plan {
   work = Workload.of(change, limits)
+  by_chain = longest_chain_first(work.tasks)
+  by_choice = by_chain.sorted_by(group => work.tasks[group].jobs[0].candidates.size)
+  orders: List<List<GroupId>> = [
+    by_chain,
+    dependents_next(work.tasks, by_chain),
+    dependents_next(work.tasks, by_choice),
+  ]
+
+  var drafts = List<Draft>()
+  for order in orders {
+    for adds_approvers in [false, true] { drafts.push(attempt(work, order, adds_approvers)) }
+  }
+
+  best = drafts.min_by(draft => cost(draft)) else panic("there are several attempts")
+  Plan.of(change, best) else panic("the planner keeps the rules of a plan")
+}
+
+// Fewer rounds matter most, and then fewer approvals to ask for. For the same approvals, more
+// reviews are better, since each then has fewer approvers.
+fn cost(draft: Draft) -> (Int, Int, Int) {
+  (Set.of(draft.rounds).size, Set.of(draft.placements).size, -draft.rounds.size)
+}
+
+// If `adds_approvers` is set, a group may bring its own approver to the review that it depends on.
+// That can save a round, but where it doesn't, it only makes that review harder to pass.
+fn attempt(work: Workload, order: [GroupId], adds_approvers: Bool) -> Draft {
   var board = Board.new(work)
-  for group in longest_chain_first(work.tasks) {
-    slot = earliest_slot(edit board, group)
+  for group in order {
+    slot = earliest_slot(edit board, group, adds_approvers)
     board.put(group, slot)
   }
 
   tidy.improve(edit board)
-  Plan.of(change, board.draft()) else panic("the planner keeps the rules of a plan")
+  board.draft()
 }
 
 // Puts first the groups that have the longest chain of others waiting for them, so each comes after
@@ -33,11 +60,30 @@ fn longest_chain_first(tasks: [Task]) -> List<GroupId> {
     .sorted_by(id => (-heights[id], tasks[id].jobs[0].candidates.size, tasks[id].group.files[0]))
 }
 
-fn earliest_slot(edit board: Board, group: GroupId) -> Slot {
+// Follows the preferences in `order`, but puts each group straight after the last of those that it
+// needs, while their review is likely to have space for it.
+fn dependents_next(tasks: [Task], order: [GroupId]) -> List<GroupId> {
+  var ranks = List.filled(tasks.size, 0), unmet = tasks.map(task => task.group.needs.size)
+  for rank, group in order { ranks[group] = rank }
+
+  var ready = order.filter(group => unmet[group] == 0).reversed(), sequence = List<GroupId>()
+  while ready.pop() is some(group) {
+    sequence.push(group)
+    for dependent in tasks[group].group.needed_by.sorted_by(id => -ranks[id]) {
+      unmet[dependent] -= 1
+      if unmet[dependent] == 0 { ready.push(dependent) }
+    }
+  }
+
+  sequence
+}
+
+fn earliest_slot(edit board: Board, group: GroupId, adds_approvers: Bool) -> Slot {
   seats = board.work.tasks[group].seats
   var round = 0
   if board.lower_bound(group) is some(bound) {
-    if bound.only_review is some(review) and board.slot_in(group, review, seats) is some(slot) {
+    max_new = if adds_approvers { seats } else { seats - 1 }
+    if bound.only_review is some(review) and board.slot_in(group, review, max_new) is some(slot) {
       return slot
     }
 

@@ -37,6 +37,22 @@ test "a file that depends on two reviews comes after both" {
     == [(0, [0]), (0, [1]), (1, [2])]
 }
 
+test "a review takes no second approver unless that saves a round" {
+  files: List<File> = [file(10, [0]), file(10, [1], [0]), file(95, [2], [0])]
+  expect layout(files, [99, 99, 99]) == [(0, [0]), (1, [1]), (1, [2])]
+}
+
+test "independent chains each get a review, and go in one round" {
+  files: List<File> = [file(50, [0]), file(50, [0]), file(50, [0], [0]), file(50, [0], [1])]
+  expect layout(files, [999]) == [(0, [0, 2]), (0, [1, 3])]
+}
+
+test "an owner's capacity goes first to what only they may approve" {
+  files: List<File> =
+    [file(50, [0, 1]), file(10, [0, 1], [0]), file(50, [0])] + List.filled(2, file(100, [1, 2]))
+  expect layout(files, [50, 60, 200]).all(((round, _)) => round == 0)
+}
+
 test "a small review is folded into a later one for the same approver" {
   files: List<File> = [file(10, [0]), file(95, [1]), file(10, [0], [1])]
   expect layout(files, [99, 99]) == [(0, [1]), (1, [0, 2])]
