@@ -10,7 +10,7 @@ pub data Reviewer { name: Text, capacity: Lines }
 pub data File {
   path: Text,
   lines: Lines,
-  author: Person? = none,  // This is none if the author isn't one of the reviewers.
+  author: Person,
   owners: List<Person> = [],
   depends_on: List<FileId> = [],
 }
@@ -27,7 +27,7 @@ pub fn File.entitled(self) -> List<Person> {
 }
 
 expect File { path: "a", lines: 1, author: 1, owners: [0, 1, 2] }.entitled() == [0, 2]
-expect File { path: "a", lines: 1, owners: [0, 1] }.entitled() == [0, 1]
+expect File { path: "a", lines: 1, author: 2, owners: [0, 1] }.entitled() == [0, 1]
 
 pub type Limit = Int where it >= 1
 

@@ -5,6 +5,7 @@ fn change_with(dependencies: List<List<FileId>>) -> Change {
   files = List.filled_by(dependencies.size, id => File {
     path: "f{id}",
     lines: id + 1,
+    author: 0,
     depends_on: dependencies[id],
   })
 

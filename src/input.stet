@@ -37,7 +37,7 @@ pub fn read(source: [u8]) -> Change {
   files = input.files.map(entry => File {
     path: entry.path,
     lines: entry.lines,
-    author: people.get(author_key(entry, input.author)),
+    author: author_of(entry, input.author, people),
     owners: ownership.owners_of(rules, entry.path),
     depends_on: read_dependencies(entry, ids),
   })
@@ -49,13 +49,15 @@ pub fn read(source: [u8]) -> Change {
 // "Ann", "ann" and "@ann" are one person, or a respelled author could approve their own file.
 fn name_key(name: Str) -> Text { unicode.name_key(unicode.trim(name).trim_prefix("@")) }
 
-fn author_key(file: FileEntry, change_author: Text?) -> Text {
-  key = name_key(file.author else change_author else "")
-  if key.is_empty() {
-    fail Invalid { message: "file {json.quote(file.path)} has no author" }
+// An unknown author may be an owner under another name, such as their e-mail address, and would
+// then be asked to approve their own file.
+fn author_of(file: FileEntry, change_author: Text?, people: Map<Text, Person>) -> Person {
+  name = file.author
+    else change_author
+    else fail Invalid { message: "file {json.quote(file.path)} has no author" }
+  people.get(name_key(name)) else fail Invalid {
+    message: "author {json.quote(name)} isn't a listed reviewer (one who doesn't review has capacity 0)",
   }
-
-  key
 }
 
 fn number_reviewers(reviewers: [ReviewerEntry]) -> Map<Text, Person> {

@@ -2,7 +2,7 @@ const sample = `
   {
     "author": "@Ann",
     "files": [
-      {"path": "web/page.ts", "lines": 30, "author": "zed", "depends_on": ["api/a.go", "api/a.go"]},
+      {"path": "web/page.ts", "lines": 30, "author": "bo", "depends_on": ["api/a.go", "api/a.go"]},
       {"path": "api/a.go", "lines": 12}
     ],
     "rules": [
@@ -17,7 +17,7 @@ test "names and paths are resolved, however a name is spelled" {
   expect read(sample) == Change {
     files: [
       File { path: "api/a.go", lines: 12, author: 0, owners: [0, 1] },
-      File { path: "web/page.ts", lines: 30, owners: [1], depends_on: [0] },
+      File { path: "web/page.ts", lines: 30, author: 1, owners: [1], depends_on: [0] },
     ],
     reviewers: [Reviewer { name: "ann", capacity: 0 }, Reviewer { name: "Bo", capacity: 200 }],
   }
@@ -34,7 +34,7 @@ test "mistakes in the files are refused" {
   expect refusal("web/page.ts", "web/../x") == `file "web/../x" isn't a plain path, such as a/b.c`
   expect refusal(`"api/a.go"]`, `"b"]`) == `file "web/page.ts" depends on "b", which isn't listed`
   expect refusal(`"author": "@Ann",`, "") == `file "api/a.go" has no author`
-  expect refusal("zed", " ") == `file "web/page.ts" has no author`
+  expect refusal("@Ann", each(" ", "ann@example.com")).contains("isn't a listed reviewer")
   expect refusal("12", "{Int.max_value()}") == "the files have too many lines to add up"
   expect refusal("12", "-1").starts_with(`"files[1].lines"`)
   expect refusal("depends_on", "depends").contains("depends")

@@ -17,7 +17,8 @@ import ./report { Report }
 //              {"path": "api/b.go", "lines": 30, "depends_on": ["api/a.go"]}],
 //    "rules": [{"folder": "api", "owners": ["ann", "bo"]}],
 //    "reviewers": [{"name": "ann", "capacity": 300}, {"name": "bo", "capacity": 500}]}
-// A capacity is the changed lines that someone can review in one round.
+// A capacity is the changed lines that someone can review in one round. List authors as reviewers
+// too.
 data Options {
   file: cli.FileOrDash?,
   max_lines: Limit = 400,    // the most changed lines in one review

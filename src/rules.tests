@@ -35,7 +35,12 @@ fn random_world(seed: u64, file_count: Size) -> World {
 
   paths = List.filled_by(file_count, id => "{folders[rng.below(folders.size)]}f{id}")
   density = rng.below(3)
-  var world = World { files: [], rules, reviewers }
+  var world = World {
+    files: [],
+    rules,
+    reviewers: reviewers + [Member { name: "outsider", capacity: 0 }],
+  }
+
   for id, path in paths {
     depends_on = List.filled_by(rng.between(0, density), _ => {
       paths[rng.below(if rng.chance(0.2) { file_count } else { id + 1 })]

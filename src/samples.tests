@@ -3,8 +3,10 @@ import ./change { Change, File, FileId, Limits, Lines, Person, Reviewer }
 
 pub const limits = Limits { max_lines: 100, max_approvers: 2 }
 
+const outsider: Person = 99  // an author who owns nothing
+
 pub fn file(lines: Lines, owners: List<Person>, depends_on: List<FileId> = []) -> File {
-  File { path: "", lines, owners, depends_on }
+  File { path: "", lines, author: outsider, owners, depends_on }
 }
 
 // The files are named f0, f1 and so on, and the reviewers p0, p1 and so on.

@@ -20,12 +20,13 @@ expect_text() {
 
 cat > in <<'JSON'
 {"author": "ann", "files": [{"path": "a", "lines": 12}],
- "rules": [{"folder": ".", "owners": ["bo"]}], "reviewers": [{"name": "bo", "capacity": 50}]}
+ "rules": [{"folder": ".", "owners": ["bo"]}],
+ "reviewers": [{"name": "ann", "capacity": 0}, {"name": "bo", "capacity": 50}]}
 JSON
 expect_exit 0 "$PROGRAM" in
 expect_text out 'Review 1 for bo: 1 file, 12 lines'
 
-sed s/ann/bo/ in | expect_exit 1 "$PROGRAM"
+sed 1s/ann/bo/ in | expect_exit 1 "$PROGRAM"
 expect_text err 'a: its only owner is its author'
 
 expect_exit 2 "$PROGRAM" missing
