@@ -1,0 +1,41 @@
+#!/bin/sh
+# Runs the built program on the spec's size and far beyond it, and checks that every file is listed
+# once. The shapes are those that would show deep recursion or a search that blows up.
+set -eu
+
+# Prints a change of $2 files in 40 folders. The file in folder n is owned by pn and the next person.
+generate() {
+  awk -v shape="$1" -v count="$2" '
+    function path(i) { return sprintf("\"d%d/f%d\"", i % 40, i) }
+    function needs(i) {
+      if (shape == "cycle") return path((i + 1) % count)
+      if (i == 0) return ""
+      if (shape == "chain") return path(i - 1)
+      return path(0) "," path(int(i / 3))
+    }
+    BEGIN {
+      print "{\"author\": \"p0\", \"files\": ["
+      for (i = 0; i < count; i++)
+        printf "%s{\"path\": %s, \"lines\": %d, \"depends_on\": [%s]}\n",
+          i ? "," : "", path(i), i * 7 % 31, needs(i)
+      print "], \"rules\": ["
+      for (i = 0; i < 40; i++)
+        printf "%s{\"folder\": \"d%d\", \"owners\": [\"p%d\", \"p%d\"]}\n",
+          i ? "," : "", i, i, (i + 1) % 40
+      print "], \"reviewers\": ["
+      for (i = 0; i < 40; i++)
+        printf "%s{\"name\": \"p%d\", \"capacity\": %d}\n", i ? "," : "", i, i % 7 * 200
+      print "]}"
+    }'
+}
+
+for count in 900 50000; do
+  for shape in tree chain cycle; do
+    generate $shape $count > in
+    "$PROGRAM" in > out
+    grep -o 'd[0-9]*/f[0-9]*' in | sort -u > expected
+    grep -o 'd[0-9]*/f[0-9]*' out | sort > listed
+    cmp expected listed || { echo "$shape of $count: the files listed are wrong"; exit 1; }
+    if grep -qw p0 out; then echo "$shape of $count: the author approves"; exit 1; fi
+  done
+done
