@@ -22,3 +22,23 @@
 6. Nobody gets more lines in a round than they have free, unless there's no way to share the work
    out, and then the report says so.
 7. The owners whom work has to wait for are named.
+
+## Other rules that a user would notice
+- Of the plans that it finds, the planner prefers fewer rounds, then fewer approvals to ask for, and
+  then fewer approvers on each review. So it may fill one owner's capacity before it asks another.
+- A file that's too large for any of its owners goes to one with the most capacity, who gets no other
+  lines in that round.
+- A cycle is shared among more approvers than the limit, and flagged, sooner than overload anyone. The
+  search for a way to share it is bounded, so it can miss one that only just fits.
+- A single file over the size limit is flagged too. Nothing else joins a flagged review.
+- An owner with no capacity gets at most one review's worth of lines in a round, unless a single file
+  or cycle is larger.
+- An owner holds things up if they're over capacity in some round, or if work of theirs could go a
+  round sooner but for their capacity. Those with the most rounds' worth of work are listed first.
+- A file with no changed lines, such as a rename, needs an approver but takes no capacity.
+- Names are compared without regard to case, surrounding spaces or a leading @. Paths are compared
+  exactly, and may have no empty, . or .. part. A rule's folder may begin or end with a slash.
+- A rule with no owners leaves its folder unowned, unless it inherits.
+- Unknown fields, unlisted people or dependencies, and anything listed twice as a file, a rule or a
+  reviewer are refused. A file may depend on itself, which has no effect.
+- The order of the input never affects the plan.
