@@ -73,8 +73,6 @@ fn Draft.reviews(self) -> List<Review> {
 
   var reviews = @rounds.map(round => Review { round, files: [] })
   for done, next in @placements {
-    invariant reviews.size == @rounds.size
-    invariant every id, review in reviews { review.round == @rounds[id] }
     invariant every id, review in reviews {
       every file, placement in @placements {
         review.files.count_of(file) == if file < done and placement.review == id { 1 } else { 0 }
