@@ -2,6 +2,7 @@
 //
 // This is set cover with capacities, which has no fast exact method. The search tries the greedy
 // choice first, and backtracks for a bounded number of steps.
+import ./balance
 import ./change { Lines, Person }
 
 const max_backtracks = 500
@@ -43,15 +44,28 @@ pub fn assign(
   search.picks
 }
 
-// Like `assign` for a review of their own, with as few people as the search can find.
-pub fn assign_fewest(jobs: [Job], room: fn(Person) -> Int) -> List<Person>? {
-  var best = try assign(jobs, [], jobs.size, room)
-  while assign(jobs, [], Set.of(best).size - 1, room) is some(better) { best = better }
-  best
+// Picks approvers for a review of these jobs alone. It goes as few lines over people's room as it
+// can, and then asks as few people as it can.
+pub fn assign_fewest(jobs: [Job], room: fn(Person) -> Int) -> List<Person> {
+  picks = assign(jobs, [], jobs.size, room) else assign_overloaded(jobs, room)
+  if jobs.size == 1 { return picks }
+
+  shares = shares_of(jobs, picks)
+  with_fewer_people(jobs, picks, person => max(room(person), shares.get(person) else 0))
 }
 
-// For jobs that don't fit: gives each to whoever it puts least far over their room.
-pub fn assign_overloaded(jobs: [Job], room: fn(Person) -> Int) -> List<Person> {
+fn with_fewer_people(
+  jobs: [Job],
+  take picks: List<Person>,
+  room: fn(Person) -> Int,
+) -> List<Person> {
+  while assign(jobs, [], Set.of(picks).size - 1, room) is some(better) { picks = better }
+  picks
+}
+
+// For jobs that the search couldn't fit: gives each to whoever it puts least far over their room,
+// and then lets them trade.
+fn assign_overloaded(jobs: [Job], room: fn(Person) -> Int) -> List<Person> {
   var picks = List<Person>(), shares = Map<Person, Int>()
   for job in jobs {
     person = job.candidates.min_by(candidate => {
@@ -63,7 +77,7 @@ pub fn assign_overloaded(jobs: [Job], room: fn(Person) -> Int) -> List<Person> {
     picks.push(person)
   }
 
-  picks
+  if jobs.size == 1 { picks } else { balance.rebalance(jobs, picks, room) }
 }
 
 // `reach` is the lines of all the jobs that this person could take.

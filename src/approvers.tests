@@ -15,13 +15,14 @@ test "someone who's already on the review needs no seat" {
 
 test "work that can't fit goes where it does least harm" {
   jobs = [job(50, [0, 1]), job(5, [1, 0])]
-  expect assign_fewest(jobs, person => 10 + person) is none
-  expect assign_overloaded(jobs, person => 10 + person) == [1, 0]
+  expect assign(jobs, [], 2, person => 10 + person) is none
+  expect assign_fewest(jobs, person => 10 + person) == [1, 0]
 }
 
 test "a hopeless search gives up" {
   jobs = List.filled(41, job(1, [0, 1, 2, 3]))
-  expect assign_fewest(jobs, _ => 10) is none
+  expect assign(jobs, [], 4, _ => 10) is none
+  expect shares_of(jobs, assign_fewest(jobs, _ => 10)).values().sorted() == [10, 10, 10, 11]
 }
 
 type Few = Int where 0 <= it <= 9
@@ -39,7 +40,9 @@ test "a small search finds the fewest people possible" (
     jobs[n].candidates.has(picks[n]) and given <= 2 * rooms[n]
   }))
 
+  expect (assign(jobs, [], 4, person => 2 * rooms[person]) is none) == valid.is_empty()
+  if valid.is_empty() { return }
+
   found = assign_fewest(jobs, person => 2 * rooms[person])
-  expect found.map(picks => Set.of(picks).size) == valid.map(picks => Set.of(picks).size).min()
-  if found is some(picks) { expect valid.has(picks) }
+  expect valid.has(found) and Set.of(found).size == valid.map(picks => Set.of(picks).size).min()
 }

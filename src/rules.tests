@@ -5,7 +5,7 @@ import random
 import ./change { Limits }
 import ./input
 import ./planner
-import ./report { Report, ReviewEntry }
+import ./report { FileEntry, Report, ReviewEntry }
 
 data World is Json { files: List<Edit>, rules: List<Rule>, reviewers: List<Member> }
 data Edit { path: Text, lines: Int, author: Text, depends_on: List<Text> }
@@ -92,6 +92,50 @@ fn World.reach(self, path: Str) -> Set<Text> {
 
 fn World.is_inseparable(self, paths: [Text]) -> Bool {
   paths.all(path => @reach(path).has_all(Set.of(paths)))
+}
+
+// The files that this one depends on and that depend on it, and the file itself.
+fn World.cycle_of(self, path: Str) -> List<Text> {
+  @reach(path).keys().filter(other => @reach(other).has(path))
+}
+
+// Those with no capacity are only asked if nobody else can be.
+fn World.candidates(self, file: Edit) -> List<Text> {
+  available = @entitled(file).filter(name => @capacity(name) > 0)
+  if available.is_empty() { @entitled(file) } else { available }
+}
+
+fn World.allowances(self, limits: Limits) -> Map<Text, Int> {
+  Map.of(@reviewers, member => {
+    (member.name, if member.capacity == 0 { limits.max_lines } else { member.capacity })
+  })
+}
+
+fn shares_in(files: [FileEntry]) -> Map<Text, Int> {
+  var shares = Map<Text, Int>()
+  for file in files { shares.get_or_insert(file.approver, 0) += file.lines }
+  shares
+}
+
+fn excess_of(shares: Map<Text, Int>, rooms: Map<Text, Int>) -> Int {
+  shares.map((name, share) => max(share - rooms[name], 0)).sum()
+}
+
+// Tries every way to add these files to `shares`, for one that's good enough. More files never make
+// a bad way good, so it leaves one as soon as it's bad.
+fn World.has_way(self, files: [FileEntry], is_good_enough: fn(Map<Text, Int>) -> Bool) -> Bool {
+  var ways: List<(Size, Map<Text, Int>)> = [(0, Map())]
+  while ways.pop() is some((done, shares)) {
+    if not is_good_enough(shares) { continue }
+    file = files.get(done) else return true
+    for name in @candidates(@file(file.path)) {
+      var next = copy shares
+      next.get_or_insert(name, 0) += file.lines
+      ways.push((done + 1, next))
+    }
+  }
+
+  false
 }
 
 fn World.report(self, limits: Limits) -> Report {
@@ -196,9 +240,16 @@ fn expect_not_buried(world: World, report: Report, member: Member) {
     // It's one piece of work, and if it's no part of a cycle, nobody else had more room for it.
     expect world.is_inseparable(given.map(file => file.path))
     path = given[0].path
-    if world.reach(path).all(other => other == path or not world.reach(other).has(path)) {
+    cycle = world.cycle_of(path)
+    if cycle.size == 1 {
       expect world.entitled(world.file(path)).all(name => world.capacity(name) <= member.capacity)
     }
+
+    // No other way to share it goes fewer lines over capacity.
+    files = reviews.flat_map(review => review.files).filter(file => cycle.has(file.path))
+    rooms = world.allowances(report.limits)
+    excess = excess_of(shares_in(files), rooms)
+    expect not world.has_way(files, shares => excess_of(shares, rooms) < excess)
   }
 }
 
@@ -213,6 +264,21 @@ test "plans for small changes keep every rule" (
   max_approvers: MaxApprovers,
 ) {
   expect_rules(random_world(seed, file_count), Limits { max_lines, max_approvers })
+}
+
+type CycleSize = Int where 2 <= it <= 12
+
+test "plans for a single cycle keep every rule" (
+  seed: u64,
+  file_count: CycleSize,
+  max_approvers: MaxApprovers,
+) {
+  var world = random_world(seed, file_count)
+  for id in 0..file_count {
+    world.files[id].depends_on = [world.files[(id + 1) % file_count].path]
+  }
+
+  expect_rules(world, Limits { max_lines: 100, max_approvers })
 }
 
 test "plans for nine hundred files keep every rule" {

@@ -57,7 +57,6 @@ fn task_for(group: Group, all_jobs: [Job], allowances: [Lines]) -> Task {
   files = group.files.sorted_by(file => (all_jobs[file].candidates.size, -all_jobs[file].lines))
   jobs = files.map(file => all_jobs[file])
   best_picks = approvers.assign_fewest(jobs, person => allowances[person])
-    else approvers.assign_overloaded(jobs, person => allowances[person])
 
   var overloads = approvers.shares_of(jobs, best_picks)
   seats = overloads.size

@@ -1,0 +1,61 @@
+// Cycles that are too large to try every way of sharing them. Each is drawn around a way that's
+// known to fit, so the planner has no excuse for doing worse.
+import random
+import ./change { Change, File, Lines, Person, Reviewer }
+import ./planner
+import ./samples { change_of, file, limits }
+
+data Shape { files: Size, folders: Size, owners_each: Size, people: Size }
+
+const forty_files = Shape { files: 40, folders: 4, owners_each: 2, people: 6 }
+
+// Gives each file to one of its owners, and each owner the capacity for that and a little more.
+fn planted(seed: u64, shape: Shape, percent_spare: Int) -> Change {
+  var rng = random.new(seed), shares = List.filled(shape.people, Lines(0)), files = List<File>()
+  people = List.filled_by(shape.people, person => Person(person))
+  folders = List.filled_by(shape.folders, _ => rng.sample(people, shape.owners_each).sorted())
+  for id in 0..shape.files {
+    owners = folders[rng.below(folders.size)]
+    lines = rng.between(5, 40)
+    shares[owners[rng.below(owners.size)]] += lines
+    files.push(file(lines, owners, [(id + 1) % shape.files]))
+  }
+
+  change_of(files, shares.map(share => share + share * percent_spare / 100))
+}
+
+fn overloaded(change: Change) -> List<Person> {
+  var loads = List.filled(change.reviewers.size, 0)
+  for id, placement in planner.split(change, limits).placements {
+    loads[placement.approver] += change.files[id].lines
+  }
+
+  List
+    .filled_by(loads.size, person => Person(person))
+    .filter(person => loads[person] > change.reviewers[person].capacity)
+}
+
+test "nobody is overloaded by a cycle of forty files that can be shared" {
+  percent_spare = each(25, 10, 2)
+  for seed in 0..300 {
+    expect overloaded(planted(u64(seed), forty_files, percent_spare)) == []
+  }
+}
+
+test "nor by any that leaves a tenth to spare" (seed: u64) {
+  expect overloaded(planted(seed, forty_files, 10)) == []
+  expect overloaded(planted(seed, Shape { ..forty_files, folders: 8, owners_each: 3 }, 10)) == []
+}
+
+test "nor by one of nine hundred files, whose work has to pass along a chain of owners" {
+  shape = Shape { files: 900, folders: 40, owners_each: 2, people: 30 }
+  expect overloaded(planted(u64(each(0..5)), shape, 2)) == []
+}
+
+test "an overload that can't be helped is no excuse for another" (seed: u64) {
+  var change = planted(seed, forty_files, 10)
+  change.files[0].lines = 5_000
+  change.files[0].owners = [forty_files.people]
+  change.reviewers.push(Reviewer { name: "only owner", capacity: 100 })
+  expect overloaded(change) == [forty_files.people]
+}
