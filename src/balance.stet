@@ -6,6 +6,7 @@
 import random
 import ./approvers { Job }
 import ./change { Person }
+import ./demand
 
 const tries_per_urgency = 30
 
@@ -16,11 +17,12 @@ fn effort_for(jobs: [Job]) -> Int {
 
 // Improves on `picks`, to go as few lines over people's room as it can.
 pub fn rebalance(jobs: [Job], take picks: List<Person>, room: fn(Person) -> Int) -> List<Person> {
+  unavoidable = demand.shortfall(demand.pools_of(jobs), room).lines
   var office = Office.new(jobs, picks, room), least = office.excess
   var rng = random.new(0)  // The seed is fixed, so that a change always gets the same plan.
   var moves = List<(Size, Person)>()  // those since the best picks so far
   for _ in 0..effort_for(jobs) {
-    if least == 0 { break }
+    if least == unavoidable { break }
     office.try_trade(edit rng, edit moves)
     if office.excess < least {
       least = office.excess
