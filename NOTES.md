@@ -28,8 +28,10 @@
   then fewer approvers on each review. So it may fill one owner's capacity before it asks another.
 - A file that's too large for any of its owners goes to one with the most capacity, who gets no other
   lines in that round.
-- A cycle is shared among more approvers than the limit, and flagged, sooner than overload anyone. The
-  search for a way to share it is bounded, so it can miss one that only just fits.
+- A cycle is shared among more approvers than the limit, and flagged, sooner than overload anyone. If
+  it can't fit, it goes as few lines over capacity as it can in all, however many people that puts
+  over. The searches for a way to share it and for the fewest approvers are bounded, so they can miss
+  a way that only just fits, or the smallest team when a cycle has dozens of owners.
 - A single file over the size limit is flagged too. Nothing else joins a flagged review.
 - An owner with no capacity gets at most one review's worth of lines in a round, unless a single file
   or cycle is larger.

@@ -1,9 +1,11 @@
 // Picks a few approvers for files that have to stay together.
 //
 // This is set cover with capacities, which has no fast exact method. The search tries the greedy
-// choice first, and backtracks for a bounded number of steps.
+// choice first, and backtracks for a bounded number of steps. That settles a few files, and where
+// it gives up on a larger cycle, balance.stet and teams.stet take over.
 import ./balance
 import ./change { Lines, Person }
+import ./teams
 
 const max_backtracks = 500
 
@@ -25,6 +27,18 @@ pub fn assign(
   max_new: Int,
   room: fn(Person) -> Int,
 ) -> List<Person>? {
+  backtrack(jobs, seated, max_new, room) catch _ { none }
+}
+
+type GaveUp {}
+
+// Returns none only if there's no way.
+fn backtrack(
+  jobs: [Job],
+  seated: [Person],
+  max_new: Int,
+  room: fn(Person) -> Int,
+) -> List<Person>? {
   require not jobs.is_empty()
 
   var search = Search.new(jobs, seated, max_new), backtracks = 0
@@ -34,7 +48,8 @@ pub fn assign(
       search.pick(person)
       if search.picks.size < jobs.size { untried.push(search.choices(room)) }
     } else {
-      if search.picks.is_empty() or backtracks == max_backtracks { return none }
+      if search.picks.is_empty() { return none }
+      if backtracks == max_backtracks { fail GaveUp {} }
       backtracks += 1
       _ = untried.pop()
       search.undo()
@@ -47,7 +62,7 @@ pub fn assign(
 // Picks approvers for a review of these jobs alone. It goes as few lines over people's room as it
 // can, and then asks as few people as it can.
 pub fn assign_fewest(jobs: [Job], room: fn(Person) -> Int) -> List<Person> {
-  picks = assign(jobs, [], jobs.size, room) else assign_overloaded(jobs, room)
+  picks = assign_least_over(jobs, room)
   if jobs.size == 1 { return picks }
 
   shares = shares_of(jobs, picks)
@@ -59,8 +74,19 @@ fn with_fewer_people(
   take picks: List<Person>,
   room: fn(Person) -> Int,
 ) -> List<Person> {
-  while assign(jobs, [], Set.of(picks).size - 1, room) is some(better) { picks = better }
-  picks
+  loop {
+    fewer = Set.of(picks).size - 1
+    better = backtrack(jobs, [], fewer, room) catch _ {
+      return teams.smallest(jobs, fewer, room) else picks
+    }
+
+    picks = better else return picks
+  }
+}
+
+// Picks that go as few lines over people's room as it can, however many people that takes.
+pub fn assign_least_over(jobs: [Job], room: fn(Person) -> Int) -> List<Person> {
+  assign(jobs, [], jobs.size, room) else assign_overloaded(jobs, room)
 }
 
 // For jobs that the search couldn't fit: gives each to whoever it puts least far over their room,

@@ -59,3 +59,33 @@ test "an overload that can't be helped is no excuse for another" (seed: u64) {
   change.reviewers.push(Reviewer { name: "only owner", capacity: 100 })
   expect overloaded(change) == [forty_files.people]
 }
+
+// Adds colleagues to the owners of some files. They have capacity, but the cycle can do without
+// them.
+fn with_bystanders(seed: u64, take change: Change) -> Change {
+  var rng = random.new(seed)
+  for _ in 0..5 {
+    for edit each in change.files {
+      if rng.chance(0.7) { each.owners.push(change.reviewers.size) }
+    }
+
+    change.reviewers.push(Reviewer {
+      name: "p{change.reviewers.size}",
+      capacity: rng.between(1, 600),
+    })
+  }
+
+  change
+}
+
+type TeamSize = Int where 2 <= it <= 4
+
+test "a cycle gets no more approvers than a team that's known to have room" (
+  seed: u64,
+  people: TeamSize,
+) {
+  change = with_bystanders(seed, planted(seed, Shape { ..forty_files, people }, 10))
+  approvers = planner.split(change, limits).placements.map(placement => placement.approver)
+  expect Set.of(approvers).size <= people
+  expect overloaded(change) == []
+}

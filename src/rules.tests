@@ -227,6 +227,15 @@ fn expect_limits(world: World, review: ReviewEntry, limits: Limits) {
   if review.over_size_limit or review.over_approver_limit {
     expect world.is_inseparable(review.files.map(file => file.path))
   }
+
+  // It couldn't do with fewer approvers, except by putting somebody further over capacity.
+  if review.over_approver_limit {
+    var rooms = world.allowances(limits)
+    for name, share in shares_in(review.files) { rooms[name] = max(rooms[name], share) }
+    expect not world.has_way(review.files, shares => {
+      shares.size < review.approvers.size and excess_of(shares, rooms) == 0
+    })
+  }
 }
 
 fn expect_not_buried(world: World, report: Report, member: Member) {

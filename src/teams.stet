@@ -1,0 +1,61 @@
+// Looks for the fewest people who can share a cycle that's too large for the search in
+// approvers.stet to try every way. It chooses the people first, and the files for them afterward.
+import ./approvers { Job }
+import ./change { Person }
+import ./demand { Pool }
+
+// The search is bounded. Sharing the files out costs far more than ruling a team out by its room.
+const max_effort = 500
+const effort_to_share = 25
+
+// Picks that keep everyone within their room, among at most `max_size` people. It tries the
+// smallest teams first, since those are what decide whether a review is flagged.
+pub fn smallest(jobs: [Job], max_size: Int, room: fn(Person) -> Int) -> List<Person>? {
+  able = narrowed(jobs, (job, person) => job.lines <= room(person))
+  pools = demand.pools_of(able)
+  var teams = Set<List<Person>>(), effort = 0
+  teams.add([])
+  for _ in 0..=max_size {
+    var larger = Set<List<Person>>()
+    for team in teams {
+      effort += 1
+      if effort > max_effort { return none }
+
+      recruits = helpers_needed(pools, team, room) else {
+        effort += effort_to_share
+        if share_among(able, team, room) is some(picks) { return picks }
+        pools.flat_map(pool => pool.candidates)
+      }
+
+      for person in recruits {
+        if larger.size < max_effort and not team.has(person) {
+          larger.add((copy team + [person]).sorted())
+        }
+      }
+    }
+
+    teams = larger
+  }
+
+  none
+}
+
+// If this team is sure to be too small, the people of whom it needs at least one.
+fn helpers_needed(pools: [Pool], team: [Person], room: fn(Person) -> Int) -> List<Person>? {
+  for pool in pools {
+    if not pool.candidates.any(person => team.has(person)) { return pool.candidates }
+  }
+
+  shortfall = demand.shortfall(pools, person => if team.has(person) { room(person) } else { 0 })
+  if shortfall.lines > 0 { shortfall.helpers } else { none }
+}
+
+fn share_among(jobs: [Job], team: [Person], room: fn(Person) -> Int) -> List<Person>? {
+  picks = approvers.assign_least_over(narrowed(jobs, (_, person) => team.has(person)), room)
+  fits = approvers.shares_of(jobs, picks).all((person, share) => share <= room(person))
+  if fits { picks } else { none }
+}
+
+fn narrowed(jobs: [Job], may_take: fn(Job, Person) -> Bool) -> List<Job> {
+  jobs.map(job => Job { ..job, candidates: job.candidates.filter(person => may_take(job, person)) })
+}
