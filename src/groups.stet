@@ -1,6 +1,6 @@
 // Files that depend on each other can't be reviewed apart, so the planner moves them as a group.
-import graph
 import ./change { Change, FileId, Lines }
+import ./dependencies
 
 pub type GroupId = Size  // a position in the list that `groups_of` returns
 
@@ -14,11 +14,7 @@ pub data Group {
 
 // Each group comes after the groups that it needs, and lists its files in ascending order.
 pub fn groups_of(change: Change) -> List<Group> {
-  dependencies = graph.Graph.of(change.files, (edges, file) => {
-    for needed in file.depends_on { edges.add(needed) }
-  })
-
-  components = dependencies.strongly_connected_components()
+  components = dependencies.graph_of(change.files).strongly_connected_components()
   var groups = List<Group>()
   for id in 0..components.count {
     files = components.members(id).map(file => Size(file)).sorted()

@@ -1,6 +1,6 @@
 // Finds the owners who will hold a plan up. It looks only at the finished plan, so it doesn't
 // depend on how the planner got there.
-import ./change { Limits, Person }
+import ./change { Person }
 import ./groups { Group }
 import ./plan { Plan, ReviewId, Round }
 
@@ -13,7 +13,7 @@ pub data HoldUp {
 }
 
 // The owner with the most rounds' worth of work comes first.
-pub fn find(plan: Plan, limits: Limits) -> List<HoldUp> {
+pub fn find(plan: Plan) -> List<HoldUp> {
   reviewers = plan.change.reviewers
   var found = List.filled_by(reviewers.size, person => HoldUp { person })
   var loads = Map<(Round, Person), Int>()
@@ -30,9 +30,9 @@ pub fn find(plan: Plan, limits: Limits) -> List<HoldUp> {
     if load > capacity or capacity == 0 { found[person].overloaded_rounds.push(round) }
   }
 
-  for (review, person), lines in ready_sooner(plan, limits) {
+  for (review, person), lines in ready_sooner(plan) {
     load = loads.get((Size(plan.reviews[review].round - 1), person)) else 0
-    if load > 0 and lines > 0 and load + lines > reviewers[person].allowance(limits) {
+    if load > 0 and lines > 0 and load + lines > reviewers[person].allowance(plan.limits) {
       found[person].delayed_reviews.push(review)
     }
   }
@@ -44,12 +44,12 @@ pub fn find(plan: Plan, limits: Limits) -> List<HoldUp> {
 
   found
     .filter(each => not each.delayed_reviews.is_empty() or not each.overloaded_rounds.is_empty())
-    .sorted_by(each => -F64(each.lines) / F64(reviewers[each.person].allowance(limits)))
+    .sorted_by(each => -F64(each.lines) / F64(reviewers[each.person].allowance(plan.limits)))
 }
 
 // For each review and approver, the lines that dependencies and the limits on a review would have
 // allowed a round sooner: in a review of their own, or in one of theirs that those lines depend on.
-fn ready_sooner(plan: Plan, limits: Limits) -> Map<(ReviewId, Person), Int> {
+fn ready_sooner(plan: Plan) -> Map<(ReviewId, Person), Int> {
   sizes = plan.reviews.map(review => review.files.sum(file => plan.change.files[file].lines))
   seats = Set.of(plan.placements.map(placement => (placement.review, placement.approver)))
   all_groups = groups.groups_of(plan.change)
@@ -66,7 +66,9 @@ fn ready_sooner(plan: Plan, limits: Limits) -> Map<(ReviewId, Person), Int> {
         :nothing => ready.get_or_insert(key, 0) += lines
         :review(host) if seats.has((host, placement.approver)) => {
           joined = (joining.get(key) else 0) + lines
-          if sizes[host] + max(joined, group.lines) <= limits.max_lines { joining[key] = joined }
+          if sizes[host] + max(joined, group.lines) <= plan.limits.max_lines {
+            joining[key] = joined
+          }
         }
         :review(_) | :several => {}
       }

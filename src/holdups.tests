@@ -3,7 +3,7 @@ import ./planner
 import ./samples { change_of, file, limits }
 
 fn hold_ups(files: List<File>, capacities: List<Lines>) -> List<HoldUp> {
-  find(planner.split(change_of(files, capacities), limits), limits)
+  find(planner.split(change_of(files, capacities), limits))
 }
 
 test "an owner is named when ready work waits for their capacity" {

@@ -48,7 +48,7 @@ fn main() -> u8 {
     return 1
   }
 
-  report = Report.of(plan, limits)
+  report = Report.of(plan)
   output = if options.json {
     "{json.pretty(json.encode(report))}\n"
   } else {

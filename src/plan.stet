@@ -1,6 +1,7 @@
 // A finished plan. The planner only proposes a Draft, and nothing can be reported until it has
 // passed the check here, so the planner is free to be clever.
-import ./change { Change, File, FileId, Person }
+import ./change { Change, File, FileId, Limits, Person }
+import ./dependencies { are_inseparable, is_chain }
 
 pub type ReviewId = Size  // a position in Plan.reviews
 pub type Round = Size     // counted from 0
@@ -14,11 +15,15 @@ pub data Review { round: Round, files: List<FileId> }
 
 pub type Plan {
   pub readonly change: Change,
+  pub readonly limits: Limits,
   pub readonly placements: List<Placement>,
   pub readonly reviews: List<Review>,
 }
   claim @placements.size == @change.files.size
   claim every placement in @placements { placement.review < @reviews.size }
+  claim every review in @reviews {
+    every file in review.files { file < @change.files.size }
+  }
   // Every file is listed once in its own review, and in no other.
   claim every id, review in @reviews {
     every file, placement in @placements {
@@ -37,11 +42,20 @@ pub type Plan {
           or @reviews[@placements[needed].review].round < @reviews[@placements[id].review].round)
     }
   }
+  // A review only has too many lines or approvers if it's a single file, or a single cycle.
+  claim every review in @reviews {
+    if review.files.sum(file => @change.files[file].lines) > @limits.max_lines
+        or approvers_of(review, @placements).size > @limits.max_approvers {
+      every a in review.files {
+        every b in review.files { are_inseparable(@change.files, a, b) }
+      }
+    }
+  }
 
 // Returns none if the draft breaks one of Plan's rules.
-pub fn Plan.of(take change: Change, draft: Draft) -> Plan? {
+pub fn Plan.of(take change: Change, limits: Limits, draft: Draft) -> Plan? {
   claim if result is some(plan) {
-    plan.change == old change and plan.placements == draft.placements
+    plan.change == old change and plan.limits == limits and plan.placements == draft.placements
   }
 
   if draft.placements.size != change.files.size { return none }
@@ -54,7 +68,28 @@ pub fn Plan.of(take change: Change, draft: Draft) -> Plan? {
     }
   }
 
-  Plan { change, placements: draft.placements, reviews: draft.reviews() }
+  reviews = draft.reviews()
+  leaders = dependencies.leaders(change.files)
+  for review in reviews {
+    is_over_limit = review.files.sum(file => change.files[file].lines) > limits.max_lines
+      or approvers_of(review, draft.placements).size > limits.max_approvers
+    if is_over_limit and review.files.any(file => leaders[file] != leaders[review.files[0]]) {
+      return none
+    }
+  }
+
+  Plan { change, limits, placements: draft.placements, reviews }
+}
+
+// Each person who approves one of the review's files, once.
+pub fn approvers_of(review: Review, placements: [Placement]) -> List<Person> {
+  proved require every file in review.files { file < placements.size }
+  claim every person: Person {
+    result.count_of(person)
+      == if review.files.any(file => placements[file].approver == person) { 1 } else { 0 }
+  }
+
+  Set.of(review.files.map(file => placements[file].approver)).keys()
 }
 
 fn Draft.comes_in_time(self, needed: FileId, review: ReviewId) -> Bool {
@@ -65,6 +100,10 @@ fn Draft.comes_in_time(self, needed: FileId, review: ReviewId) -> Bool {
 fn Draft.reviews(self) -> List<Review> {
   claim result.size == @rounds.size
   claim every id, review in result { review.round == @rounds[id] }
+  claim every review in result {
+    every file in review.files { file < @placements.size }
+  }
+
   claim every id, review in result {
     every file, placement in @placements {
       review.files.count_of(file) == if placement.review == id { 1 } else { 0 }
@@ -86,13 +125,6 @@ fn Draft.reviews(self) -> List<Review> {
 }
 
 pub fn Plan.round_of(self, file: FileId) -> Round { @reviews[@placements[file].review].round }
-
-// Whether each of these files depends on the next.
-spec fn is_chain(files: [File], chain: [FileId]) -> Bool {
-  chain.size > 0
-    and (every file in chain { file < files.size })
-    and every i in 1..chain.size { files[chain[i - 1]].depends_on.has(chain[i]) }
-}
 
 // Nobody has to review a file before what it needs, however long the chain that links them.
 pub proof fn chains_are_in_order(plan: Plan, chain: [FileId]) {

@@ -25,7 +25,7 @@ pub fn split(take change: Change, limits: Limits) -> Plan {
   }
 
   best = drafts.min_by(draft => cost(draft)) else panic("there are several attempts")
-  Plan.of(change, best) else panic("the planner keeps the rules of a plan")
+  Plan.of(change, limits, best) else panic("the planner keeps the rules of a plan")
 }
 
 // Fewer rounds matter most, and then fewer approvals to ask for. For the same approvals, more

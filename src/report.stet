@@ -36,10 +36,15 @@ pub data HoldUpEntry {
   overloaded_rounds: List<Int>,
 }
 
-pub fn Report.of(plan: Plan, limits: Limits) -> Report {
-  reviews = List.filled_by(plan.reviews.size, id => review_entry(plan, id, limits))
-  hold_ups = holdups.find(plan, limits).map(hold_up => hold_up_entry(plan, hold_up))
-  Report { limits, rounds: reviews.map(review => review.round).max() else 0, reviews, hold_ups }
+pub fn Report.of(plan: Plan) -> Report {
+  reviews = List.filled_by(plan.reviews.size, id => review_entry(plan, id))
+  hold_ups = holdups.find(plan).map(hold_up => hold_up_entry(plan, hold_up))
+  Report {
+    limits: plan.limits,
+    rounds: reviews.map(review => review.round).max() else 0,
+    reviews,
+    hold_ups,
+  }
 }
 
 fn hold_up_entry(plan: Plan, hold_up: HoldUp) -> HoldUpEntry {
@@ -54,8 +59,8 @@ fn hold_up_entry(plan: Plan, hold_up: HoldUp) -> HoldUpEntry {
   }
 }
 
-fn review_entry(plan: Plan, id: ReviewId, limits: Limits) -> ReviewEntry {
-  claim result.over_size_limit == (result.files.sum(file => file.lines) > limits.max_lines)
+fn review_entry(plan: Plan, id: ReviewId) -> ReviewEntry {
+  claim result.over_size_limit == (result.files.sum(file => file.lines) > plan.limits.max_lines)
 
   review = plan.reviews[id]
   files = review.files.map(file => FileEntry {
@@ -72,8 +77,8 @@ fn review_entry(plan: Plan, id: ReviewId, limits: Limits) -> ReviewEntry {
     lines,
     approvers,
     after: needed_reviews(plan, id).map(needed => needed + 1),
-    over_size_limit: lines > limits.max_lines,
-    over_approver_limit: approvers.size > limits.max_approvers,
+    over_size_limit: lines > plan.limits.max_lines,
+    over_approver_limit: approvers.size > plan.limits.max_approvers,
     files,
   }
 }

@@ -139,7 +139,7 @@ fn World.has_way(self, files: [FileEntry], is_good_enough: fn(Map<Text, Int>) ->
 }
 
 fn World.report(self, limits: Limits) -> Report {
-  Report.of(planner.split(input.read(json.encode(self)), limits), limits)
+  Report.of(planner.split(input.read(json.encode(self)), limits))
 }
 
 fn expect_rules(world: World, limits: Limits) {
