@@ -28,6 +28,15 @@ pub spec fn are_inseparable(files: [File], a: FileId, b: FileId) -> Bool {
   needs(files, a, b) and needs(files, b, a)
 }
 
+// Whether there's a leader for each file, and only inseparable files have the same one.
+pub spec fn are_leaders(files: [File], leaders: [FileId]) -> Bool {
+  leaders.size == files.size and every a in 0..files.size {
+    every b in 0..files.size {
+      if leaders[a] == leaders[b] { are_inseparable(files, a, b) }
+    }
+  }
+}
+
 pub fn graph_of(files: [File]) -> graph.Graph {
   graph.Graph.of(files, (edges, file) => {
     for needed in file.depends_on { edges.add(needed) }
@@ -37,12 +46,7 @@ pub fn graph_of(files: [File]) -> graph.Graph {
 // For each file, one that stands for its whole cycle. A file that's in no cycle stands for itself.
 // The library's search for cycles isn't proved, so this follows the dependencies to confirm it.
 pub fn leaders(files: [File]) -> List<FileId> {
-  claim result.size == files.size
-  claim every a in 0..files.size {
-    every b in 0..files.size {
-      if result[a] == result[b] { are_inseparable(files, a, b) }
-    }
-  }
+  claim are_leaders(files, result)
 
   all_edges = graph_of(files)
   components = all_edges.strongly_connected_components()

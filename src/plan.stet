@@ -2,6 +2,7 @@
 // passed the check here, so the planner is free to be clever.
 import ./change { Change, File, FileId, Limits, Person }
 import ./dependencies { are_inseparable, is_chain }
+import ./loads { Duty }
 
 pub type ReviewId = Size  // a position in Plan.reviews
 pub type Round = Size     // counted from 0
@@ -18,6 +19,7 @@ pub type Plan {
   pub readonly limits: Limits,
   pub readonly placements: List<Placement>,
   pub readonly reviews: List<Review>,
+  pub readonly duties: List<Duty>,
 }
   claim @placements.size == @change.files.size
   claim every placement in @placements { placement.review < @reviews.size }
@@ -51,6 +53,13 @@ pub type Plan {
       }
     }
   }
+  // Nobody has more lines in a round than they have free, except as these two rules allow.
+  claim @duties.size == @placements.size
+  claim every id, placement in @placements {
+    @duties[id] == (@reviews[placement.review].round, placement.approver)
+  }
+  claim loads.overloads_are_indivisible(@change, @limits, @duties)
+  claim loads.overloads_are_a_last_resort(@change, @limits, @duties)
 
 // Returns none if the draft breaks one of Plan's rules.
 pub fn Plan.of(take change: Change, limits: Limits, draft: Draft) -> Plan? {
@@ -78,7 +87,10 @@ pub fn Plan.of(take change: Change, limits: Limits, draft: Draft) -> Plan? {
     }
   }
 
-  Plan { change, limits, placements: draft.placements, reviews }
+  duties = draft.placements.map(placement => (draft.rounds[placement.review], placement.approver))
+  if not loads.bury_nobody(change, limits, duties, leaders) { return none }
+
+  Plan { change, limits, placements: draft.placements, reviews, duties }
 }
 
 // Each person who approves one of the review's files, once.

@@ -55,3 +55,40 @@ test "only a single cycle may have too many approvers" {
   expect may_be_one_review([file(1, [0], [1]), file(1, [1], [2]), file(1, [2], [0])])
   expect not may_be_one_review([file(1, [0], [1]), file(1, [1], [2]), file(1, [2], [1])])
 }
+
+// Whether these files may all go to their first owners, in the reviews and rounds that are given.
+fn may_be_loaded(files: List<File>, capacities: List<Lines>, rounds: List<Round> = [0]) -> Bool {
+  placements = List.filled_by(files.size, id => Placement {
+    review: min(id, rounds.size - 1),
+    approver: files[id].owners[0],
+  })
+
+  Plan.of(change_of(files, capacities), limits, Draft { rounds, placements }) is not none
+}
+
+test "capacity is for all of a round's reviews together" {
+  files: List<File> = [file(30, [0]), file(20, [0])]
+  expect may_be_loaded(files, [50], [0, 0])
+  expect may_be_loaded(files, [49], [0, 1])
+  expect not may_be_loaded(files, [49], each(List.filled(1, Round(0)), List.filled(2, Round(0))))
+}
+
+test "a single file may overload an owner, if nobody has more capacity" {
+  expect may_be_loaded([file(30, [0, 1]), file(0, [0, 1])], [20, 20])
+  expect may_be_loaded([File { ..file(30, [0, 1]), author: 1 }], [20, 99])
+  expect not may_be_loaded([file(30, [0, 1])], [20, 21])
+  expect not may_be_loaded([file(30, [0, 1], [0])], [20, 21])
+  expect not may_be_loaded([file(30, [0]), file(1, [0])], [20])
+}
+
+test "a cycle may overload an owner, but not along with anything else" {
+  cycle: List<File> = [file(30, [0], [1]), file(1, [1], [2]), file(30, [0], [0])]
+  expect may_be_loaded(cycle, [50, 50])
+  expect not may_be_loaded(cycle + [file(1, [0], [0])], [50, 50])
+}
+
+test "someone with no capacity may have a review's worth of what nobody else can take" {
+  expect may_be_loaded([file(60, [0, 1]), file(40, [0])], [0, 0], [0, 0])
+  expect not may_be_loaded([file(60, [0, 1]), file(41, [0])], [0, 0], [0, 0])
+  expect not may_be_loaded([file(each(0, 1), [0, 1])], [0, 1])
+}
