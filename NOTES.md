@@ -36,7 +36,8 @@
 - An owner with no capacity gets at most one review's worth of lines in a round, unless a single file
   or cycle is larger.
 - An owner holds things up if they're over capacity in some round, or if work of theirs could go a
-  round sooner but for their capacity. Those with the most rounds' worth of work are listed first.
+  round sooner but for their capacity, as a review by itself or by joining one that it depends on.
+  Those with the most rounds' worth of work are listed first, and ties go by name.
 - A file with no changed lines, such as a rename, needs an approver but takes no capacity.
 - Names are compared without regard to case, surrounding spaces or a leading @. Paths are compared
   exactly, and may have no empty, . or .. part. A rule's folder may begin or end with a slash.

@@ -1,9 +1,24 @@
 import ./change { File, Lines }
+import ./plan { Draft, Placement }
 import ./planner
 import ./samples { change_of, file, limits }
 
 fn hold_ups(files: List<File>, capacities: List<Lines>) -> List<HoldUp> {
   find(planner.split(change_of(files, capacities), limits))
+}
+
+// The hold-ups if each file goes to its first owner, in reviews that have these rounds. Each review
+// has one file, and the last has the rest.
+fn split_in(rounds: List<Round>, files: List<File>, capacities: List<Lines>) -> List<HoldUp> {
+  placements = List.filled_by(files.size, id => Placement {
+    review: min(id, rounds.size - 1),
+    approver: files[id].owners[0],
+  })
+
+  find(
+    Plan.of(change_of(files, capacities), limits, Draft { rounds, placements })
+      else panic("it's valid")
+  )
 }
 
 test "an owner is named when ready work waits for their capacity" {
@@ -16,9 +31,42 @@ test "a chain that would be one review but for their capacity counts too" {
     == [HoldUp { person: 0, lines: 80, sole_lines: 80, delayed_reviews: [1] }]
 }
 
+test "and so does work that could have brought them onto a colleague's review" {
+  files: List<File> = [file(50, [0]), file(10, [1]), file(40, [0], [1])]
+  expect split_in([0, 0, 1], files, [50, 50]).map(each => each.delayed_reviews) == [[2]]
+  expect planner.split(change_of(files, [90, 50]), limits).reviews.all(review => review.round == 0)
+}
+
 test "nobody is blamed for a wait that dependencies or the size limit cause" {
   expect hold_ups([file(60, [0]), file(60, [0], [0])], [60]) == []
   expect hold_ups([file(40, [0]), file(40, [1]), file(40, [0], [0, 1])], [40, 40]) == []
+}
+
+test "nor for work that couldn't move without more than the limits allow" {
+  // Owner 0 is full in the first round. Their last file needs the one before, which needs review 1.
+  start: List<File> = [file(50, [0]), file(60, [1])]
+  last = file(10, [0], [2])
+  capacities: List<Lines> = [50, 999, 999]
+  expect split_in([0, 0, 1], start + [file(30, [1], [1]), last], capacities).size == 1
+  expect split_in([0, 0, 1], start + [file(31, [1], [1]), last], capacities) == []
+  expect split_in([0, 0, 1], start + [file(30, [2], [1]), last], capacities) == []
+}
+
+test "a file that's needed in two ways only has to fit once" {
+  diamond: List<File> = [
+    file(10, [0], [0]),
+    file(5, [0], [1]),
+    file(5, [0], [1]),
+    file(10, [0], [2, 3]),
+  ]
+  expect split_in([0, 1], [file(70, [0])] + diamond, [99]).size == 1
+  expect split_in([0, 1], [file(71, [0])] + diamond, [99]) == []
+}
+
+test "an owner isn't blamed if they have room for as much as would fit" {
+  files: List<File> = [file(70, [0]), file(20, [0], [0]), file(20, [0], [0])]
+  expect split_in([0, 1], files, [100]) == []
+  expect split_in([0, 1], files, [89]).size == 1
 }
 
 test "an owner who's overloaded, or has no capacity, is named even if nothing comes after" {

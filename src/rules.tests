@@ -190,7 +190,28 @@ fn expect_hold_ups(world: World, report: Report) {
     })
 
     expect (named?.overloaded_rounds else []) == overloaded
-    if named is some(owner) { expect owner.lines == lines_for(member.name, report.reviews) }
+    owner = named else continue
+    expect owner.capacity == member.capacity
+    expect owner.lines == lines_for(member.name, report.reviews)
+    expect owner.sole_lines
+      == world.files.filter(file => world.entitled(file) == [member.name]).sum(file => file.lines)
+    expect not owner.delayed_reviews.is_empty() or not overloaded.is_empty()
+    expect owner.delayed_reviews == Set.of(owner.delayed_reviews).keys().sorted()
+  }
+
+  // Those with the most rounds' worth of work come first, and ties go by name.
+  rooms = world.allowances(report.limits)
+  for at in 1..report.hold_ups.size {
+    first = report.hold_ups[at - 1]
+    second = report.hold_ups[at]
+    expect (-first.lines * rooms[second.name], first.name)
+      < (-second.lines * rooms[first.name], second.name)
+  }
+
+  for review in report.reviews {
+    if review.round > 1 {
+      expect_waits_named(world, report, review, rounds[review.round - 1])
+    }
   }
 
   // A review that no dependency keeps out of the round before is waiting for somebody.
@@ -207,6 +228,40 @@ fn expect_hold_ups(world: World, report: Report) {
       expect review.approvers.has(owner.name)
       expect lines_for(owner.name, rounds[review.round - 1] + [review]) > owner.capacity
     }
+  }
+}
+
+// Whether dependencies and the limits would let these files go in the round `before` their own.
+// They'd be a review by themselves, or else join the only one there that they depend on.
+fn could_go_in(world: World, limits: Limits, files: [FileEntry], before: [ReviewEntry]) -> Bool {
+  needed = files.flat_map(file => world.file(file.path).depends_on)
+  hosts = before.filter(review => review.files.any(file => needed.has(file.path)))
+  [host] = hosts else return hosts.is_empty()
+  joined = host.files + files
+  joined.sum(file => file.lines) <= limits.max_lines
+    and shares_in(joined).size <= limits.max_approvers
+}
+
+fn expect_waits_named(world: World, report: Report, review: ReviewEntry, before: [ReviewEntry]) {
+  // A file can only move along with whatever it needs from its own review.
+  pieces = review.files
+    .map(file => {
+      needed = world.reach(file.path)
+      review.files.filter(other => needed.has(other.path))
+    })
+    .filter(piece => could_go_in(world, report.limits, piece, before))
+
+  ready = review.files.filter(file => pieces.any(piece => piece.has(file)))
+  moves = if could_go_in(world, report.limits, ready, before) { pieces + [ready] } else { pieces }
+  for name, allowed in world.allowances(report.limits) {
+    named = report.hold_ups.first_where(owner => owner.name == name)
+    is_named = named is some(owner) and owner.delayed_reviews.has(review.number)
+
+    // Someone who's idle could take any piece, if need be by being overloaded.
+    load = lines_for(name, before)
+    room = if load == 0 { Int.max_value() } else { max(allowed - load, 0) }
+    if moves.any(files => (shares_in(files).get(name) else 0) > room) { expect is_named }
+    if is_named { expect (shares_in(ready).get(name) else 0) > room }
   }
 }
 
