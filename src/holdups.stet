@@ -1,6 +1,7 @@
 // Finds the owners who will hold a plan up. It looks only at the finished plan, so it doesn't
 // depend on how the planner got there.
 import ./change { Person }
+import ./loads { Duty }
 import ./plan { Plan, ReviewId, Round }
 import ./waits
 
@@ -12,37 +13,87 @@ pub data HoldUp {
   overloaded_rounds: List<Round> = [],   // in which they have more lines than their capacity
 }
 
+// Whether they have more lines in this round than their capacity. Even a file with no changed lines
+// has to wait for someone who has no capacity.
+pub spec fn is_overloaded(plan: Plan, round: Round, person: Person) -> Bool {
+  reviewer = plan.change.reviewers.get(person) else return false
+  plan.duties.has((round, person))
+    and (reviewer.capacity == 0
+      or loads.load_of(plan.change.files, plan.duties, (round, person)) > reviewer.capacity)
+}
+
 // The owner with the most rounds' worth of work comes first.
 pub fn find(plan: Plan) -> List<HoldUp> {
-  reviewers = plan.change.reviewers
-  var found = List.filled_by(reviewers.size, person => HoldUp { person })
-  var loads = Map<(Round, Person), Int>()
-  for id, file in plan.change.files {
-    person = plan.placements[id].approver
-    loads.get_or_insert((plan.round_of(id), person), 0) += file.lines
-    found[person].lines += file.lines
-    if file.entitled().size == 1 { found[person].sole_lines += file.lines }
-  }
-
-  // Even a file with no changed lines has to wait for someone who has no capacity.
-  for (round, person), load in loads {
-    capacity = reviewers[person].capacity
-    if load > capacity or capacity == 0 { found[person].overloaded_rounds.push(round) }
-  }
-
-  for (review, person), lines in waits.ready_sooner(plan) {
-    load = loads.get((Size(plan.reviews[review].round - 1), person)) else 0
-    if load > 0 and lines > 0 and load + lines > reviewers[person].allowance(plan.limits) {
-      found[person].delayed_reviews.push(review)
+  // Everyone who's overloaded is named, with exactly the rounds in which they are.
+  claim every (round, person) in plan.duties {
+    if is_overloaded(plan, round, person) {
+      any found in result { found.person == person }
     }
   }
 
-  for edit each in found {
-    each.delayed_reviews.sort()
-    each.overloaded_rounds.sort()
+  claim every found in result {
+    every round: Round {
+      found.overloaded_rounds.has(round) == is_overloaded(plan, round, found.person)
+    }
   }
 
-  found
+  reviewers = plan.change.reviewers
+  all_loads = loads.add_up(plan.change.files, plan.duties)
+  overloads = overloaded_rounds(plan, all_loads)
+  delays = delayed_reviews(plan, all_loads)
+  var lines = List.filled(reviewers.size, 0), sole_lines = List.filled(reviewers.size, 0)
+  for id, file in plan.change.files {
+    person = plan.placements[id].approver
+    lines[person] += file.lines
+    if file.entitled().size == 1 { sole_lines[person] += file.lines }
+  }
+
+  List
+    .filled_by(reviewers.size, person => HoldUp {
+      person,
+      lines: lines[person],
+      sole_lines: sole_lines[person],
+      delayed_reviews: delays[person].sorted(),
+      overloaded_rounds: overloads[person].sorted(),
+    })
     .filter(each => not each.delayed_reviews.is_empty() or not each.overloaded_rounds.is_empty())
     .sorted_by(each => -F64(each.lines) / F64(reviewers[each.person].allowance(plan.limits)))
+}
+
+// A list for each person.
+fn overloaded_rounds(plan: Plan, all_loads: Map<Duty, Int>) -> List<List<Round>> {
+  proved require loads.are_totals(plan.change.files, plan.duties, all_loads)
+  claim result.size == plan.change.reviewers.size
+  claim every person in 0..result.size {
+    every round: Round {
+      result[person].has(round) == is_overloaded(plan, round, person)
+    }
+  }
+
+  var rounds = List.filled(plan.change.reviewers.size, List<Round>())
+  for (round, person), load in all_loads {
+    invariant rounds.size == plan.change.reviewers.size
+    invariant every who in 0..rounds.size {
+      every when: Round {
+        rounds[who].has(when) == (is_overloaded(plan, when, who) and not _rest.has((when, who)))
+      }
+    }
+
+    capacity = plan.change.reviewers[person].capacity
+    if load > capacity or capacity == 0 { rounds[person].push(round) }
+  }
+
+  rounds
+}
+
+// A list for each person. Someone who's idle can take anything, so nothing waits for them.
+fn delayed_reviews(plan: Plan, all_loads: Map<Duty, Int>) -> List<List<ReviewId>> {
+  var reviews = List.filled(plan.change.reviewers.size, List<ReviewId>())
+  for (review, person), lines in waits.ready_sooner(plan) {
+    load = all_loads.get((Size(plan.reviews[review].round - 1), person)) else 0
+    allowance = plan.change.reviewers[person].allowance(plan.limits)
+    if load > 0 and lines > 0 and load + lines > allowance { reviews[person].push(review) }
+  }
+
+  reviews
 }

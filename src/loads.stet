@@ -11,11 +11,17 @@ pub spec fn load_of(files: [File], duties: [Duty], duty: Duty) -> Int {
   range_list(0, files.size).sum(id => if duties.get(id) == duty { files[id].lines } else { 0 })
 }
 
-// It has an entry for each person in each round in which they have a file.
+// Whether `loads` has an entry for each person in each round in which they have a file, and it's
+// right.
+pub spec fn are_totals(files: [File], duties: [Duty], loads: Map<Duty, Int>) -> Bool {
+  every duty: Duty {
+    loads.has(duty) == duties.has(duty) and (loads.get(duty) else 0) == load_of(files, duties, duty)
+  }
+}
+
 pub fn add_up(files: [File], duties: [Duty]) -> Map<Duty, Int> {
   require duties.size == files.size
-  claim every duty: Duty { result.has(duty) == duties.has(duty) }
-  claim every duty: Duty { (result.get(duty) else 0) == load_of(files, duties, duty) }
+  claim are_totals(files, duties, result)
 
   var loads = Map<Duty, Int>()
   for done, file in files {
