@@ -22,7 +22,9 @@ pub type Plan {
   pub readonly duties: List<Duty>,
 }
   claim @placements.size == @change.files.size
-  claim every placement in @placements { placement.review < @reviews.size }
+  claim every placement in @placements {
+    placement.review < @reviews.size and placement.approver < @change.reviewers.size
+  }
   claim every review in @reviews {
     every file in review.files { file < @change.files.size }
   }
@@ -71,6 +73,7 @@ pub fn Plan.of(take change: Change, limits: Limits, draft: Draft) -> Plan? {
   if not draft.placements.all(placement => placement.review < draft.rounds.size) { return none }
   for id, file in change.files {
     placement = draft.placements[id]
+    if placement.approver >= change.reviewers.size { return none }
     if not file.entitled().has(placement.approver) { return none }
     if not file.depends_on.all(needed => draft.comes_in_time(needed, placement.review)) {
       return none

@@ -10,6 +10,8 @@ import ./workload { Task, Workload }
 // No one order suits every change, so this tries a few and keeps the best plan.
 // Fails with workload.Unapprovable if there's a file that nobody may approve.
 pub fn split(take change: Change, limits: Limits) -> Plan {
+  claim if succeeds { result.change == old change and result.limits == limits }
+
   work = Workload.of(change, limits)
   by_chain = longest_chain_first(work.tasks)
   by_choice = by_chain.sorted_by(group => work.tasks[group].jobs[0].candidates.size)

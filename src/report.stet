@@ -1,8 +1,9 @@
 // A plan as its readers see it: with names and paths, and with reviews and rounds counted from 1.
 import json { Json }
-import ./change { Limits }
+import ./change { FileId, Limits, Person }
+import ./dependencies
 import ./holdups { HoldUp }
-import ./plan { Plan, ReviewId }
+import ./plan { Plan, ReviewId, Round, approvers_of }
 
 pub data Report {
   limits: Limits,
@@ -36,18 +37,114 @@ pub data HoldUpEntry {
   overloaded_rounds: List<Int>,
 }
 
+spec fn name_of(plan: Plan, person: Person) -> Text? { plan.change.reviewers.get(person)?.name }
+
+// Whether the entry has the review's number and round, and exactly its files and their approvers.
+spec fn shows_files(entry: ReviewEntry, plan: Plan, id: ReviewId) -> Bool {
+  review = plan.reviews.get(id) else return false
+  entry.number == id + 1
+    and entry.round == review.round + 1
+    and entry.files.size == review.files.size
+    and every at, file in review.files {
+      entry.files[at].path == plan.change.files[file].path
+        and entry.files[at].lines == plan.change.files[file].lines
+        and entry.files[at].approver == name_of(plan, plan.placements[file].approver)
+    }
+}
+
+// Whether its heading agrees with the files that it lists, and it's flagged if it's over a limit.
+spec fn sums_up_files(entry: ReviewEntry, limits: Limits) -> Bool {
+  entry.lines == entry.files.sum(file => file.lines)
+    and (every file in entry.files { entry.approvers.has(file.approver) })
+    and (every name in entry.approvers {
+      any file in entry.files { file.approver == name }
+    })
+    and entry.over_size_limit == (entry.lines > limits.max_lines)
+    and entry.over_approver_limit == (entry.approvers.size > limits.max_approvers)
+}
+
+// Whether a file in one review depends directly on a file in another.
+spec fn comes_after(plan: Plan, later: Int, earlier: Int) -> Bool {
+  review = plan.reviews.get(later) else return false
+  later != earlier and any file in review.files {
+    any needed in plan.change.files[file].depends_on { plan.placements[needed].review == earlier }
+  }
+}
+
+proof fn comes_in_a_later_round(plan: Plan, later: Int, earlier: Int) {
+  about comes_after(plan, later, earlier)
+  claim if comes_after(plan, later, earlier) {
+    0 <= earlier < plan.reviews.size and plan.reviews[earlier].round < plan.reviews[later].round
+  }
+
+  if plan.reviews.get(later) is some(review) {
+    prove every file in review.files { plan.placements[file].review == later } by {
+      prove review.files.count_of(file) > 0
+    }
+  }
+}
+
+// Whether everyone who's overloaded in a round is listed by name, with that round.
+spec fn names_the_overloaded(owners: [HoldUpEntry], plan: Plan) -> Bool {
+  opaque
+  every (round, person) in plan.duties {
+    if holdups.is_overloaded(plan, round, person) {
+      any owner in owners {
+        owner.name == name_of(plan, person) and owner.overloaded_rounds.has(round + 1)
+      }
+    }
+  }
+}
+
 pub fn Report.of(plan: Plan) -> Report {
+  claim result.limits == plan.limits and result.reviews.size == plan.reviews.size
+  claim every id, entry in result.reviews { shows_files(entry, plan, id) }
+  claim every entry in result.reviews { sums_up_files(entry, plan.limits) }
+  claim every id, entry in result.reviews {
+    every number: Int { entry.after.has(number) == comes_after(plan, id, number - 1) }
+  }
+
+  // The number of rounds is the last review's.
+  claim every entry in result.reviews { entry.round <= result.rounds }
+  claim result.rounds == 0 or any entry in result.reviews { entry.round == result.rounds }
+
+  // Nobody is told to wait for a review that isn't in an earlier round.
+  claim every entry in result.reviews {
+    every number in entry.after {
+      1 <= number <= result.reviews.size and result.reviews[number - 1].round < entry.round
+    }
+  }
+
+  // A flag is never for a review that could have been split.
+  claim every id, entry in result.reviews {
+    if entry.over_size_limit or entry.over_approver_limit {
+      every a in plan.reviews[id].files {
+        every b in plan.reviews[id].files { dependencies.are_inseparable(plan.change.files, a, b) }
+      }
+    }
+  }
+
+  claim names_the_overloaded(result.hold_ups, plan)
+
   reviews = List.filled_by(plan.reviews.size, id => review_entry(plan, id))
-  hold_ups = holdups.find(plan).map(hold_up => hold_up_entry(plan, hold_up))
   Report {
     limits: plan.limits,
     rounds: reviews.map(review => review.round).max() else 0,
     reviews,
-    hold_ups,
+    hold_ups: hold_up_entries(plan),
   }
 }
 
+fn hold_up_entries(plan: Plan) -> List<HoldUpEntry> {
+  claim names_the_overloaded(result, plan)
+
+  holdups.find(plan).map(hold_up => hold_up_entry(plan, hold_up))
+}
+
 fn hold_up_entry(plan: Plan, hold_up: HoldUp) -> HoldUpEntry {
+  claim result.name == name_of(plan, hold_up.person)
+  claim every round in hold_up.overloaded_rounds { result.overloaded_rounds.has(round + 1) }
+
   reviewer = plan.change.reviewers[hold_up.person]
   HoldUpEntry {
     name: reviewer.name,
@@ -60,7 +157,14 @@ fn hold_up_entry(plan: Plan, hold_up: HoldUp) -> HoldUpEntry {
 }
 
 fn review_entry(plan: Plan, id: ReviewId) -> ReviewEntry {
-  claim result.over_size_limit == (result.files.sum(file => file.lines) > plan.limits.max_lines)
+  claim shows_files(result, plan, id)
+  claim sums_up_files(result, plan.limits)
+  claim every number: Int {
+    result.after.has(number) == comes_after(plan, id, number - 1)
+  }
+
+  claim result.lines == plan.reviews[id].files.sum(file => plan.change.files[file].lines)
+  claim result.approvers.size == approvers_of(plan.reviews[id], plan.placements).size
 
   review = plan.reviews[id]
   files = review.files.map(file => FileEntry {
@@ -70,7 +174,21 @@ fn review_entry(plan: Plan, id: ReviewId) -> ReviewEntry {
   })
 
   lines = files.sum(file => file.lines)
-  approvers = Set.of(files.map(file => file.approver)).keys()
+  people = approvers_of(review, plan.placements)
+  approvers = people.map(person => plan.change.reviewers[person].name)
+  prove every at, file in review.files { approvers.has(files[at].approver) } by {
+    prove people.has(plan.placements[file].approver)
+  }
+
+  prove every at, person in people {
+    any file in files { file.approver == approvers[at] }
+  } by {
+    prove review.files.any(file => plan.placements[file].approver == person)
+    if review.files.find_where(file => plan.placements[file].approver == person) is some(first) {
+      prove files[first].approver == approvers[at]
+    }
+  }
+
   ReviewEntry {
     number: id + 1,
     round: review.round + 1,
@@ -84,6 +202,8 @@ fn review_entry(plan: Plan, id: ReviewId) -> ReviewEntry {
 }
 
 fn needed_reviews(plan: Plan, id: ReviewId) -> List<ReviewId> {
+  claim every other: ReviewId { result.has(other) == comes_after(plan, id, other) }
+
   needed = plan.reviews[id].files
     .flat_map(file => plan.change.files[file].depends_on)
     .map(file => plan.placements[file].review)
