@@ -1,0 +1,92 @@
+// Reads printed plans back, as a person would, and compares that with what the report holds.
+import json
+import random
+import ./change { Lines }
+import ./planner
+import ./report { FileEntry }
+import ./samples { change_of, file, limits }
+
+// It's crowded enough to have waits, overloads and flags of both kinds.
+fn random_report(seed: u64) -> Report {
+  var rng = random.new(seed)
+  count = rng.between(1, 15)
+  files = List.filled_by(count, _ => {
+    depends_on = List.filled_by(rng.below(3), _ => Size(rng.below(count)))
+    file(rng.below(70), rng.sample([Size(0), 1, 2, 3], rng.between(1, 2)), depends_on)
+  })
+
+  capacities = List.filled_by(4, _ => Lines(30 * rng.below(5)))
+  Report.of(planner.split(change_of(files, capacities), limits))
+}
+
+fn numbers_in(text: Str) -> List<Int> {
+  text.words().filter_map(word => word.trim_chars(ascii_set(",.:()")).to_int())
+}
+
+// The numbers after this phrase, on the first of these lines that has it.
+fn numbers_after(phrase: Str, lines: [Str]) -> List<Int> {
+  lines.filter_map(line => line.cut_text(phrase).1).first().map(rest => numbers_in(rest)) else []
+}
+
+// The line that begins this way, and those that are indented below it.
+fn block(text: Str, start: Str) -> List<Str> {
+  lines = text.lines()
+  first = lines.find_where(line => line.starts_with(start)) else return []
+  indent = "{" ".repeat(start.size - start.trim_start().size)}  "
+  var last = first
+  while lines.get(last + 1) is some(line) and line.starts_with(indent) { last += 1 }
+  copy lines[first..=last]
+}
+
+test "each review is printed under its round, with its files, approvers and flags" (seed: u64) {
+  report = random_report(seed)
+  text = as_text(report)
+  expect text.count("\n  Review ")
+    == report.reviews.size + block(text, "Flagged:").count(line => line != "Flagged:")
+  for review in report.reviews {
+    start = "  Review {review.number} for "
+    headings = text.cut_text(start).0.lines().filter(line => line.starts_with("Round "))
+    expect headings.last() == "Round {review.round}"
+
+    lines = block(text, start)
+    (names, some(counts)) = lines[0].trim_prefix(start).cut(':') else panic("it has a colon")
+    expect names.replace(" and", ",").split_text(", ").map(name => Text(name)) == review.approvers
+    expect numbers_in(counts) == [review.files.size, review.lines] + review.after
+    expect counts.ends_with("(flagged)") == (review.over_size_limit or review.over_approver_limit)
+
+    rows = lines[1..].map(row => row.words().list())
+    expect review.files == rows.map(row => FileEntry {
+      path: row[1],
+      lines: row[0].to_int() else panic("it's a number"),
+      approver: row.get(2) else names,
+    })
+
+    flag = block(text, "  Review {review.number} has ").join("")
+    expect flag.contains("{review.lines} lines (limit 100)") == review.over_size_limit
+    expect flag.contains("{review.approvers.size} approvers (limit 2)")
+      == review.over_approver_limit
+  }
+}
+
+test "each owner who holds things up is printed in order, with the reasons" (seed: u64) {
+  report = random_report(seed)
+  text = as_text(report)
+  expect text.contains("No owner holds things up.") == report.hold_ups.is_empty()
+
+  printed = block(text, "Owners who").filter(line => line.contains(" to review, "))
+  expect printed.map(line => Text(line.trim().cut(' ').0))
+    == report.hold_ups.map(owner => owner.name)
+  for owner in report.hold_ups {
+    lines = block(text, "  {owner.name} has ")
+    expect numbers_in(lines[0])[0] == owner.lines
+    expect numbers_after("capacity for", lines).sum() == owner.capacity
+    expect numbers_after("Nobody else may approve", lines).sum() == owner.sole_lines
+    expect numbers_after("Work in review", lines) == owner.delayed_reviews
+    expect numbers_after("over capacity in round", lines) == owner.overloaded_rounds
+  }
+}
+
+test "the JSON reads back as the same report" (seed: u64) {
+  report = random_report(seed)
+  expect json.decode_strict<Report>(json.pretty(json.encode(report))) == report
+}
