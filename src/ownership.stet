@@ -17,10 +17,40 @@ pub fn folder_key(folder: Str) -> Str? {
   if key == "" or (is_plain_path(key) and not key.contains("*")) { key } else { none }
 }
 
+// Whether a rule for this folder applies to the path: it's the top, the path itself, or above it.
+pub spec fn covers(folder: [u8], path: [u8]) -> Bool {
+  folder.is_prefix_of(path)
+    and (folder.size == 0 or folder.size == path.size or path[folder.size] == '/')
+}
+
+// Someone owns a path if a rule that applies to it names them, and every nearer rule inherits.
+pub spec fn owns(rules: Map<Text, Rule>, path: Str, person: Person) -> Bool {
+  any folder, rule in rules {
+    covers(folder, path) and rule.owners.has(person) and inherits_from(rules, path, folder.size)
+  }
+}
+
+// Whether every rule that applies to the path, and has a longer folder than this, inherits.
+pub spec fn inherits_from(rules: Map<Text, Rule>, path: Str, size: Int) -> Bool {
+  every folder, rule in rules {
+    if covers(folder, path) and folder.size > size { rule.inherit }
+  }
+}
+
 // The owners of a plain path, in ascending order. `rules` is keyed by `folder_key`.
 pub fn owners_of(rules: Map<Text, Rule>, path: Str) -> List<Person> {
+  claim every person: Person { result.has(person) == owns(rules, path, person) }
+  claim every at in 1..result.size { result[at - 1] < result[at] }
+
   var owners = List<Person>(), folder = path
   loop {
+    invariant covers(folder, path) and inherits_from(rules, path, folder.size)
+    invariant every person: Person {
+      owners.has(person) == any nearer, rule in rules {
+        covers(nearer, path) and nearer.size > folder.size and rule.owners.has(person)
+      }
+    }
+
     if rules.get(folder) is some(rule) {
       owners.extend(rule.owners)
       if not rule.inherit { break }
