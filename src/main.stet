@@ -8,6 +8,7 @@ import system
 import ./change { Limit, Limits }
 import ./display
 import ./input
+import ./plan { Plan }
 import ./planner
 import ./report { Report }
 
@@ -37,7 +38,29 @@ fn report_error(exit_code: u8, message: Str) -> u8 {
   io.report(exit_code, "split-review: {system.unquoted_line(message)}")
 }
 
+fn output_for(plan: Plan, as_json: Bool) -> Text {
+  report = Report.of(plan)
+  if as_json { "{json.pretty(json.encode(report))}\n" } else { display.as_text(report) }
+}
+
+fn print(output: Str) { io.with_stdout(add => add(output)) }
+
 fn main() -> u8 {
+  // The plan is for the change that was read, under the limits that were asked for.
+  claim before planner.split(change, limits) {
+    (any input.read(_) returned read { read == change })
+      and any cli.read<Options>(_, _, _, _, _) returned options {
+        limits.max_lines == options.max_lines and limits.max_approvers == options.max_approvers
+      }
+  }
+
+  // What's printed is that plan's report.
+  claim before print(output) {
+    any planner.split(_, _) returned plan {
+      output == output_for(plan, false) or output == output_for(plan, true)
+    }
+  }
+
   options = cli.read<Options>("split-review") catch e { return cli.report(e) }
   limits = Limits { max_lines: options.max_lines, max_approvers: options.max_approvers }
   source = read_source(options) catch e { return report_error(2, "{e}") }
@@ -48,14 +71,7 @@ fn main() -> u8 {
     return 1
   }
 
-  report = Report.of(plan)
-  output = if options.json {
-    "{json.pretty(json.encode(report))}\n"
-  } else {
-    display.as_text(report)
-  }
-
-  io.with_stdout(add => add(output)) catch e {
+  print(output_for(plan, options.json)) catch e {
     return report_error(3, "the output is incomplete: {e.text()}")
   }
 
