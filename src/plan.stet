@@ -1,6 +1,6 @@
 // A finished plan. The planner only proposes a Draft, and nothing can be reported until it has
 // passed the check here, so the planner is free to be clever.
-import ./change { Change, File, FileId, Limits, Person }
+import ./change { Change, FileId, Limits, Person }
 import ./dependencies { are_inseparable, is_chain }
 import ./loads { Duty }
 

@@ -1,4 +1,4 @@
-import ./change { Lines, Reviewer }
+import ./change { File, Lines, Reviewer }
 import ./samples { change_of, file, limits }
 
 // Ann (0) wrote both files and owns them with Bo (1). Cy (2) owns nothing, and b depends on a.

@@ -1,9 +1,9 @@
 // A plan as its readers see it: with names and paths, and with reviews and rounds counted from 1.
 import json { Json }
-import ./change { FileId, Limits, Person }
+import ./change { Limits, Person }
 import ./dependencies
 import ./holdups { HoldUp }
-import ./plan { Plan, ReviewId, Round, approvers_of }
+import ./plan { Plan, ReviewId, approvers_of }
 
 pub data Report {
   limits: Limits,
@@ -104,7 +104,7 @@ pub fn Report.of(plan: Plan) -> Report {
     every number: Int { entry.after.has(number) == comes_after(plan, id, number - 1) }
   }
 
-  // The number of rounds is the last review's.
+  // The number of rounds is the latest round of any review.
   claim every entry in result.reviews { entry.round <= result.rounds }
   claim result.rounds == 0 or any entry in result.reviews { entry.round == result.rounds }
 

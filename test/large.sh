@@ -4,16 +4,22 @@
 set -eu
 
 # Prints a change of $2 files in 40 folders. The file in folder n is owned by pn and the next person.
+# A tight change is one cycle, and each capacity is a fiftieth above one way of sharing it out.
 generate() {
   awk -v shape="$1" -v count="$2" '
     function path(i) { return sprintf("\"d%d/f%d\"", i % 40, i) }
     function needs(i) {
-      if (shape == "cycle") return path((i + 1) % count)
+      if (shape == "cycle" || shape == "tight") return path((i + 1) % count)
       if (i == 0) return ""
       if (shape == "chain") return path(i - 1)
       return path(0) "," path(int(i / 3))
     }
+    function capacity(i) { return shape == "tight" ? int(shares[i] * 1.02) : i % 7 * 200 }
     BEGIN {
+      for (i = 0; i < count; i++) {
+        owner = i % 40 + (i % 40 == 0 || (i % 40 < 39 && i % 11 < i % 8))
+        shares[owner] += i * 7 % 31
+      }
       print "{\"author\": \"p0\", \"files\": ["
       for (i = 0; i < count; i++)
         printf "%s{\"path\": %s, \"lines\": %d, \"depends_on\": [%s]}\n",
@@ -24,18 +30,22 @@ generate() {
           i ? "," : "", i, i, (i + 1) % 40
       print "], \"reviewers\": ["
       for (i = 0; i < 40; i++)
-        printf "%s{\"name\": \"p%d\", \"capacity\": %d}\n", i ? "," : "", i, i % 7 * 200
+        printf "%s{\"name\": \"p%d\", \"capacity\": %d}\n", i ? "," : "", i, capacity(i)
       print "]}"
     }'
 }
 
 for count in 900 50000; do
-  for shape in tree chain cycle; do
+  for shape in tree chain cycle tight; do
     generate $shape $count > in
     "$PROGRAM" in > out
     grep -o 'd[0-9]*/f[0-9]*' in | sort -u > expected
     grep -o 'd[0-9]*/f[0-9]*' out | sort > listed
     cmp expected listed || { echo "$shape of $count: the files listed are wrong"; exit 1; }
     if grep -qw p0 out; then echo "$shape of $count: the author approves"; exit 1; fi
+    if [ $shape = tight ] && grep -q 'over capacity' out; then
+      echo "$shape of $count: somebody is overloaded"
+      exit 1
+    fi
   done
 done
