@@ -68,18 +68,12 @@ fn confirm_needed(files: [File], leaders: [FileId], order: [u32]) {
 
   var is_confirmed = List.filled_by(files.size, file => leaders[file] == file)
   for next in order {
-    invariant is_confirmed.size == files.size
     invariant every file in 0..files.size {
       if is_confirmed[file] { needs(files, leaders[file], file) }
     }
 
     if not is_confirmed[next] { continue }
     for needed in files[next].depends_on {
-      invariant is_confirmed.size == files.size
-      invariant every file in 0..files.size {
-        if is_confirmed[file] { needs(files, leaders[file], file) }
-      }
-
       if leaders[needed] == leaders[next] {
         proof needs_directly(files, next, needed)
         is_confirmed[needed] = true
@@ -97,17 +91,11 @@ fn confirm_needing(files: [File], leaders: [FileId], order: [u32]) {
 
   var is_confirmed = List.filled_by(files.size, file => leaders[file] == file)
   for next in order {
-    invariant is_confirmed.size == files.size
     invariant every file in 0..files.size {
       if is_confirmed[file] { needs(files, file, leaders[file]) }
     }
 
     for needed in files[next].depends_on {
-      invariant is_confirmed.size == files.size
-      invariant every file in 0..files.size {
-        if is_confirmed[file] { needs(files, file, leaders[file]) }
-      }
-
       if leaders[needed] == leaders[next] and is_confirmed[needed] {
         proof needs_directly(files, next, needed)
         is_confirmed[next] = true

@@ -72,7 +72,6 @@ fn overloaded_rounds(plan: Plan, all_loads: Map<Duty, Int>) -> List<List<Round>>
 
   var rounds = List.filled(plan.change.reviewers.size, List<Round>())
   for (round, person), load in all_loads {
-    invariant rounds.size == plan.change.reviewers.size
     invariant every who in 0..rounds.size {
       every when: Round {
         rounds[who].has(when) == (is_overloaded(plan, when, who) and not _rest.has((when, who)))

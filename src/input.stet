@@ -176,8 +176,6 @@ fn number_reviewers(reviewers: [Reviewer]) -> Map<Text, Person> {
 
   var people = Map<Text, Person>()
   for person, reviewer in reviewers {
-    invariant are_numbered(reviewers[..person], people)
-
     key = name_key(reviewer.name)
     if key.is_empty() { fail Invalid { message: "a reviewer has no name" } }
     if people.has(key) {

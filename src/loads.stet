@@ -109,7 +109,6 @@ pub fn bury_nobody(change: Change, limits: Limits, duties: [Duty], leaders: [Fil
     duty = duties[done]
     reviewer = change.reviewers[duty.1]
     overloads = file.lines > 0 and loads[duty] > reviewer.allowance(limits)
-    prove overloads == is_in_overload(change, limits, duties, done)
     if overloads and pieces.get_or_insert(duty, leaders[done]) != leaders[done] { return false }
 
     is_last_resort =

@@ -76,12 +76,6 @@ proof fn comes_in_a_later_round(plan: Plan, later: Int, earlier: Int) {
   claim if comes_after(plan, later, earlier) {
     0 <= earlier < plan.reviews.size and plan.reviews[earlier].round < plan.reviews[later].round
   }
-
-  if plan.reviews.get(later) is some(review) {
-    prove every file in review.files { plan.placements[file].review == later } by {
-      prove review.files.count_of(file) > 0
-    }
-  }
 }
 
 // Whether everyone who's overloaded in a round is listed by name, with that round.
@@ -184,9 +178,6 @@ fn review_entry(plan: Plan, id: ReviewId) -> ReviewEntry {
     any file in files { file.approver == approvers[at] }
   } by {
     prove review.files.any(file => plan.placements[file].approver == person)
-    if review.files.find_where(file => plan.placements[file].approver == person) is some(first) {
-      prove files[first].approver == approvers[at]
-    }
   }
 
   ReviewEntry {
