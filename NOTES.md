@@ -12,6 +12,9 @@
   together, so none of them waits for another.
 - **What if the only owners have too little capacity, or none?** They still get the file, and the
   report names them. Only a file that nobody may approve stops the plan.
+- **How long may it search for a way to share a cycle?** No quick method always finds one, so rule 6
+  can't be kept to the letter in bounded time. It searches for some milliseconds' worth of steps, and
+  then reports the overload.
 
 ## Rules that must always hold
 1. Every file is in exactly one review.
@@ -26,8 +29,8 @@
 ## Other rules that a user would notice
 - Of the plans that it finds, the planner prefers fewer rounds, then fewer approvals to ask for, and
   then fewer approvers on each review. So it may fill one owner's capacity before it asks another.
-- A file that's too large for any of its owners goes to one with the most capacity, who gets no other
-  lines in that round.
+- A file that's in no cycle, and is too large for any of its owners, goes to one with the most
+  capacity, who gets no other lines in that round.
 - A cycle is shared among more approvers than the limit, and flagged, sooner than overload anyone. If
   it can't fit, it goes as few lines over capacity as it can in all, however many people that puts
   over. The searches for a way to share it and for the fewest approvers are bounded, so they can miss
