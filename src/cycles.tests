@@ -5,7 +5,8 @@ import ./change { Change, File, Lines, Person, Reviewer }
 import ./planner
 import ./samples { change_of, file, limits }
 
-data Shape { files: Size, folders: Size, owners_each: Size, people: Size }
+// If `is_chain` is set, folder n is owned by person n and those just after. Otherwise it's by any.
+data Shape { files: Size, folders: Size, owners_each: Size, people: Size, is_chain: Bool = false }
 
 const forty_files = Shape { files: 40, folders: 4, owners_each: 2, people: 6 }
 
@@ -13,7 +14,14 @@ const forty_files = Shape { files: 40, folders: 4, owners_each: 2, people: 6 }
 fn planted(seed: u64, shape: Shape, percent_spare: Int) -> Change {
   var rng = random.new(seed), shares = List.filled(shape.people, Lines(0)), files = List<File>()
   people = List.filled_by(shape.people, person => Person(person))
-  folders = List.filled_by(shape.folders, _ => rng.sample(people, shape.owners_each).sorted())
+  folders = List.filled_by(shape.folders, folder => {
+    if shape.is_chain {
+      copy people[folder..folder + shape.owners_each]
+    } else {
+      rng.sample(people, shape.owners_each).sorted()
+    }
+  })
+
   for id in 0..shape.files {
     owners = folders[rng.below(folders.size)]
     lines = rng.between(5, 40)
@@ -48,8 +56,12 @@ test "nor by any that leaves a tenth to spare" (seed: u64) {
 }
 
 test "nor by one of nine hundred files, whose work has to pass along a chain of owners" {
-  shape = Shape { files: 900, folders: 40, owners_each: 2, people: 30 }
-  expect overloaded(planted(u64(each(0..5)), shape, 2)) == []
+  shape = each(
+    Shape { files: 900, folders: 40, owners_each: 2, people: 30 },
+    Shape { files: 900, folders: 40, owners_each: 2, people: 41, is_chain: true },
+  )
+
+  expect overloaded(planted(u64(each(0..10)), shape, each(2, 1))) == []
 }
 
 test "an overload that can't be helped is no excuse for another" (seed: u64) {
