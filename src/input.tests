@@ -58,3 +58,9 @@ test "damaged input is read or refused, and never panics" (position: u16, new_by
     return
   }
 }
+
+test "a pattern with no star isn't taken for a folder that has no changes" {
+  pattern = each("ap?", "api/?.go", "api/[a-c].go", `{api,lib}`)
+  expect refusal(`"api/",`, "{json.quote(pattern)},")
+    == "folder {json.quote(pattern)} looks like a pattern, and rules take plain paths"
+}
