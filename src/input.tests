@@ -64,3 +64,52 @@ test "a pattern with no star isn't taken for a folder that has no changes" {
   expect refusal(`"api/",`, "{json.quote(pattern)},")
     == "folder {json.quote(pattern)} looks like a pattern, and rules take plain paths"
 }
+
+// Whether the owner who's named for this folder, and not the one at the top, owns this file.
+fn is_applied(folder: Str, path: Str) -> Bool {
+  change = resolve(Input {
+    author: "top",
+    files: [FileEntry { path, lines: 1 }],
+    rules: [RuleEntry { folder: ".", owners: ["top"] }, RuleEntry { folder, owners: ["named"] }],
+    reviewers: [
+      ReviewerEntry { name: "named", capacity: 1 },
+      ReviewerEntry { name: "top", capacity: 1 },
+    ],
+  })
+
+  change.files[0].owners == [0]
+}
+
+// Ways to write a pattern for a letter, which goes in place of the #.
+table Spelling  | template: Str {
+  plain         | "#"
+  star          | "*"
+  question_mark | "?"
+  set           | "[#x]"
+  range         | "[a-z]"
+  negated_set   | "[!x]"
+  class         | "[[:alpha:]]"
+  braces        | `{#,x}`
+  spaced_braces | `{x, #}`
+  brace_range   | `{a..z}`
+  escaped       | `\#`
+}
+
+test "a rule that's written to match a file is applied to it or refused, and never ignored" (
+  spellings: [Spelling; 6],
+) {
+  letters = each("ab", "abcd", "abcdef")
+  var folder = ""
+  for at, letter in letters.char_list() {
+    if at > 0 and at % 2 == 0 { folder += "/" }
+    folder += spellings[at].template.replace("#", "{letter}")
+  }
+
+  expect is_applied(folder, "ab/cd/ef") catch _ { not "ab/cd/ef".starts_with(folder) }
+}
+
+test "a real folder may have a name that looks like a pattern, whether or not it has changes" {
+  folder = each("app/[id]", "app/[...slug]", "app/[[lang]]", `{{name}}`, "app/why?")
+  expect is_applied(folder, "{folder}/page.ts")
+  expect not is_applied(folder, "app/home/page.ts")
+}
