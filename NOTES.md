@@ -44,6 +44,8 @@
 - A file with no changed lines, such as a rename, needs an approver but takes no capacity.
 - Names are compared without regard to case, surrounding spaces or a leading @. Paths are compared
   exactly, and may have no empty, . or .. part. A rule's folder may begin or end with a slash.
+- A folder with a `*` is always refused. One with `?`, `[`, `{`, `!` or `\` is taken as written if a
+  changed file is in it. Otherwise it's refused, unless it reads as a pattern that matches no change.
 - A rule with no owners leaves its folder unowned, unless it inherits.
 - Unknown fields, unlisted people or dependencies, and anything listed twice as a file, a rule or a
   reviewer are refused. A file may depend on itself, which has no effect.

@@ -106,6 +106,7 @@ fn resolve(input: Input) -> Change {
   rules = read_rules(input.rules, people)
   ids = number_files(input.files)
   check_total(input.files)
+  check_for_patterns(rules, input.files)
 
   var files = List<File>()
   for done, entry in input.files {
@@ -228,6 +229,17 @@ fn read_rules(entries: [RuleEntry], people: Map<Text, Person>) -> Map<Text, Rule
   }
 
   rules
+}
+
+fn check_for_patterns(rules: Map<Text, Rule>, files: [FileEntry]) {
+  paths = files.map(file => file.path[..])
+  for folder, _ in rules {
+    if ownership.is_pattern(folder, paths) {
+      fail Invalid {
+        message: "folder {json.quote(folder)} looks like a pattern, and rules take plain paths",
+      }
+    }
+  }
 }
 
 fn number_files(files: [FileEntry]) -> Map<Text, FileId> {

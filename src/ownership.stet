@@ -1,4 +1,5 @@
 // Folder ownership rules, and who owns a path under them.
+import glob
 import ./change { Person }
 
 // If `inherit` is set, the owners of the enclosing folder own this one too.
@@ -10,11 +11,31 @@ pub fn is_plain_path(path: Str) -> Bool {
 }
 
 // The key for a rule's folder: a plain path, or "" for the top of the repository. Returns none for
-// a pattern, since ignoring it would quietly give its files to the wrong owners.
+// a pattern with a star, since ignoring it would quietly give its files to the wrong owners.
 pub fn folder_key(folder: Str) -> Str? {
   if folder == "." { return "" }
   key = folder.trim_prefix("/").trim_suffix("/")
   if key == "" or (is_plain_path(key) and not key.contains("*")) { key } else { none }
+}
+
+const pattern_marks = ascii_set(`?[{!\`)
+
+// Whether this key seems to be meant as a pattern. Its marks alone don't settle that, since real
+// folders have names such as app/[id]. So it has to apply to none of the changed paths as it's
+// written, and either match one as a pattern, or be a pattern that we can't read.
+pub fn is_pattern(key: Str, paths: [Str]) -> Bool {
+  if key.find_in(pattern_marks) is none { return false }
+  if paths.any(path => is_within(path, folder => folder == key)) { return false }
+
+  pattern = glob.Pattern.read(key, glob.Options {}) catch _ { return true }
+  paths.any(path => is_within(path, folder => pattern.matches(folder)))
+}
+
+// Whether this is true of the path, or of a folder above it.
+fn is_within(path: Str, is_wanted: fn(Str) -> Bool) -> Bool {
+  var folder = path
+  while folder != "" and not is_wanted(folder) { folder = parent_of(folder) }
+  folder != ""
 }
 
 // Whether a rule for this folder applies to the path: it's the top, the path itself, or above it.
