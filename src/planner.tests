@@ -82,3 +82,8 @@ test "someone who's overloaded gets no more lines in that round" {
 test "an only owner with no capacity gets one review's worth in each round" {
   expect layout([file(50, [0]), file(50, [0]), file(50, [0])], [0]) == [(0, [0, 1]), (1, [2])]
 }
+
+test "a cycle overloads whichever of two equal owners leaves it with fewer approvers" {
+  cycle: List<File> = [file(45, [0, 1], [1]), file(10, [0, 2], [2]), file(10, [0, 3], [0])]
+  expect approvers_of(cycle + [file(40, [1])], [40, 40, 40, 40]) == [1, 0, 0, 1]
+}
