@@ -55,6 +55,40 @@ fn random_world(seed: u64, file_count: Size) -> World {
   world
 }
 
+// Small cycles that don't depend on each other, and that often can't fit. Many owners have the same
+// capacity, so there are often several ways to overload them equally.
+fn crowded_world(seed: u64) -> World {
+  var rng = random.new(seed)
+  names = List.filled_by(rng.between(3, 6), id => "p{id}")
+  var world = World {
+    files: [],
+    rules: [],
+    reviewers: names.map(name => Member { name, capacity: if rng.chance(0.8) { 40 } else { 30 } })
+      + [Member { name: "outsider", capacity: 0 }],
+  }
+
+  for cycle in 0..8 {
+    size = rng.between(2, 4)
+    for id in 0..size {
+      folder = "c{cycle}/d{id}/"
+      world.rules.push(Rule {
+        folder,
+        owners: rng.sample(names, rng.between(1, 3)),
+        inherit: false,
+      })
+
+      world.files.push(Edit {
+        path: "{folder}f",
+        lines: 10 * rng.between(1, 5),
+        author: "outsider",
+        depends_on: ["c{cycle}/d{(id + 1) % size}/f"],
+      })
+    }
+  }
+
+  world
+}
+
 fn World.owners(self, path: Str) -> Set<Text> {
   var owners = Set<Text>()
   for rule in @rules.sorted_by(rule => rule.folder.size) {
@@ -283,12 +317,12 @@ fn expect_limits(world: World, review: ReviewEntry, limits: Limits) {
     expect world.is_inseparable(review.files.map(file => file.path))
   }
 
-  // It couldn't do with fewer approvers, except by putting somebody further over capacity.
+  // It couldn't do with fewer approvers, except by going more lines over capacity.
   if review.over_approver_limit {
-    var rooms = world.allowances(limits)
-    for name, share in shares_in(review.files) { rooms[name] = max(rooms[name], share) }
+    rooms = world.allowances(limits)
+    excess = excess_of(shares_in(review.files), rooms)
     expect not world.has_way(review.files, shares => {
-      shares.size < review.approvers.size and excess_of(shares, rooms) == 0
+      shares.size < review.approvers.size and excess_of(shares, rooms) <= excess
     })
   }
 }
@@ -343,6 +377,14 @@ test "plans for a single cycle keep every rule" (
   }
 
   expect_rules(world, Limits { max_lines: 100, max_approvers })
+}
+
+test "plans for cycles that often can't fit keep every rule" (
+  seed: u64,
+  max_lines: MaxLines,
+  max_approvers: MaxApprovers,
+) {
+  expect_rules(crowded_world(seed), Limits { max_lines, max_approvers })
 }
 
 test "plans for nine hundred files keep every rule" {
