@@ -19,6 +19,11 @@ pub fn shares_of(jobs: [Job], picks: [Person]) -> Map<Person, Int> {
   shares
 }
 
+// How many lines these picks go over people's room, in all.
+pub fn excess_of(jobs: [Job], picks: [Person], room: fn(Person) -> Int) -> Int {
+  shares_of(jobs, picks).map((person, share) => max(share - room(person), 0)).sum()
+}
+
 // Finds an approver for each job, giving nobody more lines than their `room`, and using at most
 // `max_new` people besides those who are `seated` on the review already.
 pub fn assign(
@@ -27,26 +32,27 @@ pub fn assign(
   max_new: Int,
   room: fn(Person) -> Int,
 ) -> List<Person>? {
-  backtrack(jobs, seated, max_new, room) catch _ { none }
+  backtrack(jobs, seated, max_new, 0, room) catch _ { none }
 }
 
 type GaveUp {}
 
-// Returns none only if there's no way.
+// The picks may go `max_excess` lines over people's room. Returns none only if there's no way.
 fn backtrack(
   jobs: [Job],
   seated: [Person],
   max_new: Int,
+  max_excess: Int,
   room: fn(Person) -> Int,
 ) -> List<Person>? {
   require not jobs.is_empty()
 
-  var search = Search.new(jobs, seated, max_new), backtracks = 0
-  var untried: List<List<Person>> = [search.choices(room)]
+  var search = Search.new(jobs, seated, max_new, max_excess, room), backtracks = 0
+  var untried: List<List<Person>> = [search.choices()]
   while search.picks.size < jobs.size {
     if untried[search.picks.size].pop() is some(person) {
       search.pick(person)
-      if search.picks.size < jobs.size { untried.push(search.choices(room)) }
+      if search.picks.size < jobs.size { untried.push(search.choices()) }
     } else {
       if search.picks.is_empty() { return none }
       if backtracks == max_backtracks { fail GaveUp {} }
@@ -62,13 +68,18 @@ fn backtrack(
 // Picks approvers for a review of these jobs alone. It goes as few lines over people's room as it
 // can, and then asks as few people as it can.
 pub fn assign_fewest(jobs: [Job], room: fn(Person) -> Int) -> List<Person> {
-  picks = assign_least_over(jobs, room)
-  if jobs.size == 1 { return picks }
+  // Whoever takes a file that's too large for anyone, the part that nobody has room for is over.
+  // Leaving it out changes no choice, and lets the searches rule out bad ways much sooner.
+  trimmed = jobs.map(job => {
+    most_room = job.candidates.map(person => room(person)).max() else panic("it has a candidate")
+    Job { ..job, lines: min(job.lines, most_room) }
+  })
 
-  shares = shares_of(jobs, picks)
-  with_fewer_people(jobs, picks, person => max(room(person), shares.get(person) else 0))
+  picks = assign_least_over(trimmed, room)
+  if jobs.size == 1 { picks } else { with_fewer_people(trimmed, picks, room) }
 }
 
+// It may change who's overloaded, but never goes more lines over in all.
 fn with_fewer_people(
   jobs: [Job],
   take picks: List<Person>,
@@ -76,8 +87,9 @@ fn with_fewer_people(
 ) -> List<Person> {
   loop {
     fewer = Set.of(picks).size - 1
-    better = backtrack(jobs, [], fewer, room) catch _ {
-      return teams.smallest(jobs, fewer, room) else picks
+    excess = excess_of(jobs, picks, room)
+    better = backtrack(jobs, [], fewer, excess, room) catch _ {
+      return teams.smallest(jobs, fewer, excess, room) else picks
     }
 
     picks = better else return picks
@@ -103,56 +115,79 @@ fn assign_overloaded(jobs: [Job], room: fn(Person) -> Int) -> List<Person> {
     picks.push(person)
   }
 
-  if jobs.size == 1 { picks } else { balance.rebalance(jobs, picks, room) }
+  balance.rebalance(jobs, picks, room)
 }
 
 // `reach` is the lines of all the jobs that this person could take.
-data Tally { is_seated: Bool, reach: Int = 0, jobs: Int = 0, lines: Int = 0 }
+data Tally { room: Int, is_seated: Bool, reach: Int = 0, jobs: Int = 0, lines: Int = 0 }
 
 fn Tally.is_on_review(self) -> Bool { @is_seated or @jobs > 0 }
 
-type Search { jobs: [Job], tallies: Map<Person, Tally>, free_seats: Int, picks: List<Person> = [] }
+// How many of this job's lines would be over their room, if they took it too.
+fn Tally.excess_from(self, job: Job) -> Int { max(job.lines - max(@room - @lines, 0), 0) }
 
-fn Search.new(jobs: [Job], seated: [Person], free_seats: Int) -> Search {
+type Search {
+  jobs: [Job],
+  tallies: Map<Person, Tally>,
+  free_seats: Int,
+  free_excess: Int,
+  picks: List<Person> = [],
+}
+
+fn Search.new(
+  jobs: [Job],
+  seated: [Person],
+  free_seats: Int,
+  free_excess: Int,
+  room: fn(Person) -> Int,
+) -> Search {
   var tallies = Map<Person, Tally>()
   for job in jobs {
     for person in job.candidates {
-      tallies.get_or_insert(person, Tally { is_seated: seated.has(person) }).reach += job.lines
+      edit tally = tallies.get_or_insert_by(person, () => {
+        Tally { room: room(person), is_seated: seated.has(person) }
+      })
+
+      tally.reach += job.lines
     }
   }
 
-  Search { jobs, tallies, free_seats }
+  Search { jobs, tallies, free_seats, free_excess }
 }
 
-// Who could take the next job, best last: someone already on the review, or else whoever could take
-// the most lines.
-fn Search.choices(self, room: fn(Person) -> Int) -> List<Person> {
+// Who could take the next job, best last. Of those whom it overloads least, that's someone already
+// on the review, or else whoever could take the most lines.
+fn Search.choices(self) -> List<Person> {
   job = @jobs[@picks.size]
   able = job.candidates.filter(person => {
     tally = @tallies[person]
-    (tally.is_on_review() or @free_seats > 0) and tally.lines + job.lines <= room(person)
+    (tally.is_on_review() or @free_seats > 0) and tally.excess_from(job) <= @free_excess
   })
 
   able
     .sorted_by(person => {
       tally = @tallies[person]
-      (not tally.is_on_review(), -min(tally.reach, room(person)))
+      (tally.excess_from(job), not tally.is_on_review(), -min(tally.reach, tally.room))
     })
     .reversed()
 }
 
 fn Search.pick(edit self, person: Person) {
+  job = @jobs[@picks.size]
   edit tally = @tallies[person]
   if not tally.is_on_review() { @free_seats -= 1 }
+  @free_excess -= tally.excess_from(job)
   tally.jobs += 1
-  tally.lines += @jobs[@picks.size].lines
+  tally.lines += job.lines
   @picks.push(person)
 }
 
 fn Search.undo(edit self) {
   person = @picks.pop() else panic("there's a pick to undo")
+  job = @jobs[@picks.size]
   edit tally = @tallies[person]
   tally.jobs -= 1
-  tally.lines -= @jobs[@picks.size].lines
+  tally.lines -= job.lines
+  @free_excess += tally.excess_from(job)
   if not tally.is_on_review() { @free_seats += 1 }
 }

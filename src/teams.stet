@@ -8,10 +8,15 @@ import ./demand { Pool }
 const max_effort = 500
 const effort_to_share = 25
 
-// Picks that keep everyone within their room, among at most `max_size` people. It tries the
-// smallest teams first, since those are what decide whether a review is flagged.
-pub fn smallest(jobs: [Job], max_size: Int, room: fn(Person) -> Int) -> List<Person>? {
-  able = narrowed(jobs, (job, person) => job.lines <= room(person))
+// Picks that go at most `max_excess` lines over people's room, among at most `max_size` people. It
+// tries the smallest teams first, since those are what decide whether a review is flagged.
+pub fn smallest(
+  jobs: [Job],
+  max_size: Int,
+  max_excess: Int,
+  room: fn(Person) -> Int,
+) -> List<Person>? {
+  able = narrowed(jobs, (job, person) => job.lines - room(person) <= max_excess)
   pools = demand.pools_of(able)
   var teams = Set<List<Person>>(), effort = 0
   teams.add([])
@@ -21,9 +26,10 @@ pub fn smallest(jobs: [Job], max_size: Int, room: fn(Person) -> Int) -> List<Per
       effort += 1
       if effort > max_effort { return none }
 
-      recruits = helpers_needed(pools, team, room) else {
+      recruits = helpers_needed(pools, team, max_excess, room) else {
         effort += effort_to_share
-        if share_among(able, team, room) is some(picks) { return picks }
+        picks = approvers.assign_least_over(narrowed(able, (_, person) => team.has(person)), room)
+        if approvers.excess_of(jobs, picks, room) <= max_excess { return picks }
         pools.flat_map(pool => pool.candidates)
       }
 
@@ -41,19 +47,18 @@ pub fn smallest(jobs: [Job], max_size: Int, room: fn(Person) -> Int) -> List<Per
 }
 
 // If this team is sure to be too small, the people of whom it needs at least one.
-fn helpers_needed(pools: [Pool], team: [Person], room: fn(Person) -> Int) -> List<Person>? {
+fn helpers_needed(
+  pools: [Pool],
+  team: [Person],
+  max_excess: Int,
+  room: fn(Person) -> Int,
+) -> List<Person>? {
   for pool in pools {
     if not pool.candidates.any(person => team.has(person)) { return pool.candidates }
   }
 
   shortfall = demand.shortfall(pools, person => if team.has(person) { room(person) } else { 0 })
-  if shortfall.lines > 0 { shortfall.helpers } else { none }
-}
-
-fn share_among(jobs: [Job], team: [Person], room: fn(Person) -> Int) -> List<Person>? {
-  picks = approvers.assign_least_over(narrowed(jobs, (_, person) => team.has(person)), room)
-  fits = approvers.shares_of(jobs, picks).all((person, share) => share <= room(person))
-  if fits { picks } else { none }
+  if shortfall.lines > max_excess { shortfall.helpers } else { none }
 }
 
 fn narrowed(jobs: [Job], may_take: fn(Job, Person) -> Bool) -> List<Job> {
