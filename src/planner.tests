@@ -87,3 +87,13 @@ test "a cycle overloads whichever of two equal owners leaves it with fewer appro
   cycle: List<File> = [file(45, [0, 1], [1]), file(10, [0, 2], [2]), file(10, [0, 3], [0])]
   expect approvers_of(cycle + [file(40, [1])], [40, 40, 40, 40]) == [1, 0, 0, 1]
 }
+
+test "cycles that are too large for anyone are spread over equal owners" {
+  owners: List<Person> = [0, 1, 2]
+  files = List.filled_by(6, id => file(if id % 2 == 0 { 95 } else { 10 }, owners, [id ^ 1]))
+  expect layout(files, [50, 50, 50]).map(((round, _)) => round) == [0, 0, 1]
+
+  // The small files have an owner of their own, who has room for them all.
+  apart = files.map(each => if each.lines == 10 { File { ..each, owners: [3] } } else { each })
+  expect layout(apart, [50, 50, 50, 50]).map(((round, _)) => round) == [0, 0, 0]
+}
