@@ -387,6 +387,26 @@ test "plans for cycles that often can't fit keep every rule" (
   expect_rules(crowded_world(seed), Limits { max_lines, max_approvers })
 }
 
+// Every review is over the size limit here, so none can be moved later to join another.
+test "no cycle waits while others could take it, with no more approvers or overload" (seed: u64) {
+  limits = Limits { max_lines: 1, max_approvers: 2 }
+  world = crowded_world(seed)
+  reviews = world.report(limits).reviews
+  rooms = world.allowances(limits)
+  for review in reviews {
+    excess = excess_of(shares_in(review.files), rooms)
+    for round in 1..review.round {
+      earlier = reviews.filter(other => other.round == round)
+      loads = shares_in(earlier.flat_map(other => other.files))
+      expect not world.has_way(review.files, shares => {
+        shares.size <= review.approvers.size
+          and excess_of(shares, rooms) <= excess
+          and shares.all((name, share) => not loads.has(name) or loads[name] + share <= rooms[name])
+      })
+    }
+  }
+}
+
 test "plans for nine hundred files keep every rule" {
   world = random_world(u64(each(1..7)), 900)
   expect world.is_possible()
