@@ -12,6 +12,13 @@ const max_backtracks = 500
 // One file to be approved. Its candidates are in order of preference.
 pub data Job { lines: Lines, candidates: List<Person> }
 
+// The lines that someone can still take in a round. Only someone who's idle may be given more.
+pub data Room { lines: Int, is_idle: Bool = true }
+
+pub fn Room.holds(self, lines: Int, max_excess: Int) -> Bool {
+  lines - @lines <= if @is_idle { max_excess } else { 0 }
+}
+
 // The lines that each person gets when job n goes to `picks[n]`.
 pub fn shares_of(jobs: [Job], picks: [Person]) -> Map<Person, Int> {
   var shares = Map<Person, Int>()
@@ -24,26 +31,27 @@ pub fn excess_of(jobs: [Job], picks: [Person], room: fn(Person) -> Int) -> Int {
   shares_of(jobs, picks).map((person, share) => max(share - room(person), 0)).sum()
 }
 
-// Finds an approver for each job, giving nobody more lines than their `room`, and using at most
-// `max_new` people besides those who are `seated` on the review already.
+// Finds an approver for each job, going at most `max_excess` lines over people's `room` in all, and
+// using at most `max_new` people besides those who are `seated` on the review already.
 pub fn assign(
   jobs: [Job],
   seated: [Person],
   max_new: Int,
-  room: fn(Person) -> Int,
+  max_excess: Int,
+  room: fn(Person) -> Room,
 ) -> List<Person>? {
-  backtrack(jobs, seated, max_new, 0, room) catch _ { none }
+  backtrack(jobs, seated, max_new, max_excess, room) catch _ { none }
 }
 
 type GaveUp {}
 
-// The picks may go `max_excess` lines over people's room. Returns none only if there's no way.
+// Returns none only if there's no way.
 fn backtrack(
   jobs: [Job],
   seated: [Person],
   max_new: Int,
   max_excess: Int,
-  room: fn(Person) -> Int,
+  room: fn(Person) -> Room,
 ) -> List<Person>? {
   require not jobs.is_empty()
 
@@ -88,7 +96,7 @@ fn with_fewer_people(
   loop {
     fewer = Set.of(picks).size - 1
     excess = excess_of(jobs, picks, room)
-    better = backtrack(jobs, [], fewer, excess, room) catch _ {
+    better = backtrack(jobs, [], fewer, excess, person => Room { lines: room(person) }) catch _ {
       return teams.smallest(jobs, fewer, excess, room) else picks
     }
 
@@ -98,7 +106,8 @@ fn with_fewer_people(
 
 // Picks that go as few lines over people's room as it can, however many people that takes.
 pub fn assign_least_over(jobs: [Job], room: fn(Person) -> Int) -> List<Person> {
-  assign(jobs, [], jobs.size, room) else assign_overloaded(jobs, room)
+  assign(jobs, [], jobs.size, 0, person => Room { lines: room(person) })
+    else assign_overloaded(jobs, room)
 }
 
 // For jobs that the search couldn't fit: gives each to whoever it puts least far over their room,
@@ -119,12 +128,14 @@ fn assign_overloaded(jobs: [Job], room: fn(Person) -> Int) -> List<Person> {
 }
 
 // `reach` is the lines of all the jobs that this person could take.
-data Tally { room: Int, is_seated: Bool, reach: Int = 0, jobs: Int = 0, lines: Int = 0 }
+data Tally { room: Room, is_seated: Bool, reach: Int = 0, jobs: Int = 0, lines: Int = 0 }
 
 fn Tally.is_on_review(self) -> Bool { @is_seated or @jobs > 0 }
 
+fn Tally.room_left(self) -> Room { Room { ..@room, lines: max(@room.lines - @lines, 0) } }
+
 // How many of this job's lines would be over their room, if they took it too.
-fn Tally.excess_from(self, job: Job) -> Int { max(job.lines - max(@room - @lines, 0), 0) }
+fn Tally.excess_from(self, job: Job) -> Int { max(job.lines - @room_left().lines, 0) }
 
 type Search {
   jobs: [Job],
@@ -139,7 +150,7 @@ fn Search.new(
   seated: [Person],
   free_seats: Int,
   free_excess: Int,
-  room: fn(Person) -> Int,
+  room: fn(Person) -> Room,
 ) -> Search {
   var tallies = Map<Person, Tally>()
   for job in jobs {
@@ -161,13 +172,13 @@ fn Search.choices(self) -> List<Person> {
   job = @jobs[@picks.size]
   able = job.candidates.filter(person => {
     tally = @tallies[person]
-    (tally.is_on_review() or @free_seats > 0) and tally.excess_from(job) <= @free_excess
+    (tally.is_on_review() or @free_seats > 0) and tally.room_left().holds(job.lines, @free_excess)
   })
 
   able
     .sorted_by(person => {
       tally = @tallies[person]
-      (tally.excess_from(job), not tally.is_on_review(), -min(tally.reach, tally.room))
+      (tally.excess_from(job), not tally.is_on_review(), -min(tally.reach, tally.room.lines))
     })
     .reversed()
 }

@@ -5,23 +5,32 @@ test "one person who can take everything is better than two favorites" {
 }
 
 test "a greedy choice that leaves a later file stranded is undone" {
-  expect assign([job(5, [0, 1]), job(5, [0])], [], 2, _ => 5) == [1, 0]
+  expect assign([job(5, [0, 1]), job(5, [0])], [], 2, 0, _ => Room { lines: 5 }) == [1, 0]
 }
 
 test "someone who's already on the review needs no seat" {
-  expect assign([job(5, [0, 1])], [1], each(0, 1), _ => 5) == [1]
-  expect assign([job(5, [0, 1])], [2], 0, _ => 5) is none
+  expect assign([job(5, [0, 1])], [1], each(0, 1), 0, _ => Room { lines: 5 }) == [1]
+  expect assign([job(5, [0, 1])], [2], 0, 0, _ => Room { lines: 5 }) is none
 }
 
 test "work that can't fit goes where it does least harm" {
   jobs = [job(50, [0, 1]), job(5, [1, 0])]
-  expect assign(jobs, [], 2, person => 10 + person) is none
+  expect assign(jobs, [], 2, 0, person => Room { lines: 10 + person }) is none
   expect assign_fewest(jobs, person => 10 + person) == [1, 0]
+}
+
+test "only someone who's idle is overloaded, and the excess is counted in all" {
+  expect assign([job(9, [0, 1])], [0], 1, 4, person => Room { lines: 5, is_idle: person == 1 })
+    == [1]
+
+  jobs = [job(7, [0]), job(7, [1])]
+  expect assign(jobs, [], 2, 4, _ => Room { lines: 5 }) == [0, 1]
+  expect assign(jobs, [], 2, 3, _ => Room { lines: 5 }) is none
 }
 
 test "a hopeless search gives up" {
   jobs = List.filled(41, job(1, [0, 1, 2, 3]))
-  expect assign(jobs, [], 4, _ => 10) is none
+  expect assign(jobs, [], 4, 0, _ => Room { lines: 10 }) is none
   expect shares_of(jobs, assign_fewest(jobs, _ => 10)).values().sorted() == [10, 10, 10, 11]
 }
 
@@ -40,7 +49,8 @@ test "a small search finds the fewest people possible" (
     jobs[n].candidates.has(picks[n]) and given <= 2 * rooms[n]
   }))
 
-  expect (assign(jobs, [], 4, person => 2 * rooms[person]) is none) == valid.is_empty()
+  expect (assign(jobs, [], 4, 0, person => Room { lines: 2 * rooms[person] }) is none)
+    == valid.is_empty()
   if valid.is_empty() { return }
 
   found = assign_fewest(jobs, person => 2 * rooms[person])

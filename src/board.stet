@@ -1,5 +1,5 @@
 // A plan in the making. It says where a group would fit, and leaves the choice to the planner.
-import ./approvers
+import ./approvers { Job, Room }
 import ./change { Person }
 import ./groups { GroupId }
 import ./plan { Draft, Placement, ReviewId, Round }
@@ -61,12 +61,15 @@ fn Board.bound(self, neighbors: [GroupId], is_nearer: fn(Round, Round) -> Bool) 
 
 pub fn Board.load(self, round: Round, person: Person) -> Int { @loads.get((round, person)) else 0 }
 
-// The lines of this task that a person could still take in a round. Only someone who's idle can be
-// overloaded, and they then get no more lines.
-fn Board.room(self, task: Task, round: Round, person: Person) -> Int {
+// Someone who's overloaded gets no more lines in that round.
+fn Board.room(self, round: Round, person: Person) -> Room {
   load = @load(round, person)
-  if load == 0 and task.overloads.get(person) is some(stretched) { return stretched }
-  max(@work.allowances[person] - load, 0)
+  Room { lines: max(@work.allowances[person] - load, 0), is_idle: load == 0 }
+}
+
+// A quick test of whether this person could be one of the task's approvers in a round.
+fn Board.could_start(self, task: Task, round: Round, person: Person) -> Bool {
+  @room(round, person).holds(task.jobs[0].lines, task.excess)
 }
 
 // A slot in this review, if the group fits there with at most `max_new` more approvers.
@@ -80,7 +83,8 @@ pub fn Board.slot_in(self, group: GroupId, id: ReviewId, max_new: Int) -> Slot? 
     task.jobs,
     review.approvers.keys(),
     min(max_new, free_seats),
-    person => @room(task, review.round, person),
+    task.excess,
+    person => @room(review.round, person),
   )
 
   Slot { review: id, picks }
@@ -90,7 +94,7 @@ pub fn Board.slot_in(self, group: GroupId, id: ReviewId, max_new: Int) -> Slot? 
 pub fn Board.slot_in_round(self, group: GroupId, round: Round, max_new: Int) -> Slot? {
   task = @work.tasks[group]
   for person in task.jobs[0].candidates {
-    if @room(task, round, person) < task.jobs[0].lines { continue }
+    if not @could_start(task, round, person) { continue }
     for review in @queues.get((round, person)) else continue {
       if @slot_in(group, review, max_new) is some(slot) { return slot }
     }
@@ -107,12 +111,31 @@ pub fn Board.open_slot(edit self, group: GroupId, round: Round) -> Slot? {
 }
 
 fn Board.picks_for_new_review(self, task: Task, round: Round) -> List<Person>? {
-  first = task.jobs[0]
-  if first.candidates.all(person => @room(task, round, person) < first.lines) { return none }
+  if not task.jobs[0].candidates.any(person => @could_start(task, round, person)) { return none }
 
   shares = approvers.shares_of(task.jobs, task.best_picks)
-  if shares.all((person, share) => share <= @room(task, round, person)) { return task.best_picks }
-  approvers.assign(task.jobs, [], task.seats, person => @room(task, round, person))
+  busy = shares.keys().filter(person => not @room(round, person).holds(shares[person], task.excess))
+  if busy.is_empty() { return task.best_picks }
+
+  // A large cycle has too many ways to try them all, so start by replacing just those who are busy.
+  if busy.size < shares.size {
+    jobs = List.filled_by(task.jobs.size, at => {
+      job = task.jobs[at]
+      if busy.has(task.best_picks[at]) {
+        job
+      } else {
+        Job { ..job, candidates: [task.best_picks[at]] }
+      }
+    })
+
+    if @search(task, jobs, round) is some(picks) { return picks }
+  }
+
+  @search(task, task.jobs, round)
+}
+
+fn Board.search(self, task: Task, jobs: [Job], round: Round) -> List<Person>? {
+  approvers.assign(jobs, [], task.seats, task.excess, person => @room(round, person))
 }
 
 pub fn Board.put(edit self, group: GroupId, take slot: Slot) {

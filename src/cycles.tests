@@ -1,7 +1,7 @@
 // Cycles that are too large to try every way of sharing them. Each is drawn around a way that's
 // known to fit, so the planner has no excuse for doing worse.
 import random
-import ./change { Change, File, Lines, Person, Reviewer }
+import ./change { Change, File, FileId, Lines, Person, Reviewer }
 import ./planner
 import ./samples { change_of, file, limits }
 
@@ -100,4 +100,20 @@ test "a cycle gets no more approvers than a team that's known to have room" (
   approvers = planner.split(change, limits).placements.map(placement => placement.approver)
   expect Set.of(approvers).size <= people
   expect overloaded(change) == []
+}
+
+// Each cycle has a file that anyone may approve and nobody has room for. Its other files are in two
+// folders that only person 0 owns both of, so two approvers are enough.
+test "large cycles that can't fit are spread over equal owners" {
+  size = each(10, 40, 100)
+  files = List.filled_by(5 * size, id => {
+    next: FileId = id / size * size + (id + 1) % size
+    match id % size {
+      0 => file(1_100, [0, 1, 2, 3, 4, 5], [next])
+      else => file(1, if id % 2 == 0 { [0, 1, 2] } else { [0, 3, 4] }, [next])
+    }
+  })
+
+  plan = planner.split(change_of(files, List.filled(6, 1_000)), limits)
+  expect plan.reviews.all(review => review.round == 0)
 }

@@ -79,6 +79,10 @@ test "someone who's overloaded gets no more lines in that round" {
   expect layout([file(30, [0]), file(30, [0]), file(0, [0])], [20]) == [(0, [0, 2]), (1, [1])]
 }
 
+test "a file that's too large for anyone may overload only those with the most capacity" {
+  expect approvers_of(List.filled(3, file(50, [0, 1, 2])), [40, 30, 40]) == [0, 2, 0]
+}
+
 test "an only owner with no capacity gets one review's worth in each round" {
   expect layout([file(50, [0]), file(50, [0]), file(50, [0])], [0]) == [(0, [0, 1]), (1, [2])]
 }

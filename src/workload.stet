@@ -12,7 +12,7 @@ pub data Task {
   jobs: List<Job>,  // Those with the fewest candidates come first, which keeps the search short.
   best_picks: List<Person>,  // who would approve each job if everyone were idle
   seats: Size,  // how many different people that is
-  overloads: Map<Person, Int>,  // who may go over their allowance for this task, and how far in all
+  excess: Int,  // how many lines they'd go over their allowances, which no other picks may exceed
 }
 
 // `tasks` is indexed by GroupId, and `allowances` by Person.
@@ -57,17 +57,6 @@ fn task_for(group: Group, all_jobs: [Job], allowances: [Lines]) -> Task {
   files = group.files.sorted_by(file => (all_jobs[file].candidates.size, -all_jobs[file].lines))
   jobs = files.map(file => all_jobs[file])
   best_picks = approvers.assign_fewest(jobs, person => allowances[person])
-
-  var overloads = approvers.shares_of(jobs, best_picks)
-  seats = overloads.size
-  overloads.retain((person, share) => share > allowances[person])
-
-  // A file that's too large for anyone can go to any of those who are equally close to fitting it.
-  if jobs is [job] and not overloads.is_empty() {
-    for peer in job.candidates {
-      if allowances[peer] == allowances[best_picks[0]] { overloads[peer] = job.lines }
-    }
-  }
-
-  Task { group, files, jobs, best_picks, seats, overloads }
+  excess = approvers.excess_of(jobs, best_picks, person => allowances[person])
+  Task { group, files, jobs, best_picks, seats: Set.of(best_picks).size, excess }
 }

@@ -19,12 +19,11 @@ test "an owner who's needed elsewhere is asked last" {
   expect first_task([file(10, [0, 1]), file(90, [0])], [100, 50]).best_picks == [1]
 }
 
-test "a file that's too large for anyone may overload only those with the most capacity" {
-  expect first_task([file(50, [0, 1, 2])], [40, 30, 40]).overloads
-    == Map.of_pairs([(0, 50), (2, 50)])
+test "a file that's too large for anyone may only go as far over as the most capacity leaves" {
+  expect first_task([file(50, [0, 1, 2])], [40, 30, 40]).excess == 10
 }
 
 test "a cycle is shared out sooner than overload one person" {
   task = first_task([file(40, [0, 1], [1]), file(40, [0, 1], [0])], [50, 50])
-  expect task.seats == 2 and task.overloads.is_empty()
+  expect task.seats == 2 and task.excess == 0
 }
