@@ -101,3 +101,8 @@ test "cycles that are too large for anyone are spread over equal owners" {
   apart = files.map(each => if each.lines == 10 { File { ..each, owners: [3] } } else { each })
   expect layout(apart, [50, 50, 50, 50]).map(((round, _)) => round) == [0, 0, 0]
 }
+
+test "a cycle is shared by two sooner than wait for the one who could take it alone" {
+  files = List.filled_by(6, id => file(40, [0, 1, 2, 3, 4], [id ^ 1]))
+  expect layout(files, [80, 70, 70, 70, 70]).map(((round, _)) => round) == [0, 0, 0]
+}
