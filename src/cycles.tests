@@ -117,3 +117,26 @@ test "large cycles that can't fit are spread over equal owners" {
   plan = planner.split(change_of(files, List.filled(6, 1_000)), limits)
   expect plan.reviews.all(review => review.round == 0)
 }
+
+type OwnerCount = Int where 2 <= it <= 9
+
+// Everyone owns every file and has room for half of any cycle, and a few have room for a whole one.
+test "cycles take no more rounds than if their owners had paired up" (
+  seed: u64,
+  people: OwnerCount,
+) {
+  var rng = random.new(seed), files = List<File>()
+  owners = List.filled_by(people, person => Person(person))
+  cycles = rng.between(1, 12)
+  for _ in 0..cycles {
+    first = files.size
+    size = rng.between(2, 4)
+    for at in 0..size {
+      files.push(file(rng.between(15, 25), owners, [first + (at + 1) % size]))
+    }
+  }
+
+  capacities = owners.map(_ => Lines(if rng.chance(0.2) { 100 } else { 50 }))
+  plan = planner.split(change_of(files, capacities), limits)
+  expect plan.reviews.all(review => review.round < cycles.ceil_div(people / 2))
+}
