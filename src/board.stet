@@ -104,13 +104,14 @@ pub fn Board.slot_in_round(self, group: GroupId, round: Round, max_new: Int) -> 
 }
 
 // Starts a review for the group, if enough people have room. They always do in an empty round.
-pub fn Board.open_slot(edit self, group: GroupId, round: Round) -> Slot? {
-  picks = try @picks_for_new_review(@work.tasks[group], round)
+// It gets at most `seats` approvers, which mustn't be fewer than its task needs.
+pub fn Board.open_slot(edit self, group: GroupId, round: Round, seats: Int) -> Slot? {
+  picks = try @picks_for_new_review(@work.tasks[group], round, seats)
   @reviews.push(OpenReview { round })
   Slot { review: @reviews.size - 1, picks }
 }
 
-fn Board.picks_for_new_review(self, task: Task, round: Round) -> List<Person>? {
+fn Board.picks_for_new_review(self, task: Task, round: Round, seats: Int) -> List<Person>? {
   if not task.jobs[0].candidates.any(person => @could_start(task, round, person)) { return none }
 
   shares = approvers.shares_of(task.jobs, task.best_picks)
@@ -128,14 +129,14 @@ fn Board.picks_for_new_review(self, task: Task, round: Round) -> List<Person>? {
       }
     })
 
-    if @search(task, jobs, round) is some(picks) { return picks }
+    if @search(task, jobs, round, seats) is some(picks) { return picks }
   }
 
-  @search(task, task.jobs, round)
+  @search(task, task.jobs, round, seats)
 }
 
-fn Board.search(self, task: Task, jobs: [Job], round: Round) -> List<Person>? {
-  approvers.assign(jobs, [], task.seats, task.excess, person => @room(round, person))
+fn Board.search(self, task: Task, jobs: [Job], round: Round, seats: Int) -> List<Person>? {
+  approvers.assign(jobs, [], seats, task.excess, person => @room(round, person))
 }
 
 pub fn Board.put(edit self, group: GroupId, take slot: Slot) {

@@ -36,8 +36,9 @@ fn cost(draft: Draft) -> (Int, Int, Int) {
   (Set.of(draft.rounds).size, Set.of(draft.placements).size, -draft.rounds.size)
 }
 
-// If `adds_approvers` is set, a group may bring its own approver to the review that it depends on.
-// That can save a round, but where it doesn't, it only makes that review harder to pass.
+// If `adds_approvers` is set, a group may bring its own approver to the review that it depends on,
+// and a cycle may be shared among more people than it needs, up to the limit. That can save a
+// round, but where it doesn't, it only makes a review harder to pass.
 fn attempt(work: Workload, order: [GroupId], adds_approvers: Bool) -> Draft {
   var board = Board.new(work)
   for group in order {
@@ -92,10 +93,15 @@ fn earliest_slot(edit board: Board, group: GroupId, adds_approvers: Bool) -> Slo
     round = bound.round + 1
   }
 
+  most_seats = min(board.work.limits.max_approvers, board.work.tasks[group].jobs.size)
   loop {
     // Joining a review has to need fewer new approvers than starting one would.
     if board.slot_in_round(group, round, seats - 1) is some(slot) { return slot }
-    if board.open_slot(group, round) is some(slot) { return slot }
+    if board.open_slot(group, round, seats) is some(slot) { return slot }
+    if adds_approvers and most_seats > seats {
+      if board.open_slot(group, round, most_seats) is some(slot) { return slot }
+    }
+
     round += 1
   }
 }
