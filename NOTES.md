@@ -14,7 +14,19 @@
   report names them. Only a file that nobody may approve stops the plan.
 - **How long may it search for a way to share a cycle?** No quick method always finds one, so rule 6
   can't be kept to the letter in bounded time. It searches for some milliseconds' worth of steps, and
-  then reports the overload.
+  then reports the overload. Likewise, it may flag a cycle that has dozens of owners for each file,
+  though two of them could have approved it all.
+- **Is the smallest overload worth a queue?** Work that's too large for anyone goes as few lines over
+  as it can. So if one owner has 301 lines free and five have 300, twelve 350-line files all go to
+  that one, over twelve rounds. Allowing a slightly larger overload would take two.
+- **Is a round worth any number of approvals?** It's taken to be. So a long plan may ask for a third
+  more approvals, by sharing cycles between two people, to end one round sooner.
+- **Is an owner holding up work that a colleague could have taken?** To save an approval, a small
+  file may be moved from a free colleague to an owner's later review. That never adds a round, but
+  the owner is then named if they had no room for it sooner. Their lines could be left out instead.
+- **Should a rule that applies to no changed file get a warning?** It gets none, since most of a
+  repository's rules apply to none. But then a folder with the wrong case or a stray space, or a
+  file's path with `\` for `/`, quietly leaves files to the owners of a folder above.
 
 ## Rules that must always hold
 1. Every file is in exactly one review.
@@ -35,6 +47,8 @@
   it can't fit, it goes as few lines over capacity as it can in all, however many people that puts
   over. The searches for a way to share it and for the fewest approvers are bounded, so they can miss
   a way that only just fits, or the smallest team when a cycle has dozens of owners.
+- A cycle may go to any owners whom it puts no more lines over capacity than it has to. Someone who
+  already has lines in a round is never the one who's put over.
 - A single file over the size limit is flagged too. Nothing else joins a flagged review.
 - An owner with no capacity gets at most one review's worth of lines in a round, unless a single file
   or cycle is larger.
