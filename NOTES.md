@@ -1,26 +1,9 @@
 # Notes
 
 ## Open questions about the spec
-- **Is capacity per round, or for the whole change?** It's taken as changed lines per round, so a
-  busy owner makes the plan longer and never makes it impossible.
-- **May a parent folder's owners approve a subfolder that has its own rule?** Only if that rule says
-  `"inherit": true`. Review tools differ, and this default gives a plan that's valid in both kinds.
-- **Whose author, the file's or the review's?** The file's. In a change with several authors, someone
-  may approve a colleague's file in a review that also holds their own, which someone else approves.
-  Otherwise two people's files that depend on each other might have no approver at all.
-- **May a review share a round with one that it depends on?** No. The reviews of a round proceed
-  together, so none of them waits for another.
-- **What if the only owners have too little capacity, or none?** They still get the file, and the
-  report names them. Only a file that nobody may approve stops the plan.
-- **How long may it search for a way to share a cycle?** No quick method always finds one, so rule 6
-  can't be kept to the letter in bounded time. It searches for some milliseconds' worth of steps, and
-  then reports the overload. Likewise, it may flag a cycle that has dozens of owners for each file,
-  though two of them could have approved it all.
 - **Is the smallest overload worth a queue?** Work that's too large for anyone goes as few lines over
   as it can. So if one owner has 301 lines free and five have 300, twelve 350-line files all go to
   that one, over twelve rounds. Allowing a slightly larger overload would take two.
-- **Is a round worth any number of approvals?** It's taken to be. So a long plan may ask for a third
-  more approvals, by sharing cycles between two people, to end one round sooner.
 - **Is an owner holding up work that a colleague could have taken?** To save an approval, a small
   file may be moved from a free colleague to an owner's later review. That never adds a round, but
   the owner is then named if they had no room for it sooner. Their lines could be left out instead.
@@ -31,22 +14,30 @@
 ## Rules that must always hold
 1. Every file is in exactly one review.
 2. Every file has an approver who owns it and didn't write it.
-3. A review comes in a later round than every review that it depends on.
+3. A review comes in a later round than every review that it depends on, and never in the same one.
 4. Files that depend on each other, directly or through others, are in the same review.
 5. A review is over the size limit only if it can't be split, and then it's flagged.
 6. Nobody gets more lines in a round than they have free, unless there's no way to share the work
-   out, and then the report says so.
+   out, and then the report says so. The search for a way to share a cycle is bounded, so it may
+   miss one that only just fits, and report an overload.
 7. The owners whom work has to wait for are named.
 
 ## Other rules that a user would notice
+- Capacity is for each round, so a busy owner makes the plan longer and never makes it impossible.
+  If a file's only owners have too little capacity, or none, they still get it and are named. Only a
+  file that nobody may approve stops the plan.
+- A parent folder's owners may approve a subfolder that has its own rule only if that rule inherits.
+- The author who may not approve is the file's, and not the review's. So someone may approve a
+  colleague's file in a review that also holds their own, which someone else approves.
 - Of the plans that it finds, the planner prefers fewer rounds, then fewer approvals to ask for, and
-  then fewer approvers on each review. So it may fill one owner's capacity before it asks another.
+  then fewer approvers on each review. So it may fill one owner's capacity before it asks another,
+  and it asks for any number of extra approvals to save a round.
 - A file that's in no cycle, and is too large for any of its owners, goes to one with the most
   capacity, who gets no other lines in that round.
 - A cycle is shared among more approvers than the limit, and flagged, sooner than overload anyone. If
   it can't fit, it goes as few lines over capacity as it can in all, however many people that puts
-  over. The searches for a way to share it and for the fewest approvers are bounded, so they can miss
-  a way that only just fits, or the smallest team when a cycle has dozens of owners.
+  over. The search for the fewest approvers is bounded too, so a cycle with dozens of owners for each
+  file may be flagged though a smaller team could have approved it.
 - A cycle may go to any owners whom it puts no more lines over capacity than it has to. Someone who
   already has lines in a round is never the one who's put over.
 - A single file over the size limit is flagged too. Nothing else joins a flagged review.
