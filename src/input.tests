@@ -113,3 +113,53 @@ test "a real folder may have a name that looks like a pattern, whether or not it
   expect is_applied(folder, "{folder}/page.ts")
   expect not is_applied(folder, "app/home/page.ts")
 }
+
+// The message for a change of these files, with a rule for each of these folders.
+fn verdict(folders: List<Text>, paths: List<Text>) -> Text {
+  _ = resolve(Input {
+    author: "ann",
+    files: paths.map(path => FileEntry { path, lines: 5 }),
+    rules: folders.map(folder => RuleEntry { folder, owners: ["ann"] }),
+    reviewers: [ReviewerEntry { name: "ann", capacity: 100 }],
+  }) catch e {
+    return e.message
+  }
+
+  "accepted"
+}
+
+test "a path that git has abbreviated or quoted is refused" {
+  path = each(`{old => sec}/key.go`, "old.go => sec/key.go", `"sec/k\303\251y.go"`)
+  expect verdict([".", "sec"], [path])
+    == "file {json.quote(path)} is a rename or a quoted path from git, and has to be a plain path"
+}
+
+test "a rule that only misses a file by case, spaces or backslashes is refused" {
+  cases: List<(Text, Text)> = [
+    ("sec", `sec\key.go`),
+    ("sec", `.\sec\key.go`),
+    ("Sec", "sec/key.go"),
+    ("Sec ", "sec/key.go"),
+    ("/sec/ ", "sec/key.go"),
+    (`sec\`, "sec/key.go"),
+    ("sec/key.go", "sec/key.go\r"),
+    ("ÉTÉ", "été/key.go"),
+    (". ", "key.go"),
+  ]
+
+  (folder, path) = cases[each(0..cases.size)]
+  expect verdict([folder], [path])
+    == "folder {json.quote(folder)} would apply to file {json.quote(path)}, "
+      + "but for case, spaces or backslashes"
+}
+
+test "folders that differ only in case may each have a rule" {
+  expect verdict(["Docs", "docs", "Sec"], ["Docs/a.md", "docs/a.md"]) == "accepted"
+  expect verdict(["Docs", "docs"], ["DOCS/a.md"]) != "accepted"
+  expect verdict(["Docs", "docs/api"], ["docs/api/a.md"]) != "accepted"
+}
+
+test "an odd path that misleads no rule is taken as it's written" {
+  path: Text = each(`a\b.go`, "a=>b.go", `sec/"a".go`, "sec/ a.go", "Secret/a.go", "se c/a.go")
+  expect verdict([".", "sec"], [path]) == "accepted"
+}
