@@ -1,3 +1,5 @@
+import random
+
 const sample = `
   {
     "author": "@Ann",
@@ -162,4 +164,69 @@ test "folders that differ only in case may each have a rule" {
 test "an odd path that misleads no rule is taken as it's written" {
   path: Text = each(`a\b.go`, "a=>b.go", `sec/"a".go`, "sec/ a.go", "Secret/a.go", "se c/a.go")
   expect verdict([".", "sec"], [path]) == "accepted"
+}
+
+// A path as it was meant, and as it was written. Each row of `variants` is one name.
+data Spelled { names: List<Size>, parts: List<Text>, text: Text }
+
+const variants: List<List<Text>> = [
+  ["sec", "Sec", "SEC", " sec", "sec ", "\tSec\u{a0}"],
+  ["secé", "SECÉ", "secé "],
+  ["s ec", " S ec"],
+]
+
+fn spelled(edit rng: random.Rng, depth: Size) -> Spelled {
+  names = List.filled_by(depth, _ => Size(rng.below(variants.size)))
+  var text = ""
+  for at, name in names {
+    if at > 0 {
+      text += if rng.chance(0.2) { `\` } else { "/" }
+    }
+
+    text += variants[name][if rng.chance(0.3) { rng.below(variants[name].size) } else { 0 }]
+  }
+
+  Spelled { names, parts: text.split('/').map(part => "{part}"), text }
+}
+
+test "every rule that's meant for a file is applied, or else the input is refused" (seed: u64) {
+  var rng = random.new(seed)
+  for _ in 0..20 {
+    files = List.filled_by(2, _ => spelled(edit rng, rng.between(1, 3)))
+    rules = List.filled_by(rng.between(1, 5), _ => spelled(edit rng, rng.between(1, 2)))
+
+    var mistakes = List<Text>()
+    for file in files {
+      meant = rules.filter(rule => file.names.first_items(rule.names.size) == rule.names)
+      applied = meant.filter(rule => file.parts.first_items(rule.parts.size) == rule.parts)
+      for rule in meant {
+        if applied.any(other => other.names == rule.names) { continue }
+        mistakes.push("folder {json.quote(rule.text)} would apply to file {json.quote(file.text)},")
+      }
+    }
+
+    found = verdict(
+      Set.of(rules.map(rule => rule.text)).keys() + ["."],
+      Set.of(files.map(file => file.text)).keys(),
+    )
+
+    expect (found == "accepted") == mistakes.is_empty()
+    expect found == "accepted" or mistakes.any(mistake => found.starts_with(mistake))
+  }
+}
+
+test "a file is never left to the wrong owners, however git prints its path" {
+  path = "top/sec/key.go"
+  printed: Text = each(
+    path,
+    json.quote(path),
+    "old.go => {path}",
+    `"\303\251.go" => ` + path,
+    `top/sec/{old.go => key.go}`,
+    `top/{old => sec}/key.go`,
+    `top/{ => sec}/key.go`,
+    `top/sec/{old => }/key.go`,
+  )
+
+  expect is_applied(each("top", "top/sec", path), printed) catch _ { printed != path }
 }
