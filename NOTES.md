@@ -7,9 +7,9 @@
 - **Is an owner holding up work that a colleague could have taken?** To save an approval, a small
   file may be moved from a free colleague to an owner's later review. That never adds a round, but
   the owner is then named if they had no room for it sooner. Their lines could be left out instead.
-- **Should a rule that applies to no changed file get a warning?** It gets none, since most of a
-  repository's rules apply to none. But then a folder with the wrong case or a stray space, or a
-  file's path with `\` for `/`, quietly leaves files to the owners of a folder above.
+- **Should a rule be refused if it misses a file only by how an accent is encoded?** An é can be one
+  character or two. The ticket names only case, spaces and backslashes, so such a rule is taken for
+  another folder's, and the file goes to the owners above.
 
 ## Rules that must always hold
 1. Every file is in exactly one review.
@@ -21,6 +21,7 @@
    out, and then the report says so. The search for a way to share a cycle is bounded, so it may
    miss one that only just fits, and report an overload.
 7. The owners whom work has to wait for are named.
+8. No file falls to the wrong owners just because of case, a stray space or a backslash.
 
 ## Other rules that a user would notice
 - Capacity is for each round, so a busy owner makes the plan longer and never makes it impossible.
@@ -50,7 +51,8 @@
 - Names are compared without regard to case, surrounding spaces or a leading @. Paths are compared
   exactly, and may have no empty, . or .. part. A rule's folder may begin or end with a slash.
 - A folder with a `*` is always refused. One with `?`, `[`, `{`, `!` or `\` is taken as written if a
-  changed file is in it. Otherwise it's refused, unless it reads as a pattern that matches no change.
+  changed file is in it. Otherwise it's refused, unless it reads as a pattern that matches no change,
+  or only respells a changed folder that has its own rule.
 - A rule with no owners leaves its folder unowned, unless it inherits.
 - Unknown fields, unlisted people or dependencies, and anything listed twice as a file, a rule or a
   reviewer are refused. A file may depend on itself, which has no effect.

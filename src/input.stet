@@ -106,6 +106,7 @@ fn resolve(input: Input) -> Change {
   rules = read_rules(input.rules, people)
   ids = number_files(input.files)
   check_total(input.files)
+  check_for_near_misses(input)
   check_for_patterns(rules, input.files)
 
   var files = List<File>()
@@ -231,6 +232,15 @@ fn read_rules(entries: [RuleEntry], people: Map<Text, Person>) -> Map<Text, Rule
   rules
 }
 
+fn check_for_near_misses(input: Input) {
+  folders = input.rules.map(rule => rule.folder[..])
+  miss = ownership.find_near_miss(folders, input.files.map(file => file.path[..])) else return
+  fail Invalid {
+    message: "folder {json.quote(miss.folder)} would apply to file {json.quote(miss.path)}, "
+      + "but for case, spaces or backslashes",
+  }
+}
+
 fn check_for_patterns(rules: Map<Text, Rule>, files: [FileEntry]) {
   paths = files.map(file => file.path[..])
   for folder, _ in rules {
@@ -250,6 +260,13 @@ fn number_files(files: [FileEntry]) -> Map<Text, FileId> {
 
   var ids = Map<Text, FileId>()
   for id, file in files {
+    if ownership.is_git_notation(file.path) {
+      fail Invalid {
+        message: "file {json.quote(file.path)} is a rename or a quoted path from git, "
+          + "and has to be a plain path",
+      }
+    }
+
     if not ownership.is_plain_path(file.path) {
       fail Invalid { message: "file {json.quote(file.path)} isn't a plain path, such as a/b.c" }
     }

@@ -155,8 +155,9 @@ test "a rule that only misses a file by case, spaces or backslashes is refused" 
       + "but for case, spaces or backslashes"
 }
 
-test "folders that differ only in case may each have a rule" {
+test "folders that differ only in spelling may each have a rule" {
   expect verdict(["Docs", "docs", "Sec"], ["Docs/a.md", "docs/a.md"]) == "accepted"
+  expect verdict([`docs\api`, "docs/api"], ["docs/api/a.md"]) == "accepted"
   expect verdict(["Docs", "docs"], ["DOCS/a.md"]) != "accepted"
   expect verdict(["Docs", "docs/api"], ["docs/api/a.md"]) != "accepted"
 }
@@ -189,6 +190,10 @@ fn spelled(edit rng: random.Rng, depth: Size) -> Spelled {
   Spelled { names, parts: text.split('/').map(part => "{part}"), text }
 }
 
+fn Spelled.is_meant_for(self, file: Spelled) -> Bool {
+  file.names.first_items(@names.size) == @names
+}
+
 test "every rule that's meant for a file is applied, or else the input is refused" (seed: u64) {
   var rng = random.new(seed)
   for _ in 0..20 {
@@ -197,11 +202,18 @@ test "every rule that's meant for a file is applied, or else the input is refuse
 
     var mistakes = List<Text>()
     for file in files {
-      meant = rules.filter(rule => file.names.first_items(rule.names.size) == rule.names)
+      meant = rules.filter(rule => rule.is_meant_for(file))
       applied = meant.filter(rule => file.parts.first_items(rule.parts.size) == rule.parts)
       for rule in meant {
         if applied.any(other => other.names == rule.names) { continue }
         mistakes.push("folder {json.quote(rule.text)} would apply to file {json.quote(file.text)},")
+      }
+    }
+
+    // A backslash before a letter makes a pattern that can't be read, unless it's for some file.
+    for rule in rules {
+      if rule.text.lower_ascii().contains(`\s`) and not files.any(file => rule.is_meant_for(file)) {
+        mistakes.push("folder {json.quote(rule.text)} looks like a pattern")
       }
     }
 

@@ -97,3 +97,52 @@ test "a reader that goes away ends the tool with 141" with scenarios {
     expect process.wait_for_exit(1m) == 141
   })
 }
+
+test "a misspelled path exits with 2, and is named" with scenarios {
+  input = `
+    {"author": "me", "files": [{"path": "sec/key.go", "lines": 5}],
+     "rules": [{"folder": ".", "owners": ["top"]}, {"folder": "sec", "owners": ["guard"]}],
+     "reviewers": [{"name": "me", "capacity": 0}, {"name": "top", "capacity": 100},
+                   {"name": "guard", "capacity": 100}]}
+    `
+  cases: List<(Text, Text)> = [
+    (`"sec/key.go"`, `"{old => sec}/key.go"`),
+    (`"sec/key.go"`, `"sec\\key.go"`),
+    (`"sec"`, `"Sec "`),
+  ]
+
+  with_tool(() => {
+    for (right, wrong) in cases {
+      result = run_command("", input: input.replace(right, wrong))
+      expect result.exit_code == 2 and result.stdout == ""
+      expect result.stderr.contains(wrong) and result.stderr.contains("key.go")
+    }
+  })
+}
+
+test "Docs and docs go to their own owners" with scenarios {
+  input = `
+    {"author": "me",
+     "files": [{"path": "Docs/a.md", "lines": 5}, {"path": "docs/a.md", "lines": 7}],
+     "rules": [{"folder": "Docs", "owners": ["ann"]}, {"folder": "docs", "owners": ["bo"]},
+               {"folder": "Sec", "owners": ["guard"]}],
+     "reviewers": [{"name": "me", "capacity": 0}, {"name": "ann", "capacity": 100},
+                   {"name": "bo", "capacity": 100}, {"name": "guard", "capacity": 100}]}
+    `
+  stdout = """
+    Round 1
+      Review 1 for ann: 1 file, 5 lines
+        5  Docs/a.md
+
+      Review 2 for bo: 1 file, 7 lines
+        7  docs/a.md
+
+    2 files and 12 changed lines, in 2 reviews over 1 round.
+
+    No owner holds things up.
+
+    """
+  with_tool(() => {
+    expect run_command("", input: input) == CommandResult { stdout }
+  })
+}

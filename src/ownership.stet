@@ -1,5 +1,6 @@
 // Folder ownership rules, and who owns a path under them.
 import glob
+import unicode
 import ./change { Person }
 
 // If `inherit` is set, the owners of the enclosing folder own this one too.
@@ -9,6 +10,9 @@ pub data Rule { owners: List<Person>, inherit: Bool = false }
 pub fn is_plain_path(path: Str) -> Bool {
   path.split('/').all(name => name != "" and name != "." and name != "..")
 }
+
+// Whether this is how git prints a rename, as in {old => new}/a.go, or a path with odd characters.
+pub fn is_git_notation(path: Str) -> Bool { path.contains(" => ") or path.starts_with(`"`) }
 
 // The key for a rule's folder: a plain path, or "" for the top of the repository. Returns none for
 // a pattern with a star, since ignoring it would quietly give its files to the wrong owners.
@@ -27,8 +31,51 @@ pub fn is_pattern(key: Str, paths: [Str]) -> Bool {
   if key.find_in(pattern_marks) is none { return false }
   if paths.any(path => is_within(path, folder => folder == key)) { return false }
 
-  pattern = glob.Pattern.read(key, glob.Options {}) catch _ { return true }
+  pattern = glob.Pattern.read(key, glob.Options {}) catch _ {
+    // If it's a changed folder's name with backslashes, `find_near_miss` decides.
+    spelling = loose_spelling(key)
+    return not paths.any(path => is_within(loose_spelling(path), folder => folder == spelling))
+  }
+
   paths.any(path => is_within(path, folder => pattern.matches(folder)))
+}
+
+// A folder, as it's written, whose rule misses this path only by how one of them is spelled.
+pub data NearMiss { folder: Text, path: Text }
+
+// Docs and docs may be two real folders, so a rule may miss a path if another with the same loose
+// spelling applies to it.
+pub fn find_near_miss(folders: [Str], paths: [Str]) -> NearMiss? {
+  by_spelling = folders.group_by(folder => loose_spelling(folder))
+  for path in paths {
+    spelling = loose_spelling(path)
+    var above = spelling[..]
+    loop {
+      if by_spelling.get(above) is some(alike) and not alike.any(folder => applies(folder, path)) {
+        return NearMiss { folder: alike[0], path }
+      }
+
+      if above == "" { break }
+      above = parent_of(above)
+    }
+  }
+
+  none
+}
+
+// Ignores case and the white space around each part, and reads a backslash as a slash. That can
+// leave a part that names nothing, as in "sec/ " or .\sec, which is dropped.
+fn loose_spelling(path: Str) -> Text {
+  unicode.fold_full(path)
+    .replace(`\`, "/")
+    .split('/')
+    .map(part => unicode.trim(part))
+    .filter(part => part != "" and part != ".")
+    .join("/")
+}
+
+fn applies(folder: Str, path: Str) -> Bool {
+  folder_key(folder) is some(key) and (key == "" or is_within(path, above => above == key))
 }
 
 // Whether this is true of the path, or of a folder above it.
