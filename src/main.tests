@@ -146,3 +146,51 @@ test "Docs and docs go to their own owners" with scenarios {
     expect run_command("", input: input) == CommandResult { stdout }
   })
 }
+
+// Ann is full in round 1. Her 40 lines in web are in round 2, and Bo may approve them too.
+const web_change = `
+  {"author": "me",
+   "files": [
+     {"path": "api/base.go", "lines": 100},
+     {"path": "api/use.go", "lines": 30, "depends_on": ["api/base.go", "db/schema.go"]},
+     {"path": "db/schema.go", "lines": 400},
+     {"path": "web/a.go", "lines": 20, "depends_on": ["api/base.go"]},
+     {"path": "web/b.go", "lines": 20, "depends_on": ["api/base.go"]}],
+   "rules": [{"folder": "api", "owners": ["ann"]}, {"folder": "db", "owners": ["cy"]},
+             {"folder": "web", "owners": ["ann", "bo"]}],
+   "reviewers": [{"name": "me", "capacity": 0}, {"name": "ann", "capacity": 100},
+                 {"name": "bo", "capacity": 40}, {"name": "cy", "capacity": 400}]}
+  `
+
+test "an owner is named for a wait only if no colleague had room for the work" with scenarios {
+  reviews = """
+    Round 1
+      Review 1 for ann: 1 file, 100 lines
+        100  api/base.go
+
+      Review 2 for cy: 1 file, 400 lines
+        400  db/schema.go
+
+    Round 2
+      Review 3 for ann: 3 files, 70 lines, after reviews 1 and 2
+        30  api/use.go
+        20  web/a.go
+        20  web/b.go
+
+    5 files and 570 changed lines, in 3 reviews over 2 rounds.
+
+    """
+  blame = """
+    Owners who will hold things up:
+      ann has 170 lines to review, and capacity for 100 a round.
+        Nobody else may approve 130 of those lines.
+        Work in review 3 waits for them to have room.
+
+    """
+  with_tool(() => {
+    expect run_command("", input: web_change.replace(`: 40}`, `: 39}`))
+      == CommandResult { stdout: "{reviews}\n{blame}" }
+    expect run_command("", input: web_change)
+      == CommandResult { stdout: "{reviews}\nNo owner holds things up.\n" }
+  })
+}
