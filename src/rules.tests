@@ -4,6 +4,7 @@ import json { Json }
 import random
 import ./change { Limits }
 import ./input
+import ./plan { Draft, Plan }
 import ./planner
 import ./report { FileEntry, Report, ReviewEntry }
 
@@ -242,17 +243,24 @@ fn expect_hold_ups(world: World, report: Report) {
       < (-second.lines * rooms[first.name], second.name)
   }
 
-  for review in report.reviews {
-    if review.round > 1 {
-      expect_waits_named(world, report, review, rounds[review.round - 1])
-    }
+  for round, reviews in rounds {
+    before = rounds.get(round - 1) else continue
+    for review in reviews { expect_waits_named(world, report, review, before) }
+
+    waits = reviews.flat_map(review => waits_in(world, report, review, before))
+    expect_no_wrong_blame(world, report.limits, waits, before)
+    excused = waits.filter(wait => not wait.is_named)
+    expect_excusable(world, report.limits, excused, before)
+    for wait in excused { expect_excusable(world, report.limits, [wait], before) }
   }
 
-  // A review that no dependency keeps out of the round before is waiting for somebody.
+  // A review that no dependency keeps out of the round before is waiting for somebody, unless a
+  // colleague had room for some of it.
   for review in report.reviews {
     if review.round == 1 { continue }
     if review.after.any(number => report.reviews[number - 1].round == review.round - 1) { continue }
     expect report.hold_ups.any(owner => owner.delayed_reviews.has(review.number))
+      or review.files.any(file => world.has_free_colleague([file], rounds[review.round - 1]))
   }
 
   // Nobody is blamed for a review that they had the capacity to take a round sooner.
@@ -276,27 +284,176 @@ fn could_go_in(world: World, limits: Limits, files: [FileEntry], before: [Review
     and shares_in(joined).size <= limits.max_approvers
 }
 
+// A file can only move along with whatever it needs from its own review.
+fn World.piece_for(self, file: FileEntry, review: ReviewEntry) -> List<FileEntry> {
+  needed = @reach(file.path)
+  review.files.filter(other => needed.has(other.path))
+}
+
+// Someone who's idle could take any piece of their own, if need be by being overloaded.
+fn World.own_room(self, name: Str, limits: Limits, before: [ReviewEntry]) -> Int {
+  load = lines_for(name, before)
+  if load == 0 { Int.max_value() } else { max(@allowances(limits)[name] - load, 0) }
+}
+
+fn World.free_lines(self, name: Str, before: [ReviewEntry]) -> Int {
+  @capacity(name) - lines_for(name, before)
+}
+
+// Those who may approve all of these files, and have none of them.
+fn World.colleagues_for(self, files: [FileEntry]) -> List<Text> {
+  @reviewers.map(member => member.name).filter(name => {
+    files.all(file => file.approver != name and @entitled(@file(file.path)).has(name))
+  })
+}
+
+fn World.has_free_colleague(self, files: [FileEntry], before: [ReviewEntry]) -> Bool {
+  @colleagues_for(files).any(name => 0 < files.sum(file => file.lines) <= @free_lines(name, before))
+}
+
+fn is_named_for(report: Report, name: Str, review: ReviewEntry) -> Bool {
+  report.hold_ups.any(owner => owner.name == name and owner.delayed_reviews.has(review.number))
+}
+
 fn expect_waits_named(world: World, report: Report, review: ReviewEntry, before: [ReviewEntry]) {
-  // A file can only move along with whatever it needs from its own review.
   pieces = review.files
-    .map(file => {
-      needed = world.reach(file.path)
-      review.files.filter(other => needed.has(other.path))
-    })
+    .map(file => world.piece_for(file, review))
     .filter(piece => could_go_in(world, report.limits, piece, before))
 
   ready = review.files.filter(file => pieces.any(piece => piece.has(file)))
   moves = if could_go_in(world, report.limits, ready, before) { pieces + [ready] } else { pieces }
-  for name, allowed in world.allowances(report.limits) {
-    named = report.hold_ups.first_where(owner => owner.name == name)
-    is_named = named is some(owner) and owner.delayed_reviews.has(review.number)
+  for member in world.reviewers {
+    is_named = is_named_for(report, member.name, review)
+    room = world.own_room(member.name, report.limits, before)
+    for files in moves {
+      theirs = files.filter(file => file.approver == member.name and file.lines > 0)
+      if theirs.sum(file => file.lines) > room {
+        expect is_named or world.has_free_colleague(theirs, before)
+      }
+    }
 
-    // Someone who's idle could take any piece, if need be by being overloaded.
-    load = lines_for(name, before)
-    room = if load == 0 { Int.max_value() } else { max(allowed - load, 0) }
-    if moves.any(files => (shares_in(files).get(name) else 0) > room) { expect is_named }
-    if is_named { expect (shares_in(ready).get(name) else 0) > room }
+    if is_named { expect (shares_in(ready).get(member.name) else 0) > room }
   }
+}
+
+// `host` is the review in the round before that these files would have to join.
+data Piece { review: Int, host: ReviewEntry?, files: List<FileEntry> }
+
+// Someone's work in a review that's ready a round sooner, and is more than they have room for.
+data Wait { review: Int, name: Text, is_named: Bool, pieces: List<Piece> }
+
+fn files_in(pieces: [Piece]) -> List<FileEntry> {
+  Map.of(pieces.flat_map(piece => piece.files), file => (file.path, file)).values()
+}
+
+fn share_in(pieces: [Piece], name: Str) -> Int { shares_in(files_in(pieces)).get(name) else 0 }
+
+fn waits_in(
+  world: World,
+  report: Report,
+  review: ReviewEntry,
+  before: [ReviewEntry],
+) -> List<Wait> {
+  var waits = List<Wait>()
+  for name in review.approvers {
+    var pieces = List<Piece>()
+    for file in review.files.filter(each => each.approver == name and each.lines > 0) {
+      files = world.piece_for(file, review)
+      if not could_go_in(world, report.limits, files, before) { continue }
+      needed = files.flat_map(each => world.file(each.path).depends_on)
+      hosts = before.filter(other => other.files.any(each => needed.has(each.path)))
+      pieces.push(Piece { review: review.number, host: hosts.first(), files })
+    }
+
+    if share_in(pieces, name) > world.own_room(name, report.limits, before) {
+      is_named = is_named_for(report, name, review)
+      waits.push(Wait { review: review.number, name, is_named, pieces })
+    }
+  }
+
+  waits
+}
+
+fn reassigned(pieces: [Piece], files: [FileEntry], approver: Str) -> List<Piece> {
+  pieces.map(piece => Piece {
+    ..piece,
+    files: piece.files.map(file => if files.has(file) {
+      FileEntry { ..file, approver }
+    } else {
+      file
+    }),
+  })
+}
+
+// The files of each review that these pieces would join, with them in it.
+fn joined_reviews(pieces: [Piece]) -> List<List<FileEntry>> {
+  pieces.filter_map(piece => piece.host).map(host => {
+    host.files + files_in(pieces.filter(piece => piece.host?.number == host.number))
+  })
+}
+
+fn keep_limits(pieces: [Piece], limits: Limits) -> Bool {
+  joined_reviews(pieces).all(files => {
+    files.sum(file => file.lines) <= limits.max_lines
+      and shares_in(files).size <= limits.max_approvers
+  })
+}
+
+// Nobody is named while a colleague has room for all of their waiting work, and for anyone else's
+// that could want the same lines. Waits that share a review are left to holdups.tests.
+fn expect_no_wrong_blame(world: World, limits: Limits, waits: [Wait], before: [ReviewEntry]) {
+  all_files = files_in(waits.flat_map(wait => wait.pieces))
+  for name, theirs in waits.filter(wait => wait.is_named).group_by(wait => wait.name) {
+    pieces = theirs.flat_map(wait => wait.pieces)
+    rivals = waits.filter(wait => wait.name != name).flat_map(wait => wait.pieces)
+    shares_review = rivals.any(rival => pieces.any(piece => {
+      piece.review == rival.review or (piece.host is not none and piece.host == rival.host)
+    }))
+
+    if shares_review { continue }
+
+    own_files = files_in(pieces).filter(file => file.approver == name)
+    for colleague in world.colleagues_for(own_files) {
+      wanted = all_files.filter(file => world.entitled(world.file(file.path)).has(colleague))
+      moved = reassigned(pieces, own_files, colleague)
+      expect wanted.sum(file => file.lines) > world.free_lines(colleague, before)
+        or joined_reviews(moved).any(files => shares_in(files).size > limits.max_approvers)
+    }
+  }
+}
+
+// Whatever could have gone sooner if these owners had had room can go with colleagues, all at once.
+fn expect_excusable(world: World, limits: Limits, waits: [Wait], before: [ReviewEntry]) {
+  var pieces = List<Piece>(), stuck = Set<(Int, Text)>()
+  for wait in waits {
+    var theirs = List<Piece>()
+    for piece in wait.pieces.sorted_by(each => -share_in([each], wait.name)) {
+      if keep_limits(pieces + theirs + [piece], limits) { theirs.push(piece) }
+    }
+
+    if share_in(theirs, wait.name) > world.own_room(wait.name, limits, before) {
+      pieces.append(theirs)
+      stuck.add((wait.review, wait.name))
+    }
+  }
+
+  // Each way is the pieces with new approvers, and the colleagues who've been asked.
+  var ways: List<(List<Piece>, List<Text>)> = [(pieces, [])]
+  for review, in_review in pieces.group_by(piece => piece.review) {
+    for name, files in files_in(in_review).group_by(file => file.approver) {
+      colleagues = world.colleagues_for(files)
+      asking = ways.flat_map(((way, asked)) => colleagues.map(colleague => {
+        (reassigned(way, files, colleague), asked + [colleague])
+      }))
+
+      ways = if stuck.has((review, name)) { asking } else { ways + asking }
+    }
+  }
+
+  expect ways.any(((way, asked)) => {
+    keep_limits(way, limits)
+      and asked.all(name => share_in(way, name) <= world.free_lines(name, before))
+  })
 }
 
 fn expect_approvers(world: World, review: ReviewEntry) {
@@ -385,6 +542,31 @@ test "plans for cycles that often can't fit keep every rule" (
   max_approvers: MaxApprovers,
 ) {
   expect_rules(crowded_world(seed), Limits { max_lines, max_approvers })
+}
+
+// The planner seldom passes over a colleague who has room. So this plans for one owner of each
+// folder, and then reports on that plan as if the folder had all of its owners.
+test "owners are named for just the waits that colleagues couldn't have spared them" (
+  seed: u64,
+  max_lines: MaxLines,
+  max_approvers: MaxApprovers,
+) {
+  limits = Limits { max_lines, max_approvers }
+  var world = random_world(seed, 24), rng = random.new(seed)
+  for edit member in world.reviewers { member.capacity = 10 * rng.between(4, 9) }
+  for edit rule in world.rules { rule.owners.truncate(1) }
+  for edit file in world.files {
+    file.author = "outsider"
+    file.lines = min(file.lines, 40)
+  }
+
+  plan = planner.split(input.read(json.encode(world)), limits)
+  names = world.reviewers.map(member => member.name)
+  for edit rule in world.rules { rule.owners.append(rng.sample(names, 2)) }
+
+  draft = Draft { rounds: plan.reviews.map(review => review.round), placements: plan.placements }
+  same = Plan.of(input.read(json.encode(world)), limits, draft) else panic("its approvers own it")
+  expect_hold_ups(world, Report.of(same))
 }
 
 // Every review is over the size limit here, so none can be moved later to join another.
