@@ -4,9 +4,9 @@
 - **Is the smallest overload worth a queue?** Work that's too large for anyone goes as few lines over
   as it can. So if one owner has 301 lines free and five have 300, twelve 350-line files all go to
   that one, over twelve rounds. Allowing a slightly larger overload would take two.
-- **Is an owner holding up work that a colleague could have taken?** To save an approval, a small
-  file may be moved from a free colleague to an owner's later review. That never adds a round, but
-  the owner is then named if they had no room for it sooner. Their lines could be left out instead.
+- **Is it a wait if an owner had room for their ready work in either of two reviews, but not both?**
+  Each review is judged by itself, so it isn't, and they aren't named. That's seen in about one plan
+  of 900 files in fifty. Such work uses up none of the free lines that can excuse a colleague's wait.
 - **Should a rule be refused if it misses a file only by how an accent is encoded?** An é can be one
   character or two. The ticket names only case, spaces and backslashes, so such a rule is taken for
   another folder's, and the file goes to the owners above.
@@ -20,7 +20,7 @@
 6. Nobody gets more lines in a round than they have free, unless there's no way to share the work
    out, and then the report says so. The search for a way to share a cycle is bounded, so it may
    miss one that only just fits, and report an overload.
-7. The owners whom work has to wait for are named.
+7. An owner whom work really has to wait for is always named.
 8. No file falls to the wrong owners just because of case, a stray space or a backslash.
 
 ## Other rules that a user would notice
@@ -45,8 +45,13 @@
 - An owner with no capacity gets at most one review's worth of lines in a round, unless a single file
   or cycle is larger.
 - An owner holds things up if they're over capacity in some round, or if work of theirs could go a
-  round sooner but for their capacity, as a review by itself or by joining one that it depends on.
-  Those with the most rounds' worth of work are listed first, and ties go by name.
+  round sooner but for their capacity, as a review by itself or by joining one that it depends on,
+  and no colleague had room for it (README.md). Those with the most rounds' worth of work are listed
+  first, and ties go by name.
+- A colleague who excuses a wait needs room for only as much of it as would fit in a review that it
+  has to join. Whatever waiting work depends on in its own review goes along, and takes up its own
+  approver's room first. If two waits want the same lines or seat, the one with fewer colleagues to
+  turn to is excused, and then the smaller.
 - A file with no changed lines, such as a rename, needs an approver but takes no capacity.
 - Names are compared without regard to case, surrounding spaces or a leading @. Paths are compared
   exactly, and may have no empty, . or .. part. A rule's folder may begin or end with a slash.

@@ -1,6 +1,7 @@
 // Finds the owners who will hold a plan up. It looks only at the finished plan, so it doesn't
 // depend on how the planner got there.
 import ./change { Person }
+import ./excuses
 import ./loads { Duty }
 import ./plan { Plan, ReviewId, Round }
 import ./waits
@@ -9,7 +10,7 @@ pub data HoldUp {
   person: Person,
   lines: Int = 0,
   sole_lines: Int = 0,                   // in files that nobody else may approve
-  delayed_reviews: List<ReviewId> = [],  // with work that could go a round sooner, if they had room
+  delayed_reviews: List<ReviewId> = [],  // with work that waits for them, with no colleague free
   overloaded_rounds: List<Round> = [],   // in which they have more lines than their capacity
 }
 
@@ -85,13 +86,11 @@ fn overloaded_rounds(plan: Plan, all_loads: Map<Duty, Int>) -> List<List<Round>>
   rounds
 }
 
-// A list for each person. Someone who's idle can take anything, so nothing waits for them.
+// A list for each person.
 fn delayed_reviews(plan: Plan, all_loads: Map<Duty, Int>) -> List<List<ReviewId>> {
   var reviews = List.filled(plan.change.reviewers.size, List<ReviewId>())
-  for (review, person), lines in waits.ready_sooner(plan) {
-    load = all_loads.get((Size(plan.reviews[review].round - 1), person)) else 0
-    allowance = plan.change.reviewers[person].allowance(plan.limits)
-    if load > 0 and lines > 0 and load + lines > allowance { reviews[person].push(review) }
+  for wait in excuses.unexcused(plan, all_loads, waits.find(plan, all_loads)) {
+    reviews[wait.owner].extend(wait.reviews)
   }
 
   reviews

@@ -400,7 +400,7 @@ fn keep_limits(pieces: [Piece], limits: Limits) -> Bool {
 }
 
 // Nobody is named while a colleague has room for all of their waiting work, and for anyone else's
-// that could want the same lines. Waits that share a review are left to holdups.tests.
+// that could want the same lines. Waits that share a review are left to excuses.tests.
 fn expect_no_wrong_blame(world: World, limits: Limits, waits: [Wait], before: [ReviewEntry]) {
   all_files = files_in(waits.flat_map(wait => wait.pieces))
   for name, theirs in waits.filter(wait => wait.is_named).group_by(wait => wait.name) {

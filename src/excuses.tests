@@ -1,0 +1,94 @@
+import ./change { File, Lines }
+import ./holdups
+import ./plan { Draft, Placement }
+import ./samples { change_of, file, limits }
+
+// Who's named for a wait if each file goes to its first owner. The files in `first` are a review
+// each in round 1, and each list in `second` is a review in round 2.
+fn blamed(first: List<File>, second: List<List<File>>, capacities: List<Lines>) -> List<Person> {
+  var files = List<File>(), draft = Draft { rounds: [], placements: [] }
+  for review, members in first.map(each => List.filled(1, each)) + second {
+    draft.rounds.push(if review < first.size { 0 } else { 1 })
+    for member in members {
+      files.push(member)
+      draft.placements.push(Placement { review, approver: member.owners[0] })
+    }
+  }
+
+  holdups.find(Plan.of(change_of(files, capacities), limits, draft) else panic("it's valid"))
+    .filter(found => not found.delayed_reviews.is_empty())
+    .map(found => found.person)
+    .sorted()
+}
+
+// Each fills its owner's first round, if they have capacity for 50.
+fn full(person: Person) -> File { file(50, [person]) }
+
+test "a colleague has to be allowed to approve all of the work, and have room for it" {
+  work: List<File> = [file(20, [0, 1]), file(20, [0, 1])]
+  expect blamed([full(0)], [work], [50, 40]) == []
+  expect blamed([full(0)], [work], [50, each(39, 0)]) == [0]
+  expect blamed([full(0), file(1, [1])], [work], [50, 40]) == [0]
+  expect blamed([full(0)], [work + [file(1, [0])]], [50, 99]) == [0]
+  expect blamed([full(0)], [[File { ..work[0], author: 1 }]], [50, 99]) == [0]
+}
+
+test "a file with no lines only counts if the waiting work needs it" {
+  expect blamed([full(0)], [[file(0, [0]), file(20, [0, 1])]], [50, 50]) == []
+  expect blamed([full(0)], [[file(0, [0]), file(20, [0, 1], [1])]], [50, 50]) == [0]
+}
+
+test "the same free lines can't excuse two waits" {
+  two_owners: List<List<File>> = [[file(30, [0, 2])], [file(20, [1, 2])]]
+  expect blamed([full(0), full(1)], two_owners, [50, 50, 50]) == []
+  expect blamed([full(0), full(1)], two_owners, [50, 50, 49]) == [0]
+
+  two_reviews: List<List<File>> = [[file(30, [0, 1])], [file(20, [0, 1])]]
+  expect blamed([full(0)], two_reviews, [50, 50]) == []
+  expect blamed([full(0)], two_reviews, [50, 49]) == [0]
+}
+
+test "a wait gives up its colleague to one that has no other" {
+  first: List<File> = [full(0), full(1), full(2)]
+  second: List<List<File>> = [[file(30, [0, 3, 5])], [file(30, [1, 3, 4])], [file(30, [2, 3, 4])]]
+  expect blamed(first, second, [50, 50, 50, 30, 30, 30]) == []
+  expect blamed(first, second, [50, 50, 50, 30, 30, 29]).size == 1
+}
+
+test "a colleague needs room for their own files that the work depends on" {
+  work: List<File> = [file(20, [1]), file(20, [0, 1], [1])]
+  expect blamed([full(0)], [work], [50, 40]) == []
+  expect blamed([full(0)], [work], [50, 39]) == [0]
+}
+
+test "each owner in a cycle can have a colleague of their own" {
+  cycle: List<File> = [file(20, [0, 2], [3]), file(20, [1, 3], [2])]
+  expect blamed([full(0), full(1)], [cycle], [50, 50, 20, 20]) == []
+  expect blamed([full(0), full(1)], [cycle], [50, 50, 20, 19]) == [1]
+}
+
+test "a colleague needs a seat on the review that the work would join" {
+  // The work brings a file of person 1's to person 0's review, which fills it.
+  expect blamed([full(0)], [[file(5, [1], [0]), file(5, [0, 1], [1])]], [50, 50, 50]) == []
+  expect blamed([full(0)], [[file(5, [1], [0]), file(5, [0, 2], [1])]], [50, 50, 50]) == [0]
+}
+
+test "the same seat or space in a review can't excuse two waits" {
+  first: List<File> = [file(60, [4]), full(0), full(1)]
+  capacities: List<Lines> = [50, 50, 50, 50, 60]
+  expect blamed(first, [[file(20, [0, 2], [0])], [file(20, [1, 2], [0])]], capacities) == []
+  expect blamed(first, [[file(20, [0, 2], [0])], [file(20, [1, 3], [0])]], capacities) == [1]
+  expect blamed(first, [[file(20, [0, 2], [0])], [file(21, [1, 2], [0])]], capacities) == [1]
+}
+
+test "nor can a file be handed over alone, when other work needs it in a full review" {
+  // The second file has to join person 1's review, and bring the first.
+  work: List<File> = [file(5, [1, 3]), file(5, [0, 2], [1, 2])]
+  expect blamed([full(0), full(1)], [work], [50, 50, 50, 50]).size == 1
+}
+
+test "a colleague only needs room for as much as would fit in the review" {
+  work: List<File> = [file(20, [0, 1], [0]), file(20, [0, 1], [0])]
+  expect blamed([file(80, [0])], [work], [80, 20]) == []
+  expect blamed([file(80, [0])], [work], [80, 19]) == [0]
+}
