@@ -194,3 +194,53 @@ test "an owner is named for a wait only if no colleague had room for the work" w
       == CommandResult { stdout: "{reviews}\nNo owner holds things up.\n" }
   })
 }
+
+test "a large file may go to an owner with three quarters of the most capacity" with scenarios {
+  input = `
+    {"author": "me",
+     "files": [{"path": "api/gen.go", "lines": 350}, {"path": "web/gen.go", "lines": 350}],
+     "rules": [{"folder": "api", "owners": ["ann"]}, {"folder": "web", "owners": ["ann", "bo"]}],
+     "reviewers": [{"name": "me", "capacity": 0}, {"name": "ann", "capacity": 320},
+                   {"name": "bo", "capacity": 240}]}
+    `
+  side_by_side = """
+    Round 1
+      Review 1 for ann: 1 file, 350 lines
+        350  api/gen.go
+
+      Review 2 for bo: 1 file, 350 lines
+        350  web/gen.go
+
+    2 files and 700 changed lines, in 2 reviews over 1 round.
+
+    Owners who will hold things up:
+      bo has 350 lines to review, and capacity for 240 a round.
+        They're over capacity in round 1.
+      ann has 350 lines to review, and capacity for 320 a round.
+        Nobody else may approve 350 of those lines.
+        They're over capacity in round 1.
+
+    """
+  queued = """
+    Round 1
+      Review 1 for ann: 1 file, 350 lines
+        350  api/gen.go
+
+    Round 2
+      Review 2 for ann: 1 file, 350 lines
+        350  web/gen.go
+
+    2 files and 700 changed lines, in 2 reviews over 2 rounds.
+
+    Owners who will hold things up:
+      ann has 700 lines to review, and capacity for 320 a round.
+        Nobody else may approve 350 of those lines.
+        Work in review 2 waits for them to have room.
+        They're over capacity in rounds 1 and 2.
+
+    """
+  with_tool(() => {
+    expect run_command("", input: input.replace("240", "239")) == CommandResult { stdout: queued }
+    expect run_command("", input: input) == CommandResult { stdout: side_by_side }
+  })
+}

@@ -83,6 +83,11 @@ test "a file that's too large for anyone may overload only those with the most c
   expect approvers_of(List.filled(3, file(50, [0, 1, 2])), [40, 30, 40]) == [0, 2, 0]
 }
 
+test "large files don't queue for an owner who has a line more than the others" {
+  files = List.filled(6, file(350, [0, 1, 2]))
+  expect layout(files, [each(300, 301), 300, 300]).map(((round, _)) => round) == [0, 0, 0, 1, 1, 1]
+}
+
 test "an only owner with no capacity gets one review's worth in each round" {
   expect layout([file(50, [0]), file(50, [0]), file(50, [0])], [0]) == [(0, [0, 1]), (1, [2])]
 }
