@@ -90,6 +90,23 @@ fn crowded_world(seed: u64) -> World {
   world
 }
 
+// Many files are too large for anyone, or have no lines, and the capacities are close together.
+fn heavy_world(seed: u64, file_count: Size) -> World {
+  var world = random_world(seed, file_count), rng = random.new(seed)
+  names = world.reviewers.map(member => member.name).filter(name => name != "outsider")
+  for edit rule in world.rules { rule.owners = rng.sample(names, rng.between(1, 3)) }
+  for edit member in world.reviewers {
+    if member.capacity > 0 { member.capacity = [29, 30, 31, 39, 40, 41][rng.below(6)] }
+  }
+
+  for edit file in world.files {
+    file.author = "outsider"
+    file.lines = [0, 0, 5, 20, 40, 45, 45][rng.below(7)]
+  }
+
+  world
+}
+
 fn World.owners(self, path: Str) -> Set<Text> {
   var owners = Set<Text>()
   for rule in @rules.sorted_by(rule => rule.folder.size) {
@@ -492,12 +509,19 @@ fn expect_not_buried(world: World, report: Report, member: Member) {
       .filter(file => file.approver == member.name and file.lines > 0)
     if given.sum(file => file.lines) <= allowed { continue }
 
-    // It's one piece of work, and if it's no part of a cycle, nobody else had more room for it.
+    // It's one piece of work. If it's no part of a cycle, it's too large for everyone, nobody has
+    // over a third more capacity, and those who have any more are busy.
     expect world.is_inseparable(given.map(file => file.path))
     path = given[0].path
     cycle = world.cycle_of(path)
     if cycle.size == 1 {
-      expect world.entitled(world.file(path)).all(name => world.capacity(name) <= member.capacity)
+      for name in world.entitled(world.file(path)) {
+        expect world.capacity(name) < given[0].lines
+        expect 4 * member.capacity >= 3 * world.capacity(name)
+        expect world.capacity(name) <= member.capacity or lines_for(name, reviews) > 0
+      }
+
+      continue
     }
 
     // No other way to share it goes fewer lines over capacity.
@@ -542,6 +566,36 @@ test "plans for cycles that often can't fit keep every rule" (
   max_approvers: MaxApprovers,
 ) {
   expect_rules(crowded_world(seed), Limits { max_lines, max_approvers })
+}
+
+test "plans for files that are often too large keep every rule" (
+  seed: u64,
+  file_count: FileCount,
+  max_lines: MaxLines,
+  max_approvers: MaxApprovers,
+) {
+  expect_rules(heavy_world(seed, file_count), Limits { max_lines, max_approvers })
+}
+
+test "no large file waits while an owner who may take it has nothing to do" (
+  seed: u64,
+  file_count: FileCount,
+) {
+  var world = heavy_world(seed, file_count)
+  for edit file in world.files { file = Edit { ..file, lines: 45, depends_on: [] } }
+
+  reviews = world.report(Limits { max_lines: 45, max_approvers: 2 }).reviews
+  for review in reviews {
+    owners = world.entitled(world.file(review.files[0].path))
+    able = owners.filter(name => {
+      owners.all(other => 4 * world.capacity(name) >= 3 * world.capacity(other))
+    })
+
+    for round in 1..review.round {
+      earlier = reviews.filter(other => other.round == round)
+      expect able.all(name => lines_for(name, earlier) > 0)
+    }
+  }
 }
 
 // The planner seldom passes over a colleague who has room. So this plans for one owner of each
