@@ -1,9 +1,6 @@
 # Notes
 
 ## Open questions about the spec
-- **Is the smallest overload worth a queue?** Work that's too large for anyone goes as few lines over
-  as it can. So if one owner has 301 lines free and five have 300, twelve 350-line files all go to
-  that one, over twelve rounds. Allowing a slightly larger overload would take two.
 - **Is it a wait if an owner had room for their ready work in either of two reviews, but not both?**
   Each review is judged by itself, so it isn't, and they aren't named. That's seen in about one plan
   of 900 files in fifty. Such work uses up none of the free lines that can excuse a colleague's wait.
@@ -22,6 +19,7 @@
    miss one that only just fits, and report an overload.
 7. An owner whom work really has to wait for is always named.
 8. No file falls to the wrong owners just because of case, a stray space or a backslash.
+9. A file in no cycle never overloads anyone if someone who may approve it has the capacity for it.
 
 ## Other rules that a user would notice
 - Capacity is for each round, so a busy owner makes the plan longer and never makes it impossible.
@@ -33,8 +31,10 @@
 - Of the plans that it finds, the planner prefers fewer rounds, then fewer approvals to ask for, and
   then fewer approvers on each review. So it may fill one owner's capacity before it asks another,
   and it asks for any number of extra approvals to save a round.
-- A file that's in no cycle, and is too large for any of its owners, goes to one with the most
-  capacity, who gets no other lines in that round.
+- A file that's in no cycle, and is too large for everyone who may approve it, may go to any of them
+  who has at least three quarters of the most capacity among them. Fewer rounds come first, and it
+  doesn't wait while one of them is idle. Of those who have no other lines in its round, one with the
+  most capacity gets it. They get no other lines in that round, but may get files that have none.
 - A cycle is shared among more approvers than the limit, and flagged, sooner than overload anyone. If
   it can't fit, it goes as few lines over capacity as it can in all, however many people that puts
   over. The search for the fewest approvers is bounded too, so a cycle with dozens of owners for each

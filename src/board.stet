@@ -8,12 +8,14 @@ import ./workload { Task, Workload }
 // Where a group goes, with an approver for each of its task's jobs.
 pub data Slot { review: ReviewId, picks: List<Person> }
 
-// `approvers` counts the files that each person approves.
+// `approvers` counts the files that each person approves. `stand_ins` are those of them who have a
+// large file that someone with more capacity may approve.
 pub data OpenReview {
   round: Round,
   lines: Int = 0,
   approvers: Map<Person, Int> = Map(),
   groups: Set<GroupId> = Set(),
+  stand_ins: Set<Person> = Set(),
 }
 
 // The round of a group's nearest neighbors. If they're all in one review, the group may share that
@@ -31,6 +33,9 @@ pub type Board {
 pub fn Board.new(work: Workload) -> Board {
   Board { work, slots: List.filled(work.tasks.size, none) }
 }
+
+// The same board, for a workload that has the same groups and allows all that this one does.
+pub fn Board.widened(take self, work: Workload) -> Board { Board { ..self, work } }
 
 // The last round that holds something that this group needs.
 pub fn Board.lower_bound(self, group: GroupId) -> Bound? {
@@ -61,6 +66,13 @@ fn Board.bound(self, neighbors: [GroupId], is_nearer: fn(Round, Round) -> Bool) 
 
 pub fn Board.load(self, round: Round, person: Person) -> Int { @loads.get((round, person)) else 0 }
 
+// The groups in this review of which this person approves some file.
+pub fn Board.groups_of(self, review: ReviewId, person: Person) -> List<GroupId> {
+  @reviews[review].groups.keys()
+    .filter(group => { @slots[group] is some(slot) and slot.picks.has(person) })
+    .sorted()
+}
+
 // Someone who's overloaded gets no more lines in that round.
 fn Board.room(self, round: Round, person: Person) -> Room {
   load = @load(round, person)
@@ -87,7 +99,18 @@ pub fn Board.slot_in(self, group: GroupId, id: ReviewId, max_new: Int) -> Slot? 
     person => @room(review.round, person),
   )
 
-  Slot { review: id, picks }
+  if @keeps_seats(task, review, picks) { Slot { review: id, picks } } else { none }
+}
+
+// A stand-in may have to hand their large file over. If they have other files in the review, they
+// may stay on it for those, so a seat is kept for whoever takes over.
+fn Board.keeps_seats(self, task: Task, review: OpenReview, picks: [Person]) -> Bool {
+  if review.stand_ins.is_empty() and not task.is_large_file() { return true }
+
+  var files = copy review.approvers, stand_ins = copy review.stand_ins
+  for person in picks { files.increment(person) }
+  if @work.is_stand_in(task, picks[0]) { stand_ins.add(picks[0]) }
+  files.size + stand_ins.count(person => files[person] > 1) <= @work.limits.max_approvers
 }
 
 // A slot in one of this round's reviews that someone who could take the group is already on.
@@ -154,6 +177,7 @@ pub fn Board.put(edit self, group: GroupId, take slot: Slot) {
     @loads.get_or_insert((review.round, person), 0) += lines
   }
 
+  if @work.is_stand_in(@work.tasks[group], slot.picks[0]) { review.stand_ins.add(slot.picks[0]) }
   review.groups.add(group)
   @slots[group] = slot
 }
@@ -173,6 +197,7 @@ pub fn Board.take_out(edit self, group: GroupId) -> Slot {
     }
   }
 
+  if @work.tasks[group].is_large_file() { _ = review.stand_ins.swap_remove(slot.picks[0]) }
   _ = review.groups.swap_remove(group)
   slot
 }

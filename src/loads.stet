@@ -54,11 +54,32 @@ spec fn is_in_cycle(files: [File], id: FileId) -> Bool {
   any other in 0..files.size { other != id and are_inseparable(files, id, other) }
 }
 
-// Nobody who may approve this file has more capacity than its approver.
-spec fn has_roomiest_approver(change: Change, file: File, approver: Person) -> Bool {
+// Nobody who may approve this file has any capacity.
+spec fn has_no_free_owner(change: Change, file: File) -> Bool {
+  every owner in file.owners { owner == file.author or capacity_of(change, owner) == 0 }
+}
+
+// This file is too large for everyone who may approve it. Its approver has at least three quarters
+// of the capacity of each, and those who have more have other lines in its round.
+spec fn may_overload(change: Change, duties: [Duty], file: File, duty: Duty) -> Bool {
   every owner in file.owners {
-    owner == file.author or capacity_of(change, owner) <= capacity_of(change, approver)
+    if owner != file.author {
+      capacity_of(change, owner) < file.lines
+        and 4 * capacity_of(change, duty.1) >= 3 * capacity_of(change, owner)
+        and (capacity_of(change, owner) <= capacity_of(change, duty.1)
+          or load_of(change.files, duties, (duty.0, owner)) > 0)
+    }
   }
+}
+
+// A file only goes to someone with no capacity, or overloads someone by itself, as those allow.
+spec fn is_well_placed(change: Change, limits: Limits, duties: [Duty], id: FileId) -> Bool {
+  file = change.files.get(id) else return false
+  duty = duties.get(id) else return false
+  (capacity_of(change, duty.1) > 0 or has_no_free_owner(change, file))
+    and (not is_in_overload(change, limits, duties, id)
+      or is_in_cycle(change.files, id)
+      or may_overload(change, duties, file, duty))
 }
 
 // Whoever is overloaded in a round has lines in only one file, or in only one cycle.
@@ -74,15 +95,10 @@ pub spec fn overloads_are_indivisible(change: Change, limits: Limits, duties: [D
   }
 }
 
-// A file only goes to someone with no capacity, or overloads someone by itself, if nobody else who
-// may approve it has more capacity. Whether a cycle could have been shared better is only tested.
+// Whether a cycle could have been shared better is only tested.
 pub spec fn overloads_are_a_last_resort(change: Change, limits: Limits, duties: [Duty]) -> Bool {
-  duties.size == change.files.size and every id, file in change.files {
-    if capacity_of(change, duties[id].1) == 0
-        or (is_in_overload(change, limits, duties, id) and not is_in_cycle(change.files, id)) {
-      has_roomiest_approver(change, file, duties[id].1)
-    }
-  }
+  duties.size == change.files.size
+    and every id in 0..duties.size { is_well_placed(change, limits, duties, id) }
 }
 
 // `leaders` is from dependencies.leaders.
@@ -99,21 +115,16 @@ pub fn bury_nobody(change: Change, limits: Limits, duties: [Duty], leaders: [Fil
       if is_in_overload(change, limits, duties, id) { pieces.get(duties[id]) == leaders[id] }
     }
 
-    invariant every id in 0..done {
-      if capacity_of(change, duties[id].1) == 0
-          or (is_in_overload(change, limits, duties, id) and not is_in_cycle(change.files, id)) {
-        has_roomiest_approver(change, change.files[id], duties[id].1)
-      }
-    }
+    invariant every id in 0..done { is_well_placed(change, limits, duties, id) }
 
     duty = duties[done]
     reviewer = change.reviewers[duty.1]
     overloads = file.lines > 0 and loads[duty] > reviewer.allowance(limits)
     if overloads and pieces.get_or_insert(duty, leaders[done]) != leaders[done] { return false }
 
-    is_last_resort =
-      reviewer.capacity == 0 or (overloads and not shares_leader(change.files, leaders, done))
-    if is_last_resort and has_roomier_owner(change, file, duty.1) { return false }
+    if reviewer.capacity == 0 and has_free_owner(change, file) { return false }
+    is_alone = overloads and not shares_leader(change.files, leaders, done)
+    if is_alone and has_better_owner(change, loads, file, duty) { return false }
   }
 
   true
@@ -126,9 +137,18 @@ fn shares_leader(files: [File], leaders: [FileId], id: FileId) -> Bool {
   files[id].depends_on.any(needed => needed != id and leaders[needed] == leaders[id])
 }
 
-fn has_roomier_owner(change: Change, file: File, approver: Person) -> Bool {
-  claim result != has_roomiest_approver(change, file, approver)
+fn has_free_owner(change: Change, file: File) -> Bool {
+  claim result != has_no_free_owner(change, file)
 
+  file.entitled().any(owner => change.reviewers[owner].capacity > 0)
+}
+
+fn has_better_owner(change: Change, loads: Map<Duty, Int>, file: File, duty: Duty) -> Bool {
+  (round, approver) = duty
   capacity = change.reviewers[approver].capacity
-  file.entitled().any(owner => change.reviewers[owner].capacity > capacity)
+  file.entitled().any(owner => {
+    theirs = change.reviewers[owner].capacity
+    is_idle = (loads.get((round, owner)) else 0) == 0
+    theirs >= file.lines or capacity < theirs - theirs / 4 or (theirs > capacity and is_idle)
+  })
 }

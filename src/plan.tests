@@ -81,6 +81,15 @@ test "a single file may overload an owner, if nobody has more capacity" {
   expect not may_be_loaded([file(30, [0]), file(1, [0])], [20])
 }
 
+test "or if they have three quarters of the most, and those with more are busy" {
+  files: List<File> = [file(50, [0, 1]), file(1, [1])]
+  expect may_be_loaded(files, [30, 40])
+  expect not may_be_loaded(files, [30, 41])
+  expect not may_be_loaded(files, [30, 40], [0, 1])
+  expect not may_be_loaded([file(50, [0, 1]), file(0, [1])], [30, 40])
+  expect not may_be_loaded(files, [49, 50])
+}
+
 test "a cycle may overload an owner, but not along with anything else" {
   cycle: List<File> = [file(30, [0], [1]), file(1, [1], [2]), file(30, [0], [0])]
   expect may_be_loaded(cycle, [50, 50])

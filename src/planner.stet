@@ -3,6 +3,7 @@
 import ./board { Board, Slot }
 import ./change { Change, Limits }
 import ./groups { GroupId }
+import ./large_files
 import ./plan { Draft, Plan }
 import ./tidy
 import ./workload { Task, Workload }
@@ -13,6 +14,18 @@ pub fn split(take change: Change, limits: Limits) -> Plan {
   claim if succeeds { result.change == old change and result.limits == limits }
 
   work = Workload.of(change, limits)
+  drafts = match work.with_stand_ins() {
+    // Asking stand-ins from the start is usually shorter, but can keep them from their own work.
+    some(wider) => attempts(work, wider) + attempts(wider, wider)
+    none => attempts(work, work)
+  }
+
+  best = drafts.min_by(draft => cost(draft)) else panic("there are several attempts")
+  Plan.of(change, limits, best) else panic("the planner keeps the rules of a plan")
+}
+
+// Each places the groups as `work` allows, and then settles the large files as `wider` does.
+fn attempts(work: Workload, wider: Workload) -> List<Draft> {
   by_chain = longest_chain_first(work.tasks)
   by_choice = by_chain.sorted_by(group => work.tasks[group].jobs[0].candidates.size)
   orders: List<List<GroupId>> = [
@@ -23,11 +36,14 @@ pub fn split(take change: Change, limits: Limits) -> Plan {
 
   var drafts = List<Draft>()
   for order in orders {
-    for adds_approvers in [false, true] { drafts.push(attempt(work, order, adds_approvers)) }
+    for adds_approvers in [false, true] {
+      var board = attempt(work, order, adds_approvers).widened(wider)
+      large_files.settle(edit board)
+      drafts.push(board.draft())
+    }
   }
 
-  best = drafts.min_by(draft => cost(draft)) else panic("there are several attempts")
-  Plan.of(change, limits, best) else panic("the planner keeps the rules of a plan")
+  drafts
 }
 
 // Fewer rounds matter most, and then fewer approvals to ask for. For the same approvals, more
@@ -39,7 +55,7 @@ fn cost(draft: Draft) -> (Int, Int, Int) {
 // If `adds_approvers` is set, a group may bring its own approver to the review that it depends on,
 // and a cycle may be shared among more people than it needs, up to the limit. That can save a
 // round, but where it doesn't, it only makes a review harder to pass.
-fn attempt(work: Workload, order: [GroupId], adds_approvers: Bool) -> Draft {
+fn attempt(work: Workload, order: [GroupId], adds_approvers: Bool) -> Board {
   var board = Board.new(work)
   for group in order {
     slot = earliest_slot(edit board, group, adds_approvers)
@@ -47,7 +63,7 @@ fn attempt(work: Workload, order: [GroupId], adds_approvers: Bool) -> Draft {
   }
 
   tidy.improve(edit board)
-  board.draft()
+  board
 }
 
 // Puts first the groups that have the longest chain of others waiting for them, so each comes after

@@ -79,8 +79,39 @@ test "someone who's overloaded gets no more lines in that round" {
   expect layout([file(30, [0]), file(30, [0]), file(0, [0])], [20]) == [(0, [0, 2]), (1, [1])]
 }
 
-test "a file that's too large for anyone may overload only those with the most capacity" {
-  expect approvers_of(List.filled(3, file(50, [0, 1, 2])), [40, 30, 40]) == [0, 2, 0]
+test "a file that's too large for anyone may overload those with three quarters of the most" {
+  files = List.filled(3, file(50, [0, 1, 2]))
+  expect approvers_of(files, [40, 29, 40]) == [0, 2, 0]
+  expect approvers_of(files, [40, 30, 40]) == [0, 2, 1]
+  expect approvers_of(files, [41, 30, 41]) == [0, 2, 0]
+}
+
+test "but nobody, if one owner has the capacity for it" {
+  expect approvers_of(List.filled(3, file(50, [0, 1])), [50, 49]) == [0, 0, 0]
+}
+
+test "and a cycle still goes as few lines over as it can" {
+  files = List.filled_by(4, id => file(if id % 2 == 0 { 50 } else { 0 }, [0, 1], [id ^ 1]))
+  expect approvers_of(files, [41, 40]) == [0, 0, 0, 0]
+}
+
+test "of those who are idle in its round, one with the most capacity gets it" {
+  expect approvers_of([file(50, [0, 1, 2])], [30, 40, 35]) == [1]
+  expect approvers_of([file(50, [0, 1, 2]), file(5, [1])], [30, 40, 35]) == [2, 1]
+
+  // Person 0's small file is folded into their later review, which leaves them idle.
+  files: List<File> = [file(5, [0]), file(95, [2]), file(10, [0], [1]), file(50, [0, 1])]
+  expect approvers_of(files, [40, 30, 99]) == [0, 2, 0, 0]
+  expect layout(files, [40, 30, 99]).has((0, [3]))
+}
+
+test "a large file leaves the owner with the most capacity free for one that needs them" {
+  files: List<File> = [file(50, [0, 1]), file(50, [0, 2]), file(50, [2])]
+  expect approvers_of(files, [40, 30, 41]) == [1, 0, 2]
+
+  // Person 0 has too little capacity to count as a choice for the last file.
+  chain: List<File> = [file(50, [0, 2]), file(50, [1, 2]), file(50, [0, 1])]
+  expect approvers_of(chain, [20, 31, 25]) == [0, 2, 1]
 }
 
 test "large files don't queue for an owner who has a line more than the others" {

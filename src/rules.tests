@@ -577,25 +577,46 @@ test "plans for files that are often too large keep every rule" (
   expect_rules(heavy_world(seed, file_count), Limits { max_lines, max_approvers })
 }
 
+test "even when a stand-in's review has no seat for whoever takes over" {
+  expect_rules(heavy_world(558, 8), Limits { max_lines: 45, max_approvers: 1 })
+}
+
+fn expect_no_queue(seed: u64, file_count: Size, are_all_large: Bool) {
+  var world = heavy_world(seed, file_count)
+  if are_all_large {
+    for edit file in world.files { file = Edit { ..file, lines: 45, depends_on: [] } }
+  }
+
+  limits = Limits { max_lines: 45, max_approvers: 2 }
+  reviews = world.report(limits).reviews
+  rooms = world.allowances(limits)
+  for review in reviews {
+    for file in review.files {
+      owners = world.candidates(world.file(file.path))
+      if owners.any(name => rooms[name] >= file.lines) { continue }
+      if world.cycle_of(file.path).size > 1 { continue }
+
+      able = owners.filter(name => owners.all(other => 4 * rooms[name] >= 3 * rooms[other]))
+      needed = world.file(file.path).depends_on.filter(path => path != file.path)
+      blocking = reviews.filter(other => other.files.any(each => needed.has(each.path)))
+      for round in (blocking.last()?.round else 0) + 1..review.round {
+        earlier = reviews.filter(other => other.round == round)
+        expect able.all(name => lines_for(name, earlier) > 0)
+      }
+    }
+  }
+}
+
 test "no large file waits while an owner who may take it has nothing to do" (
   seed: u64,
   file_count: FileCount,
+  are_all_large: Bool,
 ) {
-  var world = heavy_world(seed, file_count)
-  for edit file in world.files { file = Edit { ..file, lines: 45, depends_on: [] } }
+  expect_no_queue(seed, file_count, are_all_large)
+}
 
-  reviews = world.report(Limits { max_lines: 45, max_approvers: 2 }).reviews
-  for review in reviews {
-    owners = world.entitled(world.file(review.files[0].path))
-    able = owners.filter(name => {
-      owners.all(other => 4 * world.capacity(name) >= 3 * world.capacity(other))
-    })
-
-    for round in 1..review.round {
-      earlier = reviews.filter(other => other.round == round)
-      expect able.all(name => lines_for(name, earlier) > 0)
-    }
-  }
+test "nor while one has just handed their own large file over" {
+  expect_no_queue(279189125069, 12, are_all_large: true)
 }
 
 // The planner seldom passes over a colleague who has room. So this plans for one owner of each

@@ -20,10 +20,7 @@ fn drop_approvals(edit board: Board) -> Bool {
   }
 
   for (_, review, person) in approvals.sorted() {
-    theirs = board.reviews[review].groups.keys()
-      .filter(group => { board.slots[group] is some(slot) and slot.picks.has(person) })
-
-    if rehome(edit board, theirs.sorted(), rounds) { has_dropped = true }
+    if rehome(edit board, board.groups_of(review, person), rounds) { has_dropped = true }
   }
 
   has_dropped
@@ -65,7 +62,7 @@ fn spare_slot(board: Board, group: GroupId, rounds: Int) -> Slot? {
 }
 
 // Moves each review to the earliest round that its dependencies and approvers now allow.
-fn advance_reviews(edit board: Board) {
+pub fn advance_reviews(edit board: Board) {
   for review in board.used_reviews() {
     lines = shares(board, review)
     groups = board.reviews[review].groups.keys()

@@ -10,9 +10,9 @@ pub data Task {
   group: Group,
   files: List<FileId>,  // the group's files, in the order of `jobs`
   jobs: List<Job>,  // Those with the fewest candidates come first, which keeps the search short.
-  best_picks: List<Person>,  // who would approve each job if everyone were idle
+  best_picks: List<Person>,  // who would be asked to approve each job if everyone were idle
   seats: Size,  // how many different people that is
-  excess: Int,  // how many lines they'd go over their allowances, which no other picks may exceed
+  excess: Int,  // the most lines that its approvers may go over their allowances
 }
 
 // `tasks` is indexed by GroupId, and `allowances` by Person.
@@ -59,4 +59,41 @@ fn task_for(group: Group, all_jobs: [Job], allowances: [Lines]) -> Task {
   best_picks = approvers.assign_fewest(jobs, person => allowances[person])
   excess = approvers.excess_of(jobs, best_picks, person => allowances[person])
   Task { group, files, jobs, best_picks, seats: Set.of(best_picks).size, excess }
+}
+
+// Whether it's a file that's in no cycle, and is too large for everyone who may approve it.
+pub fn Task.is_large_file(self) -> Bool { @excess > 0 and @jobs.size == 1 }
+
+// A stand-in for a large file has less than the most capacity, but at least three quarters of it.
+pub fn Workload.is_stand_in(self, task: Task, person: Person) -> Bool {
+  task.is_large_file()
+    and task.jobs[0].candidates.any(other => @allowances[other] > @allowances[person])
+}
+
+// The same work, with large files open to stand-ins too. Returns none if no file has one.
+pub fn Workload.with_stand_ins(self) -> Workload? {
+  var tasks = copy @tasks, has_stand_ins = false
+  for edit task in tasks {
+    if not task.is_large_file() { continue }
+
+    edit job = task.jobs[0]
+    most = @allowances[task.best_picks[0]]
+    job.candidates.retain(person => @allowances[person] >= most - most / 4)
+    least = job.candidates.map(person => @allowances[person]).min() else panic("one has the most")
+    task.excess = job.lines - least
+    if least < most { has_stand_ins = true }
+  }
+
+  if not has_stand_ins { return none }
+
+  // Each is offered first to whoever is least needed elsewhere, even if another has more capacity.
+  demand = expected_rounds(tasks.flat_map(task => task.jobs), @allowances)
+  for edit task in tasks {
+    if not task.is_large_file() { continue }
+
+    task.jobs[0].candidates.sort_by(person => demand[person])
+    task.best_picks = [task.jobs[0].candidates[0]]
+  }
+
+  Workload { ..self, tasks }
 }

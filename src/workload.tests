@@ -19,7 +19,7 @@ test "an owner who's needed elsewhere is asked last" {
   expect first_task([file(10, [0, 1]), file(90, [0])], [100, 50]).best_picks == [1]
 }
 
-test "a file that's too large for anyone may only go as far over as the most capacity leaves" {
+test "without stand-ins, a large file may only go as far over as the most capacity leaves" {
   expect first_task([file(50, [0, 1, 2])], [40, 30, 40]).excess == 10
 }
 
