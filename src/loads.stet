@@ -72,7 +72,8 @@ spec fn may_overload(change: Change, duties: [Duty], file: File, duty: Duty) -> 
   }
 }
 
-// A file only goes to someone with no capacity, or overloads someone by itself, as those allow.
+// A file only goes to someone with no capacity if nobody who may approve it has any. If it's in no
+// cycle, it only overloads someone as `may_overload` allows.
 spec fn is_well_placed(change: Change, limits: Limits, duties: [Duty], id: FileId) -> Bool {
   file = change.files.get(id) else return false
   duty = duties.get(id) else return false
@@ -124,7 +125,7 @@ pub fn bury_nobody(change: Change, limits: Limits, duties: [Duty], leaders: [Fil
 
     if reviewer.capacity == 0 and has_free_owner(change, file) { return false }
     is_alone = overloads and not shares_leader(change.files, leaders, done)
-    if is_alone and has_better_owner(change, loads, file, duty) { return false }
+    if is_alone and has_better_owner(change, duties, loads, done) { return false }
   }
 
   true
@@ -143,8 +144,12 @@ fn has_free_owner(change: Change, file: File) -> Bool {
   file.entitled().any(owner => change.reviewers[owner].capacity > 0)
 }
 
-fn has_better_owner(change: Change, loads: Map<Duty, Int>, file: File, duty: Duty) -> Bool {
-  (round, approver) = duty
+fn has_better_owner(change: Change, duties: [Duty], loads: Map<Duty, Int>, id: FileId) -> Bool {
+  proved require are_totals(change.files, duties, loads)
+  claim result != may_overload(change, duties, change.files[id], duties[id])
+
+  file = change.files[id]
+  (round, approver) = duties[id]
   capacity = change.reviewers[approver].capacity
   file.entitled().any(owner => {
     theirs = change.reviewers[owner].capacity
