@@ -1,12 +1,10 @@
 # Notes
 
 ## Open questions about the spec
-- **Is it a wait if an owner had room for their ready work in either of two reviews, but not both?**
-  Each review is judged by itself, so it isn't, and they aren't named. That's seen in about one plan
-  of 900 files in fifty. Such work uses up none of the free lines that can excuse a colleague's wait.
-- **Should a rule be refused if it misses a file only by how an accent is encoded?** An é can be one
-  character or two. The ticket names only case, spaces and backslashes, so such a rule is taken for
-  another folder's, and the file goes to the owners above.
+- **Should a colleague excuse a wait by taking just the part that its owner had no room for?** An
+  owner's ready work in a round is one wait, and like any wait it's excused only by a colleague who
+  could take all of it. So an owner with room for one of two reviews is named for both, even if a
+  colleague had room for the other.
 
 ## Rules that must always hold
 1. Every file is in exactly one review.
@@ -18,8 +16,13 @@
    out, and then the report says so. The search for a way to share a cycle is bounded, so it may
    miss one that only just fits, and report an overload.
 7. An owner whom work really has to wait for is always named.
-8. No file falls to the wrong owners just because of case, a stray space or a backslash.
+8. No file falls to the wrong owners just because of case, a stray space, a backslash or how an
+   accent is encoded.
 9. A file in no cycle never overloads anyone if someone who may approve it has the capacity for it.
+10. Keeping files together never takes a review over a limit, or anyone over their capacity.
+11. Files that were asked to be kept together are in one review, or else the plan says so, with a
+    true reason. The search for a way to share them is bounded, as it is for cycles.
+12. The order of the input never affects which wishes are granted.
 
 ## Other rules that a user would notice
 - Capacity is for each round, so a busy owner makes the plan longer and never makes it impossible.
@@ -46,12 +49,21 @@
   or cycle is larger.
 - An owner holds things up if they're over capacity in some round, or if work of theirs could go a
   round sooner but for their capacity, as a review by itself or by joining one that it depends on,
-  and no colleague had room for it (README.md). Those with the most rounds' worth of work are listed
+  and no colleague had room for it (README.md). All their ready work for a round counts together, and
+  each review that has some of it is listed. Those with the most rounds' worth of work are listed
   first, and ties go by name.
 - A colleague who excuses a wait needs room for only as much of it as would fit in a review that it
   has to join. Whatever waiting work depends on in its own review goes along, and takes up its own
   approver's room first. If two waits want the same lines or seat, the one with fewer colleagues to
   turn to is excused, and then the smaller.
+- Wishes to keep files together are decided one at a time, and the plan keeps every one that's
+  granted, whatever that costs in rounds or approvals. Files that are kept together wait as one.
+- A folder's lines, which decide its turn, are those of the files directly in it. Paths are ordered by
+  their bytes, with the top folder as `.`.
+- A refused wish is listed with the reviews of its own files, and not of all that it gathered. Two
+  files that name each other make two wishes, and both are listed.
+- A wish that gathers a file or a cycle that overloads someone anyway is refused for capacity, unless
+  its files already have to share a review.
 - A file with no changed lines, such as a rename, needs an approver but takes no capacity.
 - Names are compared without regard to case, surrounding spaces or a leading @. Paths are compared
   exactly, and may have no empty, . or .. part. A rule's folder may begin or end with a slash.
@@ -59,6 +71,6 @@
   changed file is in it. Otherwise it's refused, unless it reads as a pattern that matches no change,
   or only respells a changed folder that has its own rule.
 - A rule with no owners leaves its folder unowned, unless it inherits.
-- Unknown fields, unlisted people or dependencies, and anything listed twice as a file, a rule or a
-  reviewer are refused. A file may depend on itself, which has no effect.
+- Unknown fields, unlisted people or paths, and anything listed twice as a file, a rule or a
+  reviewer are refused. A file may depend on itself or go with itself, which has no effect.
 - The order of the input never affects the plan.
