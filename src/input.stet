@@ -237,7 +237,7 @@ fn check_for_near_misses(input: Input) {
   miss = ownership.find_near_miss(folders, input.files.map(file => file.path[..])) else return
   fail Invalid {
     message: "folder {json.quote(miss.folder)} would apply to file {json.quote(miss.path)}, "
-      + "but for case, spaces or backslashes",
+      + "but for case, spaces or backslashes, or how an accent is encoded",
   }
 }
 

@@ -136,7 +136,7 @@ test "a path that git has abbreviated or quoted is refused" {
     == "file {json.quote(path)} is a rename or a quoted path from git, and has to be a plain path"
 }
 
-test "a rule that only misses a file by case, spaces or backslashes is refused" {
+test "a rule that only misses a file by case, spaces, backslashes or encoding is refused" {
   cases: List<(Text, Text)> = [
     ("sec", `sec\key.go`),
     ("sec", `.\sec\key.go`),
@@ -147,19 +147,28 @@ test "a rule that only misses a file by case, spaces or backslashes is refused" 
     ("sec/key.go", "sec/key.go\r"),
     ("ÉTÉ", "été/key.go"),
     (". ", "key.go"),
+    ("caf\u{e9}", "cafe\u{301}/key.go"),
+    ("cafe\u{301}", "caf\u{e9}/key.go"),
+    ("CAFE\u{301}.go", "caf\u{e9}.go"),
+    ("e\u{302}\u{323}", "e\u{323}\u{302}/key.go"),
   ]
 
   (folder, path) = cases[each(0..cases.size)]
   expect verdict([folder], [path])
     == "folder {json.quote(folder)} would apply to file {json.quote(path)}, "
-      + "but for case, spaces or backslashes"
+      + "but for case, spaces or backslashes, or how an accent is encoded"
 }
 
 test "folders that differ only in spelling may each have a rule" {
   expect verdict(["Docs", "docs", "Sec"], ["Docs/a.md", "docs/a.md"]) == "accepted"
   expect verdict([`docs\api`, "docs/api"], ["docs/api/a.md"]) == "accepted"
+  expect verdict(["caf\u{e9}", "cafe\u{301}"], ["caf\u{e9}/a.md", "cafe\u{301}/a.md"]) == "accepted"
   expect verdict(["Docs", "docs"], ["DOCS/a.md"]) != "accepted"
   expect verdict(["Docs", "docs/api"], ["docs/api/a.md"]) != "accepted"
+}
+
+test "a different accent, or none, makes a different folder" {
+  expect verdict(["caf\u{e9}"], ["cafe/a.go", "caf\u{e8}/a.go", "cafe\u{300}/a.go"]) == "accepted"
 }
 
 test "an odd path that misleads no rule is taken as it's written" {
@@ -172,7 +181,7 @@ data Spelled { names: List<Size>, parts: List<Text>, text: Text }
 
 const variants: List<List<Text>> = [
   ["sec", "Sec", "SEC", " sec", "sec ", "\tSec\u{a0}"],
-  ["secé", "SECÉ", "secé "],
+  ["secé", "SECÉ", "secé ", "sece\u{301}", "SECE\u{301}"],
   ["s ec", " S ec"],
 ]
 

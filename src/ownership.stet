@@ -63,10 +63,11 @@ pub fn find_near_miss(folders: [Str], paths: [Str]) -> NearMiss? {
   none
 }
 
-// Ignores case and the white space around each part, and reads a backslash as a slash. That can
-// leave a part that names nothing, as in "sec/ " or .\sec, which is dropped.
+// Ignores case, how accents are encoded and the white space around each part, and reads a backslash
+// as a slash. That can leave a part that names nothing, as in "sec/ " or .\sec, which is dropped.
 fn loose_spelling(path: Str) -> Text {
-  unicode.fold_full(path)
+  // This is Unicode's canonical caseless match, which normalizes both before and after folding.
+  unicode.nfd(unicode.fold_full(unicode.nfd(path)))
     .replace(`\`, "/")
     .split('/')
     .map(part => unicode.trim(part))
