@@ -48,6 +48,18 @@ test "the same free lines can't excuse two waits" {
   expect blamed([full(0)], two_reviews, [50, 49]) == [0]
 }
 
+test "work in two reviews, of which its owner had room for one, is excused like any wait" {
+  work: List<List<File>> = [[file(20, [0, 1])], [file(20, [0, 1])]]
+  expect blamed([file(20, [0])], work, [50, 40]) == []
+  expect blamed([file(20, [0])], work, [50, 39]) == [0]
+}
+
+test "such a wait uses up the free lines that could excuse another" {
+  work: List<List<File>> = [[file(20, [0, 2])], [file(20, [0, 2])], [file(45, [1, 2])]]
+  expect blamed([file(20, [0]), full(1)], work, [50, 50, 85]) == []
+  expect blamed([file(20, [0]), full(1)], work, [50, 50, 84]) == [1]
+}
+
 test "a wait gives up its colleague to one that has no other" {
   first: List<File> = [full(0), full(1), full(2)]
   second: List<List<File>> = [[file(30, [0, 3, 5])], [file(30, [1, 3, 4])], [file(30, [2, 3, 4])]]

@@ -69,6 +69,17 @@ test "an owner isn't blamed if they have room for as much as would fit" {
   expect split_in([0, 1], files, [89]).size == 1
 }
 
+test "an owner is named if they had room for either of two reviews, but not for both" {
+  files: List<File> = [file(10, [0]), file(25, [0]), file(25, [0])]
+  expect split_in([0, 1, 1], files, [60]) == []
+  expect split_in([0, 1, 1], files, [59]).map(each => each.delayed_reviews) == [[1, 2]]
+}
+
+test "but not if it's the review that they'd both join that has no space for both" {
+  files: List<File> = [file(70, [0]), file(20, [0], [0]), file(20, [0], [0])]
+  expect split_in([0, 1, 1], files, [100]) == []
+}
+
 test "an owner who's overloaded, or has no capacity, is named even if nothing comes after" {
   expect hold_ups([file(60, [0, 1])], [50, 10])
     == [HoldUp { person: 0, lines: 60, overloaded_rounds: [0] }]

@@ -262,9 +262,9 @@ fn expect_hold_ups(world: World, report: Report) {
 
   for round, reviews in rounds {
     before = rounds.get(round - 1) else continue
-    for review in reviews { expect_waits_named(world, report, review, before) }
+    expect_waits_named(world, report, reviews, before)
 
-    waits = reviews.flat_map(review => waits_in(world, report, review, before))
+    waits = waits_in(world, report, reviews, before)
     expect_no_wrong_blame(world, report.limits, waits, before)
     excused = waits.filter(wait => not wait.is_named)
     expect_excusable(world, report.limits, excused, before)
@@ -280,12 +280,12 @@ fn expect_hold_ups(world: World, report: Report) {
       or review.files.any(file => world.has_free_colleague([file], rounds[review.round - 1]))
   }
 
-  // Nobody is blamed for a review that they had the capacity to take a round sooner.
+  // Nobody is blamed for reviews that they had the capacity to take, all together, a round sooner.
   for owner in report.hold_ups {
-    for number in owner.delayed_reviews {
-      review = report.reviews[number - 1]
-      expect review.approvers.has(owner.name)
-      expect lines_for(owner.name, rounds[review.round - 1] + [review]) > owner.capacity
+    delayed = owner.delayed_reviews.map(number => report.reviews[number - 1])
+    for round, reviews in delayed.group_by(review => review.round) {
+      expect reviews.all(review => review.approvers.has(owner.name))
+      expect lines_for(owner.name, rounds[round - 1] + reviews) > owner.capacity
     }
   }
 }
@@ -328,36 +328,50 @@ fn World.has_free_colleague(self, files: [FileEntry], before: [ReviewEntry]) -> 
   @colleagues_for(files).any(name => 0 < files.sum(file => file.lines) <= @free_lines(name, before))
 }
 
-fn is_named_for(report: Report, name: Str, review: ReviewEntry) -> Bool {
-  report.hold_ups.any(owner => owner.name == name and owner.delayed_reviews.has(review.number))
+// The numbers of those of these reviews that the report says wait for this person.
+fn blamed_on(report: Report, name: Str, reviews: [ReviewEntry]) -> List<Int> {
+  reviews.map(review => review.number).filter(number => {
+    report.hold_ups.any(owner => owner.name == name and owner.delayed_reviews.has(number))
+  })
 }
 
-fn expect_waits_named(world: World, report: Report, review: ReviewEntry, before: [ReviewEntry]) {
-  pieces = review.files
-    .map(file => world.piece_for(file, review))
-    .filter(piece => could_go_in(world, report.limits, piece, before))
+fn expect_waits_named(world: World, report: Report, reviews: [ReviewEntry], before: [ReviewEntry]) {
+  var moves = List<List<FileEntry>>()
+  for review in reviews {
+    pieces = review.files
+      .map(file => world.piece_for(file, review))
+      .filter(piece => could_go_in(world, report.limits, piece, before))
 
-  ready = review.files.filter(file => pieces.any(piece => piece.has(file)))
-  moves = if could_go_in(world, report.limits, ready, before) { pieces + [ready] } else { pieces }
+    ready = review.files.filter(file => pieces.any(piece => piece.has(file)))
+    if could_go_in(world, report.limits, ready, before) { moves.push(ready) }
+    moves.append(pieces)
+  }
+
   for member in world.reviewers {
-    is_named = is_named_for(report, member.name, review)
+    blamed = blamed_on(report, member.name, reviews)
     room = world.own_room(member.name, report.limits, before)
-    for files in moves {
+    pieces = ready_pieces(world, report.limits, member.name, reviews, before)
+    all_at_once = if keep_limits(pieces, report.limits) { files_in(pieces) } else { [] }
+    for files in moves + [all_at_once] {
       theirs = files.filter(file => file.approver == member.name and file.lines > 0)
       if theirs.sum(file => file.lines) > room {
-        expect is_named or world.has_free_colleague(theirs, before)
+        expect not blamed.is_empty() or world.has_free_colleague(theirs, before)
       }
     }
 
-    if is_named { expect (shares_in(ready).get(member.name) else 0) > room }
+    if not blamed.is_empty() {
+      expect share_in(pieces, member.name) > room
+      expect Set.of(blamed) == Set.of(pieces.map(piece => piece.review))
+    }
   }
 }
 
 // `host` is the review in the round before that these files would have to join.
 data Piece { review: Int, host: ReviewEntry?, files: List<FileEntry> }
 
-// Someone's work in a review that's ready a round sooner, and is more than they have room for.
-data Wait { review: Int, name: Text, is_named: Bool, pieces: List<Piece> }
+// All of someone's work in a round that's ready a round sooner, if it's more than they have room
+// for.
+data Wait { name: Text, is_named: Bool, pieces: List<Piece> }
 
 fn files_in(pieces: [Piece]) -> List<FileEntry> {
   Map.of(pieces.flat_map(piece => piece.files), file => (file.path, file)).values()
@@ -365,26 +379,39 @@ fn files_in(pieces: [Piece]) -> List<FileEntry> {
 
 fn share_in(pieces: [Piece], name: Str) -> Int { shares_in(files_in(pieces)).get(name) else 0 }
 
-fn waits_in(
+// A piece for each of this person's files that has lines, and could go in the round before.
+fn ready_pieces(
   world: World,
-  report: Report,
-  review: ReviewEntry,
+  limits: Limits,
+  name: Str,
+  reviews: [ReviewEntry],
   before: [ReviewEntry],
-) -> List<Wait> {
-  var waits = List<Wait>()
-  for name in review.approvers {
-    var pieces = List<Piece>()
+) -> List<Piece> {
+  var pieces = List<Piece>()
+  for review in reviews {
     for file in review.files.filter(each => each.approver == name and each.lines > 0) {
       files = world.piece_for(file, review)
-      if not could_go_in(world, report.limits, files, before) { continue }
+      if not could_go_in(world, limits, files, before) { continue }
       needed = files.flat_map(each => world.file(each.path).depends_on)
       hosts = before.filter(other => other.files.any(each => needed.has(each.path)))
       pieces.push(Piece { review: review.number, host: hosts.first(), files })
     }
+  }
 
+  pieces
+}
+
+fn waits_in(
+  world: World,
+  report: Report,
+  reviews: [ReviewEntry],
+  before: [ReviewEntry],
+) -> List<Wait> {
+  var waits = List<Wait>()
+  for name in world.reviewers.map(member => member.name) {
+    pieces = ready_pieces(world, report.limits, name, reviews, before)
     if share_in(pieces, name) > world.own_room(name, report.limits, before) {
-      is_named = is_named_for(report, name, review)
-      waits.push(Wait { review: review.number, name, is_named, pieces })
+      waits.push(Wait { name, is_named: not blamed_on(report, name, reviews).is_empty(), pieces })
     }
   }
 
@@ -420,8 +447,8 @@ fn keep_limits(pieces: [Piece], limits: Limits) -> Bool {
 // that could want the same lines. Waits that share a review are left to excuses.tests.
 fn expect_no_wrong_blame(world: World, limits: Limits, waits: [Wait], before: [ReviewEntry]) {
   all_files = files_in(waits.flat_map(wait => wait.pieces))
-  for name, theirs in waits.filter(wait => wait.is_named).group_by(wait => wait.name) {
-    pieces = theirs.flat_map(wait => wait.pieces)
+  for named in waits.filter(wait => wait.is_named) {
+    (name, pieces) = (named.name, named.pieces)
     rivals = waits.filter(wait => wait.name != name).flat_map(wait => wait.pieces)
     shares_review = rivals.any(rival => pieces.any(piece => {
       piece.review == rival.review or (piece.host is not none and piece.host == rival.host)
@@ -449,8 +476,8 @@ fn expect_excusable(world: World, limits: Limits, waits: [Wait], before: [Review
     }
 
     if share_in(theirs, wait.name) > world.own_room(wait.name, limits, before) {
+      stuck.extend(theirs.map(piece => (piece.review, wait.name)))
       pieces.append(theirs)
-      stuck.add((wait.review, wait.name))
     }
   }
 

@@ -5,12 +5,12 @@ import ./groups { Group, GroupId }
 import ./loads { Duty }
 import ./plan { Plan, ReviewId, Round }
 
-// All of an owner's work that waits for them to have room in one round.
+// All of an owner's work that's ready for one round, if they have no room for it all.
 pub data Wait {
   owner: Person,
   round: Round,  // the one that had no room, so the work is in the next
-  reviews: List<ReviewId>,
-  lines: Int = 0,  // the owner's, but only as many as would have fitted in the reviews they'd join
+  lines: Int,    // the owner's, but only as many as would have fitted in the reviews they'd join
+  reviews: List<ReviewId> = [],
   files: List<FileId> = [],  // with all that they need from their own reviews, whoever has that
   joins: Map<ReviewId, List<FileId>> = Map(),  // those of `files` that would have to join a review
 }
@@ -20,99 +20,63 @@ pub fn find(plan: Plan, all_loads: Map<Duty, Int>) -> List<Wait> {
   reviews = plan.reviews.map(review => contents_of(plan, review.files))
   routes = routes_of(plan, all_groups, reviews)
 
-  var waits = without_room(plan, all_loads, ready_sooner(plan, all_groups, reviews, routes))
-  for (duty, route), work in waiting_work(plan, all_groups, routes, waits) {
-    edit wait = waits[duty]
-    files = files_to_move(plan, all_groups, work.map(((id, _)) => id))
-    lines = work.sum(((_, each)) => each)
-    wait.files.extend(files)
-    if route is :join(host) {
-      wait.lines += min(lines, plan.limits.max_lines - reviews[host].lines)
-      wait.joins[host] = files
-    } else {
-      wait.lines += lines
-    }
-  }
+  var waits = List<Wait>()
+  for (round, owner), by_route in ready_work(plan, all_groups, routes) {
+    lines = by_route.map((route, work) => lines_that_fit(plan, reviews, route, work)).sum()
+    if has_room(plan, all_loads, (round, owner), lines) { continue }
 
-  waits.values()
-}
-
-// The waits, with only their reviews. Someone who's idle can take anything, so has none.
-fn without_room(
-  plan: Plan,
-  all_loads: Map<Duty, Int>,
-  ready: Map<(ReviewId, Person), Int>,
-) -> Map<Duty, Wait> {
-  var waits = Map<Duty, Wait>()
-  for (review, owner), lines in ready {
-    round = Round(plan.reviews[review].round - 1)
-    load = all_loads.get((round, owner)) else 0
-    allowance = plan.change.reviewers[owner].allowance(plan.limits)
-    if load > 0 and lines > 0 and load + lines > allowance {
-      waits.get_or_insert((round, owner), Wait { owner, round, reviews: [] }).reviews.push(review)
+    var wait = Wait { owner, round, lines }
+    for route, work in by_route {
+      files = files_to_move(plan, all_groups, work.map(each => each.group))
+      for each in work { wait.reviews.push_unique(plan.placements[each.file].review) }
+      wait.files.extend(files)
+      if route is :join(host) { wait.joins[host] = files }
     }
+
+    waits.push(wait)
   }
 
   waits
 }
 
-// For each wait and route, the group and lines of each file that waits. One with no lines doesn't.
-fn waiting_work(
+// Someone who's idle can take anything.
+fn has_room(plan: Plan, all_loads: Map<Duty, Int>, duty: Duty, lines: Int) -> Bool {
+  load = all_loads.get(duty) else 0
+  load == 0 or load + lines <= plan.change.reviewers[duty.1].allowance(plan.limits)
+}
+
+data ReadyFile { file: FileId, group: GroupId }
+
+// For each round and approver, the files of the next round that dependencies and the limits on a
+// review would have allowed in it. One with no lines never waits for room, so it's left out.
+fn ready_work(
   plan: Plan,
   all_groups: [Group],
   routes: [Route],
-  waits: Map<Duty, Wait>,
-) -> Map<(Duty, Route), List<(GroupId, Int)>> {
-  var waiting = Map<(Duty, Route), List<(GroupId, Int)>>()
+) -> Map<Duty, Map<Route, List<ReadyFile>>> {
+  var ready = Map<Duty, Map<Route, List<ReadyFile>>>()
   for id, group in all_groups {
     if routes[id] is :blocked { continue }
     for file in group.files {
-      placement = plan.placements[file]
-      duty = (Round(plan.round_of(file) - 1), placement.approver)
-      lines = plan.change.files[file].lines
-      if lines > 0 and waits.get(duty) is some(wait) and wait.reviews.has(placement.review) {
-        waiting.get_or_insert((duty, routes[id]), []).push((id, lines))
-      }
+      if plan.change.files[file].lines == 0 { continue }
+
+      duty = (Round(plan.round_of(file) - 1), plan.placements[file].approver)
+      edit by_route = ready.get_or_insert(duty, Map())
+      by_route.get_or_insert(routes[id], []).push(ReadyFile { file, group: id })
     }
-  }
-
-  waiting
-}
-
-// For each review and approver, the lines that dependencies and the limits on a review would have
-// allowed a round sooner: in a review of their own, or in the only one there that they depend on.
-fn ready_sooner(
-  plan: Plan,
-  all_groups: [Group],
-  reviews: [Contents],
-  routes: [Route],
-) -> Map<(ReviewId, Person), Int> {
-  var ready = Map<(ReviewId, Person), Int>(), joining = Map<(ReviewId, Person, ReviewId), Int>()
-  for id, group in all_groups {
-    for file in group.files {
-      placement = plan.placements[file]
-      lines = plan.change.files[file].lines
-      match routes[id] {
-        :alone => ready.get_or_insert((placement.review, placement.approver), 0) += lines
-        :join(host) =>
-          joining.get_or_insert((placement.review, placement.approver, host), 0) += lines
-        :blocked => {}
-      }
-    }
-  }
-
-  // Groups that could each join a review may not all fit there together.
-  for (review, person, host), lines in joining {
-    ready.get_or_insert((review, person), 0) += min(
-      lines,
-      plan.limits.max_lines - reviews[host].lines,
-    )
   }
 
   ready
 }
 
-// How a group could go a round sooner, taking along all that it needs from its own review.
+// Groups that could each join a review may not all fit there together.
+fn lines_that_fit(plan: Plan, reviews: [Contents], route: Route, work: [ReadyFile]) -> Int {
+  lines = work.sum(each => plan.change.files[each.file].lines)
+  if route is :join(host) { min(lines, plan.limits.max_lines - reviews[host].lines) } else { lines }
+}
+
+// How a group could go a round sooner, taking along all that it needs from its own review: in a
+// review of its own, or in the only one there that it depends on.
 type Route = alone | join(ReviewId) | blocked
 
 fn Route.plus(self, other: Route) -> Route {
