@@ -13,6 +13,7 @@ pub data File {
   author: Person,
   owners: List<Person> = [],
   depends_on: List<FileId> = [],
+  goes_with: FileId? = none,  // only a wish to share its review, and no dependency
 }
 
 pub data Change { files: List<File>, reviewers: List<Reviewer> }

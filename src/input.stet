@@ -18,6 +18,7 @@ data FileEntry is Json {
   lines: Lines,
   author: Text? = none,
   depends_on: List<Text> = [],
+  goes_with: Text? = none,
 }
 
 data RuleEntry is Json { folder: Text, owners: List<Text>, inherit: Bool = false }
@@ -120,6 +121,7 @@ fn resolve(input: Input) -> Change {
       author: author_of(entry, input.author, people),
       owners: ownership.owners_of(rules, entry.path),
       depends_on: read_dependencies(entry, ids),
+      goes_with: read_companion(entry, ids),
     }
 
     prove every person: Person {
@@ -304,4 +306,11 @@ fn read_dependencies(file: FileEntry, ids: Map<Text, FileId>) -> List<FileId> {
   needed.sort()
   needed.dedup()
   needed
+}
+
+fn read_companion(file: FileEntry, ids: Map<Text, FileId>) -> FileId? {
+  path = try file.goes_with
+  ids.get(path) else fail Invalid {
+    message: "file {json.quote(file.path)} goes with {json.quote(path)}, which isn't listed",
+  }
 }

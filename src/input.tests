@@ -42,6 +42,14 @@ test "mistakes in the files are refused" {
   expect refusal("depends_on", "depends").contains("depends")
 }
 
+test "a file may go with any that's listed, and doesn't depend on it" {
+  expect read(sample.replace("12", `12, "goes_with": "web/page.ts"`)).files[0]
+    == File { path: "api/a.go", lines: 12, author: 0, owners: [0, 1], goes_with: 1 }
+  expect refusal("12", `12, "goes_with": "api/a.go"`) == "accepted"
+  expect refusal("12", `12, "goes_with": "web"`)
+    == `file "api/a.go" goes with "web", which isn't listed`
+}
+
 test "mistakes in the rules and reviewers are refused" {
   expect refusal(`"api/",`, `".",`) == `folder "." has two rules`
   expect refusal(`"api/",`, `"*.go",`) == `folder "*.go" isn't a plain path, such as a/b`
