@@ -13,7 +13,7 @@ import ./workload { Task, Workload }
 pub fn split(take change: Change, limits: Limits) -> Plan {
   claim if succeeds { result.change == old change and result.limits == limits }
 
-  work = Workload.of(change, limits)
+  work = Workload.of(change, limits, [])
   drafts = match work.with_stand_ins() {
     // Asking stand-ins from the start is usually shorter, but can keep them from their own work.
     some(wider) => attempts(work, wider) + attempts(wider, wider)

@@ -1,7 +1,9 @@
 // What the planner knows before it places anything: the groups, and who could take each one.
 import ./approvers { Job }
 import ./change { Change, FileId, Limits, Lines, Person }
+import ./grants { Decision }
 import ./groups { Group }
+import ./wishes { Wish }
 
 // The files that nobody may approve.
 pub data Unapprovable { files: List<FileId> }
@@ -16,9 +18,14 @@ pub data Task {
 }
 
 // `tasks` is indexed by GroupId, and `allowances` by Person.
-pub data Workload { tasks: List<Task>, allowances: List<Lines>, limits: Limits }
+pub data Workload {
+  tasks: List<Task>,
+  allowances: List<Lines>,
+  limits: Limits,
+  decisions: List<Decision>,
+}
 
-pub fn Workload.of(change: Change, limits: Limits) -> Workload {
+pub fn Workload.of(change: Change, limits: Limits, all_wishes: [Wish]) -> Workload {
   var jobs = change.files.map(file => {
     entitled = file.entitled()
     available = entitled.filter(person => change.reviewers[person].capacity > 0)
@@ -36,8 +43,9 @@ pub fn Workload.of(change: Change, limits: Limits) -> Workload {
   demand = expected_rounds(jobs, allowances)
   for edit job in jobs { job.candidates.sort_by(person => demand[person]) }
 
+  decisions = grants.decide(change, limits, all_wishes, group => task_for(group, jobs, allowances))
   tasks = groups.groups_of(change).map(group => task_for(group, jobs, allowances))
-  Workload { tasks, allowances, limits }
+  Workload { tasks, allowances, limits, decisions }
 }
 
 // How many rounds of work each person would have if every file were shared evenly among its

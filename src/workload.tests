@@ -2,7 +2,7 @@ import ./change { File }
 import ./samples { change_of, file, limits }
 
 fn first_task(files: List<File>, capacities: List<Lines>) -> Task {
-  Workload.of(change_of(files, capacities), limits).tasks[0]
+  Workload.of(change_of(files, capacities), limits, []).tasks[0]
 }
 
 test "every file that nobody may approve is named" {

@@ -1,0 +1,108 @@
+// Decides which wishes are granted. It does so before anything is placed, so the planner can move
+// the files that are kept together as one group, just as it does a cycle.
+import graph
+import ./change { Change, FileId, Limits }
+import ./groups { Group }
+import ./wishes { Wish }
+import ./workload { Task }
+
+pub type Reason = size | capacity | approvers
+
+// `lines` is all that the wish gathered.
+pub data Refusal { reason: Reason, lines: Int }
+
+pub data Decision { wish: Wish, refusal: Refusal? = none }
+
+// `task_for` shares a group out as the planner will, so what's granted is sure to have a way.
+pub fn decide(
+  change: Change,
+  limits: Limits,
+  all_wishes: [Wish],
+  task_for: fn(Group) -> Task,
+) -> List<Decision> {
+  if all_wishes.is_empty() { return [] }
+
+  var ties = Ties.of(change), decisions = List<Decision>()
+  for wish in all_wishes {
+    var refusal: Refusal? = none
+    if not ties.are_together(wish.files) {
+      files = ties.gather(wish.files)
+      group = Group { files, lines: files.sum(file => change.files[file].lines) }
+      refusal = reason_to_refuse(group, limits, task_for)
+        .map(reason => { Refusal { reason, lines: group.lines } })
+
+      if refusal is none { ties.join(files) }
+    }
+
+    decisions.push(Decision { wish, refusal })
+  }
+
+  decisions
+}
+
+fn reason_to_refuse(group: Group, limits: Limits, task_for: fn(Group) -> Task) -> Reason? {
+  if group.lines > limits.max_lines { return :size }
+
+  task = task_for(group)
+  if task.excess > 0 { return :capacity }
+  if task.seats > limits.max_approvers { :approvers } else { none }
+}
+
+// Which files have to share a review so far. Each such set is known by one of its files, its
+// leader. The other lists are indexed by leader, and `needs` and `needed_by` hold any of a set's
+// files.
+type Ties {
+  leaders: List<FileId>,
+  members: List<List<FileId>>,
+  needs: List<List<FileId>>,
+  needed_by: List<List<FileId>>,
+}
+
+fn Ties.of(change: Change) -> Ties {
+  none_yet = List.filled(change.files.size, List<FileId>())
+  var ties = Ties {
+    leaders: List.filled(change.files.size, 0),
+    members: none_yet,
+    needs: none_yet,
+    needed_by: none_yet,
+  }
+
+  cycles = groups.groups_of(change)
+  for group in cycles {
+    leader = group.files[0]
+    for file in group.files { ties.leaders[file] = leader }
+    ties.members[leader] = group.files
+    ties.needs[leader] = group.needs.map(id => cycles[id].files[0])
+    ties.needed_by[leader] = group.needed_by.map(id => cycles[id].files[0])
+  }
+
+  ties
+}
+
+fn Ties.are_together(self, files: [FileId]) -> Bool {
+  files.all(file => @leaders[file] == @leaders[files[0]])
+}
+
+// All that would have to share a review with these files, in ascending order. That's whatever both
+// needs one of them and is needed by one.
+fn Ties.gather(self, files: [FileId]) -> List<FileId> {
+  starts = files.map(file => @leaders[file])
+  needed = graph.reachable(starts, leader => @needs[leader].map(file => @leaders[file]))
+  graph
+    .reachable(starts, leader => {
+      @needed_by[leader].map(file => @leaders[file]).filter(other => needed.has(other))
+    })
+    .keys()
+    .flat_map(leader => @members[leader])
+    .sorted()
+}
+
+// Makes one set of the files that were gathered.
+fn Ties.join(edit self, files: [FileId]) {
+  leader = files[0]
+  former = files.filter(file => @leaders[file] == file)
+  for file in files { @leaders[file] = leader }
+  @members[leader] = files
+  @needs[leader] = former.flat_map(each => @needs[each])
+  @needed_by[leader] = former.flat_map(each => @needed_by[each])
+}

@@ -1,0 +1,67 @@
+import ./change { File, Lines }
+import ./samples { change_of, file, limits }
+import ./workload { Workload }
+
+// What's decided about a wish for each of these lists of files, in turn.
+fn refusals(
+  files: List<File>,
+  capacities: List<Lines>,
+  wanted: List<List<FileId>>,
+) -> List<Refusal?> {
+  all_wishes = wanted.map(each => Wish { kind: :folder, path: "", files: each })
+  Workload.of(change_of(files, capacities), limits, all_wishes).decisions.map(each => each.refusal)
+}
+
+// The reason to refuse a wish for all of these files.
+fn reason_for(files: List<File>, capacities: List<Lines>) -> Reason? {
+  refusals(files, capacities, [List.filled_by(files.size, id => FileId(id))])[0]?.reason
+}
+
+fn too_large(lines: Int) -> Refusal? { Refusal { reason: :size, lines } }
+
+test "a wish may fill a review, a round's capacity and every seat, and no more" {
+  expect reason_for([file(60, [0]), file(40, [1])], [60, 40]) is none
+  expect reason_for([file(61, [0]), file(40, [1])], [61, 40]) == :size
+  expect reason_for([file(60, [0]), file(40, [1])], [60, 39]) == :capacity
+  expect reason_for([file(60, [0]), file(40, [1]), file(0, [2])], [60, 40, 9]) == :approvers
+}
+
+test "the first reason that applies is given" {
+  expect reason_for([file(61, [0]), file(40, [1]), file(0, [2])], [9, 9, 9]) == :size
+  expect reason_for([file(60, [0]), file(40, [1]), file(0, [2])], [9, 9, 9]) == :capacity
+}
+
+test "the files may be shared among owners, but never with their author" {
+  files = List.filled(3, file(30, [0, 1, 2]))
+  expect reason_for(files, [30, 60, 30]) is none
+  expect reason_for(files, [30, 59, 30]) == :approvers
+  expect reason_for(files.map(each => File { ..each, author: 1 }), [30, 60, 30]) == :capacity
+}
+
+test "someone with no capacity takes only what nobody with capacity may approve" {
+  expect reason_for([file(60, [0]), file(40, [0])], [0]) is none
+  expect reason_for([file(60, [0]), file(40, [0, 1])], [0, 39]) == :capacity
+}
+
+test "files that have to share a review anyway may, whatever the limits" {
+  cycle: List<File> = [file(90, [0], [1]), file(90, [1], [2]), file(90, [2], [0]), file(0, [0])]
+  expect refusals(cycle, [9, 9, 9], [[0, 2], [1, 1], [0, 3]]) == [none, none, too_large(270)]
+}
+
+test "a wish gathers what the dependencies put between its files, and nothing to either side" {
+  chain = List.filled_by(5, id => file(34, [0], if id > 0 { [id - 1] } else { [] }))
+  expect refusals(chain, [999], [[1, 3], [3, 1], [1, 2]]) == [too_large(102), too_large(102), none]
+}
+
+test "and what earlier wishes have joined to them, but not what they were refused" {
+  files = List.filled(4, file(40, [0]))
+  expect refusals(files, [999], [[0, 1], [1, 2], [2, 3], [3, 0]])
+    == [none, too_large(120), none, too_large(160)]
+}
+
+test "an earlier wish can put files between two that were unrelated" {
+  // 3 needs 2, and 1 needs 0.
+  files: List<File> = [file(30, [0]), file(30, [0], [0]), file(30, [0]), file(30, [0], [2])]
+  expect refusals(files, [999], [[0, 3]]) == [none]
+  expect refusals(files, [999], [[1, 2], [0, 3]]) == [none, too_large(120)]
+}
