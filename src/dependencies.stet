@@ -37,7 +37,7 @@ pub spec fn are_leaders(files: [File], leaders: [FileId]) -> Bool {
   }
 }
 
-pub fn graph_of(files: [File]) -> graph.Graph {
+fn graph_of(files: [File]) -> graph.Graph {
   graph.Graph.of(files, (edges, file) => {
     for needed in file.depends_on { edges.add(needed) }
   })

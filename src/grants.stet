@@ -67,7 +67,7 @@ fn Ties.of(change: Change) -> Ties {
     needed_by: none_yet,
   }
 
-  cycles = groups.groups_of(change)
+  cycles = groups.groups_of(change, [])
   for group in cycles {
     leader = group.files[0]
     for file in group.files { ties.leaders[file] = leader }

@@ -1,10 +1,12 @@
-// Files that depend on each other can't be reviewed apart, so the planner moves them as a group.
+// Files that depend on each other, or that granted wishes keep together, can't be reviewed apart.
+// So the planner moves them as a group.
+import graph
 import ./change { Change, FileId, Lines }
-import ./dependencies
+import ./grants { Decision }
 
 pub type GroupId = Size  // a position in the list that `groups_of` returns
 
-// One file, or all the files of a dependency cycle.
+// One file, all the files of a dependency cycle, or all that granted wishes have gathered.
 pub data Group {
   files: List<FileId>,
   lines: Lines,
@@ -13,8 +15,8 @@ pub data Group {
 }
 
 // Each group comes after the groups that it needs, and lists its files in ascending order.
-pub fn groups_of(change: Change) -> List<Group> {
-  components = dependencies.graph_of(change.files).strongly_connected_components()
+pub fn groups_of(change: Change, decisions: [Decision]) -> List<Group> {
+  components = links_of(change, decisions).strongly_connected_components()
   var groups = List<Group>()
   for id in 0..components.count {
     files = components.members(id).map(file => Size(file)).sorted()
@@ -30,4 +32,20 @@ pub fn groups_of(change: Change) -> List<Group> {
   }
 
   groups
+}
+
+// The dependencies, and a ring through the files of each granted wish. That makes a cycle of them
+// and of all that lies between them.
+fn links_of(change: Change, decisions: [Decision]) -> graph.Graph {
+  var links = change.files.map(file => file.depends_on)
+  for decision in decisions {
+    if decision.refusal is not none { continue }
+
+    ring = decision.wish.files
+    for at, file in ring { links[file].push(ring[(at + 1) % ring.size]) }
+  }
+
+  graph.Graph.of(links, (edges, targets) => {
+    for target in targets { edges.add(target) }
+  })
 }

@@ -1,4 +1,6 @@
 import ./change { File }
+import ./grants { Refusal }
+import ./wishes { Wish }
 
 // A change whose nth file has n + 1 lines, and depends on the files in the nth list.
 fn change_with(dependencies: List<List<FileId>>) -> Change {
@@ -13,7 +15,7 @@ fn change_with(dependencies: List<List<FileId>>) -> Change {
 }
 
 test "a cycle is one group, between what it needs and what needs it" {
-  expect groups_of(change_with([[1], [2], [3, 4], [1, 4], []])) == [
+  expect groups_of(change_with([[1], [2], [3, 4], [1, 4], []]), []) == [
     Group { files: [4], lines: 5, needed_by: [1] },
     Group { files: [1, 2, 3], lines: 9, needs: [0], needed_by: [2] },
     Group { files: [0], lines: 1, needs: [1] },
@@ -21,7 +23,19 @@ test "a cycle is one group, between what it needs and what needs it" {
 }
 
 test "a file that depends on itself doesn't wait for itself" {
-  expect groups_of(change_with([[0]])) == [Group { files: [0], lines: 1 }]
+  expect groups_of(change_with([[0]]), []) == [Group { files: [0], lines: 1 }]
 }
 
-expect groups_of(change_with([])) == []
+expect groups_of(change_with([]), []) == []
+
+test "a granted wish makes one group of its files and those between, and a refused one doesn't" {
+  change = change_with([[], [0], [1], [2]])
+  wish = Wish { kind: :file, path: "f0", files: [0, 2] }
+  expect groups_of(change, [Decision { wish }]) == [
+    Group { files: [0, 1, 2], lines: 6, needed_by: [1] },
+    Group { files: [3], lines: 4, needs: [0] },
+  ]
+
+  refused = Decision { wish, refusal: Refusal { reason: :size, lines: 6 } }
+  expect groups_of(change, [refused]) == groups_of(change, [])
+}

@@ -80,6 +80,19 @@ test "but not if it's the review that they'd both join that has no space for bot
   expect split_in([0, 1, 1], files, [100]) == []
 }
 
+test "nobody is named for a file that could only have gone sooner by leaving those that it's kept with" {
+  // The last file has no space in the review that it needs.
+  start: List<File> = [file(50, [0]), file(100, [1]), file(10, [0])]
+  last = file(10, [0], [1])
+  expect hold_ups(start + [last], [50, 100]).size == 1
+  expect hold_ups(start + [File { ..last, goes_with: 2 }], [50, 100]) == []
+}
+
+test "but they are if they had no room for files that could all have gone sooner" {
+  files: List<File> = [file(40, [0]), file(10, [0]), File { ..file(10, [0]), goes_with: 1 }]
+  expect hold_ups(files, [50]).map(each => each.delayed_reviews) == [[1]]
+}
+
 test "an owner who's overloaded, or has no capacity, is named even if nothing comes after" {
   expect hold_ups([file(60, [0, 1])], [50, 10])
     == [HoldUp { person: 0, lines: 60, overloaded_rounds: [0] }]

@@ -19,11 +19,12 @@ import ./report { Report }
 //    "rules": [{"folder": "api", "owners": ["ann", "bo"]}],
 //    "reviewers": [{"name": "ann", "capacity": 300}, {"name": "bo", "capacity": 500}]}
 // A capacity is the changed lines that someone can review in one round. List authors as reviewers
-// too.
+// too. A file with "goes_with": "PATH" shares a review with that file, if they fit in one.
 data Options {
   file: cli.FileOrDash?,
   max_lines: Limit = 400,    // the most changed lines in one review
   max_approvers: Limit = 2,  // the most approvers for one review
+  by_folder: Bool,           // keep each folder's files in one review, if they fit
   json: Bool,                // print the plan as JSON
 }
 
@@ -46,17 +47,19 @@ fn output_for(plan: Plan, as_json: Bool) -> Text {
 fn print(output: Str) { io.with_stdout(add => add(output)) }
 
 fn main() -> u8 {
-  // The plan is for the change that was read, under the limits that were asked for.
-  claim before planner.split(change, limits) {
+  // The plan is for the change that was read, with the options that were asked for.
+  claim before planner.split(change, limits, by_folder) {
     (any input.read(_) returned read { read == change })
       and any cli.read<Options>(_, _, _, _, _) returned options {
-        limits.max_lines == options.max_lines and limits.max_approvers == options.max_approvers
+        limits.max_lines == options.max_lines
+          and limits.max_approvers == options.max_approvers
+          and by_folder == options.by_folder
       }
   }
 
   // What's printed is that plan's report.
   claim before print(output) {
-    any planner.split(_, _) returned plan {
+    any planner.split(_, _, _) returned plan {
       output == output_for(plan, false) or output == output_for(plan, true)
     }
   }
@@ -65,7 +68,7 @@ fn main() -> u8 {
   limits = Limits { max_lines: options.max_lines, max_approvers: options.max_approvers }
   source = read_source(options) catch e { return report_error(2, "{e}") }
   change = input.read(source) catch e { return report_error(2, e.message) }
-  plan = planner.split(change, limits) catch e {
+  plan = planner.split(change, limits, options.by_folder) catch e {
     reasons = display.why_unapprovable(e.files.map(file => change.files[file]))
     io.print_error("split-review: there's no plan, because nobody may approve:\n{reasons}")
     return 1

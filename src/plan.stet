@@ -2,6 +2,7 @@
 // passed the check here, so the planner is free to be clever.
 import ./change { Change, FileId, Limits, Person }
 import ./dependencies { are_inseparable, is_chain }
+import ./grants { Decision }
 import ./loads { Duty }
 
 pub type ReviewId = Size  // a position in Plan.reviews
@@ -20,6 +21,7 @@ pub type Plan {
   pub readonly placements: List<Placement>,
   pub readonly reviews: List<Review>,
   pub readonly duties: List<Duty>,
+  pub readonly decisions: List<Decision>,
 }
   claim @placements.size == @change.files.size
   claim every placement in @placements {
@@ -64,7 +66,12 @@ pub type Plan {
   claim loads.overloads_are_a_last_resort(@change, @limits, @duties)
 
 // Returns none if the draft breaks one of Plan's rules.
-pub fn Plan.of(take change: Change, limits: Limits, draft: Draft) -> Plan? {
+pub fn Plan.of(
+  take change: Change,
+  limits: Limits,
+  draft: Draft,
+  decisions: [Decision] = [],
+) -> Plan? {
   claim if result is some(plan) {
     plan.change == old change and plan.limits == limits and plan.placements == draft.placements
   }
@@ -80,6 +87,8 @@ pub fn Plan.of(take change: Change, limits: Limits, draft: Draft) -> Plan? {
     }
   }
 
+  if not decisions.all(decision => draft.honors(decision)) { return none }
+
   reviews = draft.reviews()
   leaders = dependencies.leaders(change.files)
   for review in reviews {
@@ -93,7 +102,7 @@ pub fn Plan.of(take change: Change, limits: Limits, draft: Draft) -> Plan? {
   duties = draft.placements.map(placement => (draft.rounds[placement.review], placement.approver))
   if not loads.bury_nobody(change, limits, duties, leaders) { return none }
 
-  Plan { change, limits, placements: draft.placements, reviews, duties }
+  Plan { change, limits, placements: draft.placements, reviews, duties, decisions }
 }
 
 // Each person who approves one of the review's files, once.
@@ -110,6 +119,13 @@ pub fn approvers_of(review: Review, placements: [Placement]) -> List<Person> {
 fn Draft.comes_in_time(self, needed: FileId, review: ReviewId) -> Bool {
   placement = @placements.get(needed) else return false
   placement.review == review or @rounds[placement.review] < @rounds[review]
+}
+
+fn Draft.honors(self, decision: Decision) -> Bool {
+  files = decision.wish.files
+  files.all(file => file < @placements.size)
+    and (decision.refusal is not none
+      or files.all(file => @placements[file].review == @placements[files[0]].review))
 }
 
 fn Draft.reviews(self) -> List<Review> {

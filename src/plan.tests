@@ -1,5 +1,7 @@
 import ./change { File, Lines, Reviewer }
+import ./grants { Refusal }
 import ./samples { change_of, file, limits }
+import ./wishes { Wish }
 
 // Ann (0) wrote both files and owns them with Bo (1). Cy (2) owns nothing, and b depends on a.
 fn check(rounds: List<Round>, placed: List<(ReviewId, Person)>) -> Plan? {
@@ -100,4 +102,21 @@ test "someone with no capacity may have a review's worth of what nobody else can
   expect may_be_loaded([file(60, [0, 1]), file(40, [0])], [0, 0], [0, 0])
   expect not may_be_loaded([file(60, [0, 1]), file(41, [0])], [0, 0], [0, 0])
   expect not may_be_loaded([file(each(0, 1), [0, 1])], [0, 1])
+}
+
+test "the files of a wish may be apart only if it was refused" {
+  change = change_of(List.filled(3, file(1, [0])), [9])
+  wish = Wish { kind: :folder, path: ".", files: [0, 1, 2] }
+  granted: List<Decision> = [Decision { wish }]
+  refused: List<Decision> = [Decision { wish, refusal: Refusal { reason: :size, lines: 3 } }]
+  var draft = Draft {
+    rounds: [0, 0],
+    placements: List.filled(3, Placement { review: 0, approver: 0 }),
+  }
+
+  expect Plan.of(change, limits, draft, granted) is not none
+
+  draft.placements[each(0..3)].review = 1
+  expect Plan.of(change, limits, draft, granted) is none
+  expect Plan.of(change, limits, draft, refused) is not none
 }

@@ -6,14 +6,15 @@ import ./groups { GroupId }
 import ./large_files
 import ./plan { Draft, Plan }
 import ./tidy
+import ./wishes
 import ./workload { Task, Workload }
 
 // No one order suits every change, so this tries a few and keeps the best plan.
 // Fails with workload.Unapprovable if there's a file that nobody may approve.
-pub fn split(take change: Change, limits: Limits) -> Plan {
+pub fn split(take change: Change, limits: Limits, by_folder: Bool = false) -> Plan {
   claim if succeeds { result.change == old change and result.limits == limits }
 
-  work = Workload.of(change, limits, [])
+  work = Workload.of(change, limits, wishes.of(change, by_folder))
   drafts = match work.with_stand_ins() {
     // Asking stand-ins from the start is usually shorter, but can keep them from their own work.
     some(wider) => attempts(work, wider) + attempts(wider, wider)
@@ -21,7 +22,7 @@ pub fn split(take change: Change, limits: Limits) -> Plan {
   }
 
   best = drafts.min_by(draft => cost(draft)) else panic("there are several attempts")
-  Plan.of(change, limits, best) else panic("the planner keeps the rules of a plan")
+  Plan.of(change, limits, best, work.decisions) else panic("the planner keeps the rules of a plan")
 }
 
 // Each places the groups as `work` allows, and then settles the large files as `wider` does.

@@ -142,3 +142,17 @@ test "a cycle is shared by two sooner than wait for the one who could take it al
   files = List.filled_by(6, id => file(40, [0, 1, 2, 3, 4], [id ^ 1]))
   expect layout(files, [80, 70, 70, 70, 70]).map(((round, _)) => round) == [0, 0, 0]
 }
+
+test "a file stays with the one that it goes with, even if that costs a round or an approval" {
+  expect layout([file(10, [0]), File { ..file(10, [1]), goes_with: 0 }], [99, 99]) == [(0, [0, 1])]
+
+  chain: List<File> = [file(60, [0]), file(30, [0], [0]), file(30, [0], [1]), file(60, [0], [2])]
+  expect layout(chain, [999]) == [(0, [0, 1]), (1, [2, 3])]
+  expect layout([chain[0], File { ..chain[1], goes_with: 2 }] + chain[2..], [999])
+    == [(0, [0]), (1, [1, 2]), (2, [3])]
+}
+
+test "other files may still join their review" {
+  files: List<File> = [file(10, [0]), File { ..file(10, [0]), goes_with: 0 }, file(10, [0])]
+  expect layout(files, [99]) == [(0, [0, 1, 2])]
+}

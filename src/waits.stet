@@ -16,7 +16,7 @@ pub data Wait {
 }
 
 pub fn find(plan: Plan, all_loads: Map<Duty, Int>) -> List<Wait> {
-  all_groups = groups.groups_of(plan.change)
+  all_groups = groups.groups_of(plan.change, plan.decisions)
   reviews = plan.reviews.map(review => contents_of(plan, review.files))
   routes = routes_of(plan, all_groups, reviews)
 

@@ -44,7 +44,7 @@ pub fn Workload.of(change: Change, limits: Limits, all_wishes: [Wish]) -> Worklo
   for edit job in jobs { job.candidates.sort_by(person => demand[person]) }
 
   decisions = grants.decide(change, limits, all_wishes, group => task_for(group, jobs, allowances))
-  tasks = groups.groups_of(change).map(group => task_for(group, jobs, allowances))
+  tasks = groups.groups_of(change, decisions).map(group => task_for(group, jobs, allowances))
   Workload { tasks, allowances, limits, decisions }
 }
 
