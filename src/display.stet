@@ -2,7 +2,7 @@
 import printf
 import unicode
 import ./change { File, Limits }
-import ./report { HoldUpEntry, Report, ReviewEntry }
+import ./report { HoldUpEntry, PartedEntry, Report, ReviewEntry }
 
 pub fn as_text(report: Report) -> Text {
   var lines = List<Text>(), round = 0
@@ -15,6 +15,9 @@ pub fn as_text(report: Report) -> Text {
 
   lines.push(summary(report))
   lines.append(section("Flagged", report.reviews.flat_map(review => flags(review, report.limits))))
+  lines.append(
+    section("Not kept together", report.parted.map(wish => why_parted(wish, report.limits)))
+  )
   lines.append(section("Owners who will hold things up", report.hold_ups.flat_map(hold_up_lines)))
   if report.hold_ups.is_empty() { lines.append(["", "No owner holds things up."]) }
 
@@ -51,16 +54,32 @@ fn flags(review: ReviewEntry, limits: Limits) -> List<Text> {
   }
 
   var excesses = List<Text>()
-  if review.over_size_limit {
-    excesses.push("{counted(review.lines, "line")} (limit {limits.max_lines.with_commas()})")
-  }
-
+  if review.over_size_limit { excesses.push(too_many_lines(review.lines, limits)) }
   if review.over_approver_limit {
     excesses.push("{review.approvers.size} approvers (limit {limits.max_approvers})")
   }
 
   if excesses.is_empty() { return [] }
   ["Review {review.number} has {listed(excesses)}, because {reason}."]
+}
+
+fn too_many_lines(lines: Int, limits: Limits) -> Text {
+  "{counted(lines, "line")} (limit {limits.max_lines.with_commas()})"
+}
+
+fn why_parted(wish: PartedEntry, limits: Limits) -> Text {
+  outcome = match wish.goes_with {
+    some(other) => "{wish.path} is apart from {other}"
+    none => "Folder {wish.path} is in {numbered("review", wish.reviews)}"
+  }
+
+  harm = match wish.reason {
+    :size => "have {too_many_lines(wish.gathered_lines, limits)}"
+    :capacity => "put someone over capacity"
+    :approvers => "need too many approvers (limit {limits.max_approvers})"
+  }
+
+  "{outcome}, because one review would {harm}."
 }
 
 fn hold_up_lines(owner: HoldUpEntry) -> List<Text> {

@@ -2,6 +2,7 @@
 import json
 import random
 import ./change { Lines }
+import ./grants { Reason }
 import ./planner
 import ./report { FileEntry }
 import ./samples { change_of, file, limits }
@@ -89,4 +90,28 @@ test "each owner who holds things up is printed in order, with the reasons" (see
 test "the JSON reads back as the same report" (seed: u64) {
   report = random_report(seed)
   expect json.decode_strict<Report>(json.pretty(json.encode(report))) == report
+}
+
+test "either kind of wish may be parted for any reason" {
+  reasons: List<(Reason, Text)> = [
+    (:size, "have 1,530 lines (limit 100)"),
+    (:capacity, "put someone over capacity"),
+    (:approvers, "need too many approvers (limit 2)"),
+  ]
+
+  (reason, words) = reasons[each(0..3)]
+  folder = PartedEntry {
+    kind: :folder,
+    path: "web",
+    reviews: [3, 4, 6],
+    reason,
+    gathered_lines: 1_530,
+  }
+
+  pair = PartedEntry { ..folder, kind: :file, path: "a", reviews: [1, 2], goes_with: "b" }
+  text = as_text(Report { limits, rounds: 0, reviews: [], hold_ups: [], parted: [pair, folder] })
+  expect block(text, "Not kept together:")[1..].map(line => Text(line)) == [
+    "  a is apart from b, because one review would {words}.",
+    "  Folder web is in reviews 3, 4 and 6, because one review would {words}.",
+  ]
 }

@@ -244,3 +244,269 @@ test "a large file may go to an owner with three quarters of the most capacity" 
     expect run_command("", input: input) == CommandResult { stdout: side_by_side }
   })
 }
+
+test "--by-folder keeps each folder in one review" with scenarios {
+  input = `
+    {"author": "me",
+     "files": [
+       {"path": "api/a.go", "lines": 200},
+       {"path": "api/b.go", "lines": 100},
+       {"path": "web/a.ts", "lines": 150, "depends_on": ["api/a.go"]},
+       {"path": "web/b.ts", "lines": 100, "depends_on": ["api/a.go"]}],
+     "rules": [{"folder": ".", "owners": ["ann"]}],
+     "reviewers": [{"name": "me", "capacity": 0}, {"name": "ann", "capacity": 350}]}
+    `
+  stdout = """
+    Round 1
+      Review 1 for ann: 2 files, 300 lines
+        200  api/a.go
+        100  api/b.go
+
+    Round 2
+      Review 2 for ann: 2 files, 250 lines, after review 1
+        150  web/a.ts
+        100  web/b.ts
+
+    4 files and 550 changed lines, in 2 reviews over 2 rounds.
+
+    No owner holds things up.
+
+    """
+  with_tool(() => {
+    expect run_command("--by-folder", input: input) == CommandResult { stdout }
+  })
+}
+
+test "a test stays with its source, which waits for it without holding anyone up" with scenarios {
+  input = `
+    {"author": "me",
+     "files": [
+       {"path": "core/money.go", "lines": 100},
+       {"path": "web/cart.ts", "lines": 250},
+       {"path": "web/cart_test.ts", "lines": 150, "depends_on": ["core/money.go", "web/cart.ts"],
+        "goes_with": "web/cart.ts"}],
+     "rules": [{"folder": "core", "owners": ["ann"]}, {"folder": "web", "owners": ["bo"]}],
+     "reviewers": [
+       {"name": "me", "capacity": 0},
+       {"name": "ann", "capacity": 400},
+       {"name": "bo", "capacity": 400}]}
+    `
+  stdout = """
+    Round 1
+      Review 1 for ann: 1 file, 100 lines
+        100  core/money.go
+
+    Round 2
+      Review 2 for bo: 2 files, 400 lines, after review 1
+        250  web/cart.ts
+        150  web/cart_test.ts
+
+    3 files and 500 changed lines, in 2 reviews over 2 rounds.
+
+    No owner holds things up.
+
+    """
+  with_tool(() => {
+    expect run_command("", input: input) == CommandResult { stdout }
+  })
+}
+
+test "a folder is refused for all the lines that it would gather" with scenarios {
+  input = `
+    {"author": "me",
+     "files": [
+       {"path": "api/a.go", "lines": 50},
+       {"path": "api/b.go", "lines": 60, "depends_on": ["db/x.go"]},
+       {"path": "db/x.go", "lines": 40, "depends_on": ["api/a.go"]},
+       {"path": "db/y.go", "lines": 380, "depends_on": ["api/b.go"]}],
+     "rules": [{"folder": "api", "owners": ["ann"]}, {"folder": "db", "owners": ["bo"]}],
+     "reviewers": [
+       {"name": "me", "capacity": 0},
+       {"name": "ann", "capacity": 400},
+       {"name": "bo", "capacity": 400}]}
+    `
+  stdout = """
+    Round 1
+      Review 1 for ann and bo: 3 files, 150 lines
+        50  api/a.go  ann
+        60  api/b.go  ann
+        40  db/x.go   bo
+
+    Round 2
+      Review 2 for bo: 1 file, 380 lines, after review 1
+        380  db/y.go
+
+    4 files and 530 changed lines, in 2 reviews over 2 rounds.
+
+    Not kept together:
+      Folder db is in reviews 1 and 2, because one review would have 530 lines (limit 400).
+
+    No owner holds things up.
+
+    """
+  with_tool(() => {
+    expect run_command("--by-folder", input: input) == CommandResult { stdout }
+  })
+}
+
+test "files stay with those they go with when their folder is too large, which is said after the flags"
+    with scenarios {
+  input = `
+    {"author": "me",
+     "files": [
+       {"path": "a.go", "lines": 200},
+       {"path": "a_test.go", "lines": 100, "depends_on": ["a.go"], "goes_with": "a.go"},
+       {"path": "b.go", "lines": 90, "depends_on": ["a.go"]},
+       {"path": "b_test.go", "lines": 60, "depends_on": ["b.go"], "goes_with": "b.go"},
+       {"path": "z.go", "lines": 410, "depends_on": ["b.go"]}],
+     "rules": [{"folder": ".", "owners": ["ann"]}],
+     "reviewers": [{"name": "me", "capacity": 0}, {"name": "ann", "capacity": 1000}]}
+    `
+  stdout = """
+    Round 1
+      Review 1 for ann: 2 files, 300 lines
+        200  a.go
+        100  a_test.go
+
+    Round 2
+      Review 2 for ann: 2 files, 150 lines, after review 1
+        90  b.go
+        60  b_test.go
+
+    Round 3
+      Review 3 for ann: 1 file, 410 lines, after review 2 (flagged)
+        410  z.go
+
+    5 files and 860 changed lines, in 3 reviews over 3 rounds.
+
+    Flagged:
+      Review 3 has 410 lines (limit 400), because it's a single file.
+
+    Not kept together:
+      Folder . is in reviews 1, 2 and 3, because one review would have 860 lines (limit 400).
+
+    No owner holds things up.
+
+    """
+  with_tool(() => {
+    expect run_command("--by-folder", input: input) == CommandResult { stdout }
+  })
+}
+
+test "a file is parted from one that it goes with if they'd need too many approvers"
+    with scenarios {
+  input = `
+    {"author": "me",
+     "files": [
+       {"path": "api/a.proto", "lines": 30},
+       {"path": "gen/a.go", "lines": 50, "depends_on": ["api/a.proto"],
+        "goes_with": "api/a.proto"}],
+     "rules": [{"folder": "api", "owners": ["ann"]}, {"folder": "gen", "owners": ["bo"]}],
+     "reviewers": [
+       {"name": "me", "capacity": 0},
+       {"name": "ann", "capacity": 400},
+       {"name": "bo", "capacity": 400}]}
+    `
+  stdout = """
+    Round 1
+      Review 1 for ann: 1 file, 30 lines
+        30  api/a.proto
+
+    Round 2
+      Review 2 for bo: 1 file, 50 lines, after review 1
+        50  gen/a.go
+
+    2 files and 80 changed lines, in 2 reviews over 2 rounds.
+
+    Not kept together:
+      gen/a.go is apart from api/a.proto, because one review would need too many approvers (limit 1).
+
+    No owner holds things up.
+
+    """
+  with_tool(() => {
+    expect run_command("--max-approvers 1", input: input) == CommandResult { stdout }
+  })
+}
+
+test "a folder is parted if it would put its owner over capacity" with scenarios {
+  input = `
+    {"author": "me",
+     "files": [
+       {"path": "web/a.ts", "lines": 150},
+       {"path": "web/b.ts", "lines": 101, "depends_on": ["web/a.ts"]}],
+     "rules": [{"folder": "web", "owners": ["dee"]}],
+     "reviewers": [{"name": "me", "capacity": 0}, {"name": "dee", "capacity": 250}]}
+    `
+  stdout = """
+    Round 1
+      Review 1 for dee: 1 file, 150 lines
+        150  web/a.ts
+
+    Round 2
+      Review 2 for dee: 1 file, 101 lines, after review 1
+        101  web/b.ts
+
+    2 files and 251 changed lines, in 2 reviews over 2 rounds.
+
+    Not kept together:
+      Folder web is in reviews 1 and 2, because one review would put someone over capacity.
+
+    Owners who will hold things up:
+      dee has 251 lines to review, and capacity for 250 a round.
+        Nobody else may approve 251 of those lines.
+        Work in review 2 waits for them to have room.
+
+    """
+  with_tool(() => {
+    expect run_command("--by-folder", input: input) == CommandResult { stdout }
+  })
+}
+
+test "--json ends with the wishes that weren't kept" with scenarios {
+  input = `
+    {"author": "me",
+     "files": [
+       {"path": "a/x.go", "lines": 200},
+       {"path": "a/y.go", "lines": 50, "depends_on": ["a/x.go"]},
+       {"path": "b/x.go", "lines": 160},
+       {"path": "b/y.go", "lines": 30, "goes_with": "a/y.go"}],
+     "rules": [{"folder": ".", "owners": ["ann"]}],
+     "reviewers": [{"name": "me", "capacity": 0}, {"name": "ann", "capacity": 1000}]}
+    `
+  expected = `
+    {"limits": {"max_lines": 400, "max_approvers": 2},
+     "rounds": 2,
+     "reviews": [
+       {"number": 1, "round": 1, "lines": 200, "approvers": ["ann"], "after": [],
+        "over_size_limit": false, "over_approver_limit": false,
+        "files": [{"path": "a/x.go", "lines": 200, "approver": "ann"}]},
+       {"number": 2, "round": 2, "lines": 240, "approvers": ["ann"], "after": [1],
+        "over_size_limit": false, "over_approver_limit": false,
+        "files": [{"path": "a/y.go", "lines": 50, "approver": "ann"},
+                  {"path": "b/x.go", "lines": 160, "approver": "ann"},
+                  {"path": "b/y.go", "lines": 30, "approver": "ann"}]}],
+     "hold_ups": [],
+     "parted": [{"kind": "folder", "path": "a", "reviews": [1, 2], "reason": "size"}]}
+    `
+  with_tool(() => {
+    expect run_command("--by-folder --json", input: input)
+      == CommandResult { stdout: "{json.pretty(expected.words().list().join(""))}\n" }
+    expect run_command("--json", input: input).stdout.ends_with("\"parted\": []\n}\n")
+  })
+}
+
+test "a file that goes with one that isn't listed is bad input" with scenarios {
+  input = `
+    {"author": "me",
+     "files": [
+       {"path": "web/cart_test.ts", "lines": 20, "goes_with": "web/basket.ts"},
+       {"path": "web/cart.ts", "lines": 30}],
+     "rules": [{"folder": "web", "owners": ["dee"]}],
+     "reviewers": [{"name": "me", "capacity": 0}, {"name": "dee", "capacity": 250}]}
+    `
+  stderr = `split-review: file "web/cart_test.ts" goes with "web/basket.ts", which isn't listed`
+  with_tool(() => {
+    expect run_command("", input: input) == CommandResult { exit_code: 2, stderr: "{stderr}\n" }
+  })
+}

@@ -2,14 +2,17 @@
 import json { Json }
 import ./change { Limits, Person }
 import ./dependencies
+import ./grants { Decision, Reason }
 import ./holdups { HoldUp }
 import ./plan { Plan, ReviewId, approvers_of }
+import ./wishes { Kind }
 
 pub data Report {
   limits: Limits,
   rounds: Int,
   reviews: List<ReviewEntry>,
   hold_ups: List<HoldUpEntry>,
+  parted: List<PartedEntry>,
 }
 
 Report is Json
@@ -35,6 +38,21 @@ pub data HoldUpEntry {
   sole_lines: Int,
   delayed_reviews: List<Int>,
   overloaded_rounds: List<Int>,
+}
+
+// A refused wish whose files are in several reviews. The last two fields are only for the text.
+pub data PartedEntry {
+  kind: Kind,
+  path: Text,
+  reviews: List<Int>,
+  reason: Reason,
+  gathered_lines: Int = 0,
+  goes_with: Text? = none,
+}
+
+PartedEntry is Json {
+  skip gathered_lines
+  skip goes_with
 }
 
 spec fn name_of(plan: Plan, person: Person) -> Text? { plan.change.reviewers.get(person)?.name }
@@ -126,6 +144,25 @@ pub fn Report.of(plan: Plan) -> Report {
     rounds: reviews.map(review => review.round).max() else 0,
     reviews,
     hold_ups: hold_up_entries(plan),
+    parted: plan.decisions.filter_map(decision => parted_entry(plan, decision)),
+  }
+}
+
+fn parted_entry(plan: Plan, decision: Decision) -> PartedEntry? {
+  refusal = try decision.refusal
+  wish = decision.wish
+  var reviews: List<Int> = wish.files.map(file => plan.placements[file].review + 1)
+  reviews.sort()
+  reviews.dedup()
+  if reviews.size < 2 { return none }
+
+  PartedEntry {
+    kind: wish.kind,
+    path: wish.path,
+    reviews,
+    reason: refusal.reason,
+    gathered_lines: refusal.lines,
+    goes_with: if wish.kind is :file { plan.change.files[wish.files[1]].path } else { none },
   }
 }
 
