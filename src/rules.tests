@@ -3,13 +3,15 @@
 import json { Json }
 import random
 import ./change { Limits }
+import ./grants { Reason }
 import ./input
 import ./plan { Draft, Plan }
 import ./planner
-import ./report { FileEntry, Report, ReviewEntry }
+import ./report { FileEntry, PartedEntry, Report, ReviewEntry }
+import ./wishes { Kind }
 
 data World is Json { files: List<Edit>, rules: List<Rule>, reviewers: List<Member> }
-data Edit { path: Text, lines: Int, author: Text, depends_on: List<Text> }
+data Edit { path: Text, lines: Int, author: Text, depends_on: List<Text>, goes_with: Text? = none }
 data Rule { folder: Text, owners: List<Text>, inherit: Bool }
 data Member { name: Text, capacity: Int }
 
@@ -107,6 +109,17 @@ fn heavy_world(seed: u64, file_count: Size) -> World {
   world
 }
 
+// Has about a third of the files go with some file, which may be the same one.
+fn with_wishes(seed: u64, take world: World) -> World {
+  var rng = random.new(~seed)
+  paths = world.files.map(file => file.path)
+  for edit file in world.files {
+    if rng.chance(0.3) { file.goes_with = paths[rng.below(paths.size)] }
+  }
+
+  world
+}
+
 fn World.owners(self, path: Str) -> Set<Text> {
   var owners = Set<Text>()
   for rule in @rules.sorted_by(rule => rule.folder.size) {
@@ -190,12 +203,12 @@ fn World.has_way(self, files: [FileEntry], is_good_enough: fn(Map<Text, Int>) ->
   false
 }
 
-fn World.report(self, limits: Limits) -> Report {
-  Report.of(planner.split(input.read(json.encode(self)), limits))
+fn World.report(self, limits: Limits, by_folder: Bool = false) -> Report {
+  Report.of(planner.split(input.read(json.encode(self)), limits, by_folder))
 }
 
-fn expect_rules(world: World, limits: Limits) {
-  report = world.report(limits) catch _ {
+fn expect_rules(world: World, limits: Limits, by_folder: Bool = false) {
+  report = world.report(limits, by_folder) catch _ {
     expect not world.is_possible()
     return
   }
@@ -222,7 +235,82 @@ fn expect_rules(world: World, limits: Limits) {
   }
 
   for member in world.reviewers { expect_not_buried(world, report, member) }
-  expect_hold_ups(world, report)
+  expect_hold_ups(expect_wishes(world, report, by_folder, numbers), report)
+}
+
+data Wish { kind: Kind, path: Text, paths: List<Text> }
+
+fn World.wishes(self, by_folder: Bool) -> List<Wish> {
+  pairs = @files.sorted_by(file => file.path[..]).filter_map(file => {
+    Wish { kind: :file, path: file.path, paths: [file.path, try file.goes_with] }
+  })
+
+  if not by_folder { return pairs }
+
+  pairs
+    + @files
+      .group_by(file => "./{file.path}".cut_last('/').0.replace("./", ""))
+      .map((path, files) => Wish { kind: :folder, path, paths: files.map(file => file.path) })
+      .sorted_by(wish => (wish.paths.sum(path => @file(path).lines), wish.path[..]))
+}
+
+// Files have to share a review just as they would if they depended on each other.
+fn World.tied(self, paths: [Text]) -> World {
+  var world = copy self
+  for edit file in world.files {
+    if paths.has(file.path) { file.depends_on.extend(paths) }
+  }
+
+  world
+}
+
+fn World.reason_to_refuse(self, files: [FileEntry], limits: Limits) -> Reason? {
+  rooms = @allowances(limits)
+  if files.sum(file => file.lines) > limits.max_lines { return :size }
+  if not @has_way(files, shares => excess_of(shares, rooms) == 0) { return :capacity }
+
+  has_team = @has_way(files, shares => {
+    excess_of(shares, rooms) == 0 and shares.size <= limits.max_approvers
+  })
+
+  if has_team { none } else { :approvers }
+}
+
+// Returns the world with the files of each granted wish tied together. `numbers` has each file's
+// review.
+fn expect_wishes(
+  take world: World,
+  report: Report,
+  by_folder: Bool,
+  numbers: Map<Text, Int>,
+) -> World {
+  listed = report.reviews.flat_map(review => review.files)
+  var parted = List<PartedEntry>()
+  for wish in world.wishes(by_folder) {
+    reviews = Set.of(wish.paths.map(path => numbers[path])).keys().sorted()
+    tied = world.tied(wish.paths)
+    gathered = tied.cycle_of(wish.paths[0])
+    files = listed.filter(file => gathered.has(file.path))
+    is_settled = world.is_inseparable(wish.paths)
+    reason = (if is_settled { none } else { world.reason_to_refuse(files, report.limits) }) else {
+      expect reviews.size == 1
+      world = tied
+      continue
+    }
+
+    if reviews.size == 1 { continue }
+    parted.push(PartedEntry {
+      kind: wish.kind,
+      path: wish.path,
+      reviews,
+      reason,
+      gathered_lines: files.sum(file => file.lines),
+      goes_with: if wish.kind is :file { wish.paths[1] } else { none },
+    })
+  }
+
+  expect report.parted == parted
+  world
 }
 
 fn lines_for(name: Str, reviews: [ReviewEntry]) -> Int {
@@ -604,6 +692,25 @@ test "plans for files that are often too large keep every rule" (
   expect_rules(heavy_world(seed, file_count), Limits { max_lines, max_approvers })
 }
 
+test "plans with wishes keep every rule" (
+  seed: u64,
+  file_count: FileCount,
+  max_lines: MaxLines,
+  max_approvers: MaxApprovers,
+  by_folder: Bool,
+) {
+  limits = Limits { max_lines, max_approvers }
+  expect_rules(with_wishes(seed, random_world(seed, file_count)), limits, by_folder)
+  expect_rules(with_wishes(seed, heavy_world(seed, file_count)), limits, by_folder)
+}
+
+test "and so do those whose wishes gather cycles that often can't fit" (
+  seed: u64,
+  max_approvers: MaxApprovers,
+) {
+  expect_rules(with_wishes(seed, crowded_world(seed)), Limits { max_lines: 150, max_approvers })
+}
+
 test "even when a stand-in's review has no seat for whoever takes over" {
   expect_rules(heavy_world(558, 8), Limits { max_lines: 45, max_approvers: 1 })
 }
@@ -697,15 +804,26 @@ test "plans for nine hundred files keep every rule" {
   expect_rules(world, Limits { max_lines: 100, max_approvers: 2 })
 }
 
-test "the order of the input doesn't affect the plan" (seed: u64, file_count: FileCount) {
+test "and so do those with wishes" {
+  seed = u64(each(1..4))
+  world = with_wishes(seed, random_world(seed, 900))
+  expect_rules(world, Limits { max_lines: 100, max_approvers: 2 }, by_folder: true)
+}
+
+test "the order of the input doesn't affect the plan" (
+  seed: u64,
+  file_count: FileCount,
+  has_wishes: Bool,
+) {
   limits = Limits { max_lines: 100, max_approvers: 2 }
   var world = random_world(seed, file_count), rng = random.new(seed)
-  before = world.report(limits) catch _ { return }
+  if has_wishes { world = with_wishes(seed, world) }
+  before = world.report(limits, by_folder: has_wishes) catch _ { return }
 
   rng.shuffle(edit world.files)
   rng.shuffle(edit world.rules)
   rng.shuffle(edit world.reviewers)
   for edit file in world.files { rng.shuffle(edit file.depends_on) }
   for edit rule in world.rules { rng.shuffle(edit rule.owners) }
-  expect world.report(limits) == before
+  expect world.report(limits, by_folder: has_wishes) == before
 }
