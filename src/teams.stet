@@ -28,8 +28,11 @@ pub fn smallest(
 
       recruits = helpers_needed(pools, team, max_excess, room) else {
         effort += effort_to_share
-        picks = approvers.assign_least_over(narrowed(able, (_, person) => team.has(person)), room)
-        if approvers.excess_of(jobs, picks, room) <= max_excess { return picks }
+        if max_excess > 0 or has_room_for_as_many(jobs, team, room) {
+          picks = approvers.assign_least_over(narrowed(able, (_, person) => team.has(person)), room)
+          if approvers.excess_of(jobs, picks, room) <= max_excess { return picks }
+        }
+
         pools.flat_map(pool => pool.candidates)
       }
 
@@ -59,6 +62,14 @@ fn helpers_needed(
 
   shortfall = demand.shortfall(pools, person => if team.has(person) { room(person) } else { 0 })
   if shortfall.lines > max_excess { shortfall.helpers } else { none }
+}
+
+// Whether they'd have room for this many files if each were as small as the smallest. A sweep's
+// files are often all one size, and then room for the lines may not be room for the files.
+fn has_room_for_as_many(jobs: [Job], team: [Person], room: fn(Person) -> Int) -> Bool {
+  sizes = jobs.map(job => job.lines).filter(lines => lines > 0)
+  least = sizes.min() else return true
+  team.sum(person => min(room(person) / least, sizes.size)) >= sizes.size
 }
 
 fn narrowed(jobs: [Job], may_take: fn(Job, Person) -> Bool) -> List<Job> {

@@ -5,8 +5,9 @@ set -eu
 
 # Prints a change of $2 files in 40 folders. The file in folder n is owned by pn and the next person.
 # A tight change is one cycle, and each capacity is a fiftieth above one way of sharing it out.
+# If $3 is 1, every other file goes with the one before.
 generate() {
-  awk -v shape="$1" -v count="$2" '
+  awk -v shape="$1" -v count="$2" -v paired="${3:-0}" '
     function path(i) { return sprintf("\"d%d/f%d\"", i % 40, i) }
     function needs(i) {
       if (shape == "cycle" || shape == "tight") return path((i + 1) % count)
@@ -22,8 +23,9 @@ generate() {
       }
       print "{\"author\": \"p0\", \"files\": ["
       for (i = 0; i < count; i++)
-        printf "%s{\"path\": %s, \"lines\": %d, \"depends_on\": [%s]}\n",
-          i ? "," : "", path(i), i * 7 % 31, needs(i)
+        printf "%s{\"path\": %s, \"lines\": %d, \"depends_on\": [%s]%s}\n",
+          i ? "," : "", path(i), i * 7 % 31, needs(i),
+          paired && i % 2 ? ", \"goes_with\": " path(i - 1) : ""
       print "], \"rules\": ["
       for (i = 0; i < 40; i++)
         printf "%s{\"folder\": \"d%d\", \"owners\": [\"p%d\", \"p%d\"]}\n",
@@ -60,3 +62,36 @@ awk 'BEGIN {
 }' > in
 "$PROGRAM" in > out
 grep -q 'in 900 reviews over 300 rounds' out || { echo "large files queue for one owner"; exit 1; }
+
+# Every pair fits in a review, and a folder is listed just when it's in several.
+for count in 900 10000; do
+  for shape in tree chain cycle; do
+    generate $shape $count 1 > in
+    "$PROGRAM" --by-folder in > out
+    awk -v count=$count '
+      /^  Review [0-9]* for / { review = $2 }
+      /^    .* d[0-9]*\/f[0-9]*/ { sub(/.*f/, "", $2); review_of[$2] = review }
+      /^  Folder / { is_listed[$2] = 1 }
+      END {
+        for (i = 0; i < count; i++) {
+          if (!(i in review_of) || (i % 2 && review_of[i] != review_of[i - 1])) exit 1
+          if (review_of[i] != review_of[i % 40]) is_parted["d" i % 40] = 1
+        }
+        for (i = 0; i < 40; i++) if (is_parted["d" i] != is_listed["d" i]) exit 1
+      }' out || { echo "$shape of $count: a wish was neither kept nor listed"; exit 1; }
+  done
+done
+
+# Any two of the ten owners have room for a folder's lines, but not for its nineteen whole files.
+awk 'BEGIN {
+  print "{\"author\": \"p0\", \"files\": ["
+  for (i = 0; i < 893; i++)
+    printf "%s{\"path\": \"d%d/f%d\", \"lines\": 20}\n", i ? "," : "", i / 19, i
+  print "], \"rules\": [{\"folder\": \".\", \"owners\": ["
+  for (i = 0; i <= 10; i++) printf "%s\"p%d\"", i ? "," : "", i
+  print "]}], \"reviewers\": ["
+  for (i = 0; i <= 10; i++) printf "%s{\"name\": \"p%d\", \"capacity\": 195}\n", i ? "," : "", i
+  print "]}"
+}' > in
+"$PROGRAM" --by-folder in > out
+[ "$(grep -c 'too many approvers' out)" = 47 ] || { echo "tight folders aren't refused"; exit 1; }
