@@ -20,10 +20,14 @@ pub fn decide(
   all_wishes: [Wish],
   task_for: fn(Group) -> Task,
 ) -> List<Decision> {
+  claim result.map(decision => decision.wish) == all_wishes
+
   if all_wishes.is_empty() { return [] }
 
   var ties = Ties.of(change), decisions = List<Decision>()
-  for wish in all_wishes {
+  for done, wish in all_wishes {
+    invariant decisions.map(decision => decision.wish) == all_wishes[..done]
+
     var refusal: Refusal? = none
     if not ties.are_together(wish.files) {
       files = ties.gather(wish.files)

@@ -49,7 +49,7 @@ spec fn is_owner(rules: [RuleEntry], reviewers: [Reviewer], path: Str, person: P
   }
 }
 
-// Whether the file has the entry's path, lines, author and dependencies, and its rules' owners.
+// Whether the file has all that its entry says, and its rules' owners.
 spec fn is_as_written(file: File, entry: FileEntry, input: Input, reviewers: [Reviewer]) -> Bool {
   opaque
   author = (entry.author else input.author) else return false
@@ -63,6 +63,7 @@ spec fn is_as_written(file: File, entry: FileEntry, input: Input, reviewers: [Re
     })
     and every id, other in input.files {
       file.depends_on.has(id) == entry.depends_on.has(other.path)
+        and (file.goes_with == id) == (entry.goes_with == other.path)
     }
 }
 
@@ -309,6 +310,14 @@ fn read_dependencies(file: FileEntry, ids: Map<Text, FileId>) -> List<FileId> {
 }
 
 fn read_companion(file: FileEntry, ids: Map<Text, FileId>) -> FileId? {
+  claim if succeeds {
+    if file.goes_with is some(path) {
+      ids.has(path) and result == ids.get(path)
+    } else {
+      result is none
+    }
+  }
+
   path = try file.goes_with
   ids.get(path) else fail Invalid {
     message: "file {json.quote(file.path)} goes with {json.quote(path)}, which isn't listed",

@@ -64,6 +64,17 @@ pub type Plan {
   }
   claim loads.overloads_are_indivisible(@change, @limits, @duties)
   claim loads.overloads_are_a_last_resort(@change, @limits, @duties)
+  // The files of a wish are in one review, unless it was refused.
+  claim every decision in @decisions {
+    every file in decision.wish.files { file < @placements.size }
+  }
+  claim every decision in @decisions {
+    if decision.refusal is none {
+      every a in decision.wish.files {
+        every b in decision.wish.files { @placements[a].review == @placements[b].review }
+      }
+    }
+  }
 
 // Returns none if the draft breaks one of Plan's rules.
 pub fn Plan.of(
@@ -73,7 +84,10 @@ pub fn Plan.of(
   decisions: [Decision] = [],
 ) -> Plan? {
   claim if result is some(plan) {
-    plan.change == old change and plan.limits == limits and plan.placements == draft.placements
+    plan.change == old change
+      and plan.limits == limits
+      and plan.placements == draft.placements
+      and plan.decisions == decisions
   }
 
   if draft.placements.size != change.files.size { return none }

@@ -13,6 +13,9 @@ import ./workload { Task, Workload }
 // Fails with workload.Unapprovable if there's a file that nobody may approve.
 pub fn split(take change: Change, limits: Limits, by_folder: Bool = false) -> Plan {
   claim if succeeds { result.change == old change and result.limits == limits }
+  claim if succeeds {
+    result.decisions.map(decision => decision.wish) == wishes.of(old change, by_folder)
+  }
 
   work = Workload.of(change, limits, wishes.of(change, by_folder))
   drafts = match work.with_stand_ins() {

@@ -1,11 +1,11 @@
 // A plan as its readers see it: with names and paths, and with reviews and rounds counted from 1.
 import json { Json }
-import ./change { Limits, Person }
+import ./change { FileId, Limits, Person }
 import ./dependencies
 import ./grants { Decision, Reason }
 import ./holdups { HoldUp }
 import ./plan { Plan, ReviewId, approvers_of }
-import ./wishes { Kind }
+import ./wishes { Kind, Wish }
 
 pub data Report {
   limits: Limits,
@@ -108,6 +108,42 @@ spec fn names_the_overloaded(owners: [HoldUpEntry], plan: Plan) -> Bool {
   }
 }
 
+spec fn review_of(plan: Plan, file: FileId) -> ReviewId? { plan.placements.get(file)?.review }
+
+spec fn is_parted(plan: Plan, wish: Wish) -> Bool {
+  any a in wish.files {
+    any b in wish.files { review_of(plan, a) != review_of(plan, b) }
+  }
+}
+
+// Whether the entry has the wish, the reason that it was refused and exactly its files' reviews.
+spec fn shows_refusal(entry: PartedEntry, plan: Plan, decision: Decision) -> Bool {
+  refusal = decision.refusal else return false
+  entry.kind == decision.wish.kind
+    and entry.path == decision.wish.path
+    and entry.reason == refusal.reason
+    and entry.gathered_lines == refusal.lines
+    and every review: ReviewId {
+      entry.reviews.has(review + 1)
+        == any file in decision.wish.files { review_of(plan, file) == review }
+    }
+}
+
+// Whether every wish whose files are in several reviews is listed, and nothing else is.
+spec fn lists_the_parted(entries: [PartedEntry], plan: Plan) -> Bool {
+  opaque
+  (every decision in plan.decisions {
+    if is_parted(plan, decision.wish) {
+      any entry in entries { shows_refusal(entry, plan, decision) }
+    }
+  })
+    and every entry in entries {
+      any decision in plan.decisions {
+        is_parted(plan, decision.wish) and shows_refusal(entry, plan, decision)
+      }
+    }
+}
+
 pub fn Report.of(plan: Plan) -> Report {
   claim result.limits == plan.limits and result.reviews.size == plan.reviews.size
   claim every id, entry in result.reviews { shows_files(entry, plan, id) }
@@ -137,6 +173,7 @@ pub fn Report.of(plan: Plan) -> Report {
   }
 
   claim names_the_overloaded(result.hold_ups, plan)
+  claim lists_the_parted(result.parted, plan)
 
   reviews = List.filled_by(plan.reviews.size, id => review_entry(plan, id))
   Report {
@@ -144,22 +181,29 @@ pub fn Report.of(plan: Plan) -> Report {
     rounds: reviews.map(review => review.round).max() else 0,
     reviews,
     hold_ups: hold_up_entries(plan),
-    parted: plan.decisions.filter_map(decision => parted_entry(plan, decision)),
+    parted: parted_entries(plan),
   }
 }
 
+fn parted_entries(plan: Plan) -> List<PartedEntry> {
+  claim lists_the_parted(result, plan)
+
+  plan.decisions.filter_map(decision => parted_entry(plan, decision))
+}
+
 fn parted_entry(plan: Plan, decision: Decision) -> PartedEntry? {
+  claim if plan.decisions.has(decision) { (result is not none) == is_parted(plan, decision.wish) }
+  claim if result is some(entry) { shows_refusal(entry, plan, decision) }
+
   refusal = try decision.refusal
   wish = decision.wish
-  var reviews: List<Int> = wish.files.map(file => plan.placements[file].review + 1)
-  reviews.sort()
-  reviews.dedup()
-  if reviews.size < 2 { return none }
+  reviews = wish.files.map(file => plan.placements[file].review)
+  if reviews.all(review => review == reviews[0]) { return none }
 
   PartedEntry {
     kind: wish.kind,
     path: wish.path,
-    reviews,
+    reviews: Set.of(reviews).keys().sorted().map(review => review + 1),
     reason: refusal.reason,
     gathered_lines: refusal.lines,
     goes_with: if wish.kind is :file { plan.change.files[wish.files[1]].path } else { none },

@@ -26,6 +26,10 @@ pub data Workload {
 }
 
 pub fn Workload.of(change: Change, limits: Limits, all_wishes: [Wish]) -> Workload {
+  claim if succeeds {
+    result.decisions.map(decision => decision.wish) == all_wishes
+  }
+
   var jobs = change.files.map(file => {
     entitled = file.entitled()
     available = entitled.filter(person => change.reviewers[person].capacity > 0)
