@@ -58,6 +58,7 @@
   turn to is excused, and then the smaller.
 - Wishes to keep files together are decided one at a time, and the plan keeps every one that's
   granted, whatever that costs in rounds or approvals. Files that are kept together wait as one.
+  Where they'd have to join a review, they count toward a wait only if all of them would fit there.
 - A folder's lines, which decide its turn, are those of the files directly in it. Paths are ordered by
   their bytes, with the top folder as `.`.
 - A refused wish is listed with the reviews of its own files, and not of all that it gathered. Two

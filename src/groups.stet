@@ -12,6 +12,7 @@ pub data Group {
   lines: Lines,
   needs: List<GroupId> = [],
   needed_by: List<GroupId> = [],
+  is_wished_for: Bool = false,  // whether a granted wish asks for two or more of its files
 }
 
 // Each group comes after the groups that it needs, and lists its files in ascending order.
@@ -29,6 +30,13 @@ pub fn groups_of(change: Change, decisions: [Decision]) -> List<Group> {
 
     for needed in needs { groups[needed].needed_by.push(id) }
     groups.push(Group { files, lines: files.sum(file => change.files[file].lines), needs })
+  }
+
+  for decision in decisions {
+    files = decision.wish.files
+    if decision.refusal is none and files.any(file => file != files[0]) {
+      groups[components.labels[files[0]]].is_wished_for = true
+    }
   }
 
   groups

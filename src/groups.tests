@@ -32,7 +32,7 @@ test "a granted wish makes one group of its files and those between, and a refus
   change = change_with([[], [0], [1], [2]])
   wish = Wish { kind: :file, path: "f0", files: [0, 2] }
   expect groups_of(change, [Decision { wish }]) == [
-    Group { files: [0, 1, 2], lines: 6, needed_by: [1] },
+    Group { files: [0, 1, 2], lines: 6, needed_by: [1], is_wished_for: true },
     Group { files: [3], lines: 4, needs: [0] },
   ]
 

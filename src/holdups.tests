@@ -1,24 +1,25 @@
 import ./change { File, Lines }
+import ./grants { Decision }
 import ./plan { Draft, Placement }
 import ./planner
 import ./samples { change_of, file, limits }
+import ./wishes
 
 fn hold_ups(files: List<File>, capacities: List<Lines>) -> List<HoldUp> {
   find(planner.split(change_of(files, capacities), limits))
 }
 
 // The hold-ups if each file goes to its first owner, in reviews that have these rounds. Each review
-// has one file, and the last has the rest.
+// has one file, and the last has the rest. Every wish is granted.
 fn split_in(rounds: List<Round>, files: List<File>, capacities: List<Lines>) -> List<HoldUp> {
   placements = List.filled_by(files.size, id => Placement {
     review: min(id, rounds.size - 1),
     approver: files[id].owners[0],
   })
 
-  find(
-    Plan.of(change_of(files, capacities), limits, Draft { rounds, placements })
-      else panic("it's valid")
-  )
+  change = change_of(files, capacities)
+  decisions = wishes.of(change, by_folder: false).map(wish => Decision { wish })
+  find(Plan.of(change, limits, Draft { rounds, placements }, decisions) else panic("it's valid"))
 }
 
 test "an owner is named when ready work waits for their capacity" {
@@ -88,7 +89,25 @@ test "nobody is named for a file that could only have gone sooner by leaving tho
   expect hold_ups(start + [File { ..last, goes_with: 2 }], [50, 100]) == []
 }
 
-test "but they are if they had no room for files that could all have gone sooner" {
+test "nor for the part of them that would have fitted in the review that they need" {
+  // Review 1 has space for 50 lines, and its owner has room for 35. Each pair has 30.
+  apart: List<File> = [file(50, [0])] + List.filled(4, file(15, [0], [0]))
+  var paired = copy apart
+  paired[2].goes_with = 1
+  paired[4].goes_with = 3
+  expect split_in([0, 1], apart, [85]).size == 1
+  expect split_in([0, 1], paired, [85]) == []
+  expect split_in([0, 1], paired, [79]).size == 1
+}
+
+test "and a colleague's part of them takes up space there too" {
+  pair: List<File> = [file(10, [0], [0]), File { ..file(20, [1]), goes_with: 1 }]
+  rest: List<File> = [file(10, [0], [0]), File { ..file(20, [1]), goes_with: 3 }]
+  expect split_in([0, 1], [file(41, [0])] + pair + rest, [55, 99]) == []
+  expect split_in([0, 1], [file(40, [0])] + pair + rest, [55, 99]).size == 1
+}
+
+test "an owner is named if they had no room for kept files that could all have gone sooner" {
   files: List<File> = [file(40, [0]), file(10, [0]), File { ..file(10, [0]), goes_with: 1 }]
   expect hold_ups(files, [50]).map(each => each.delayed_reviews) == [[1]]
 }

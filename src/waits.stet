@@ -22,7 +22,13 @@ pub fn find(plan: Plan, all_loads: Map<Duty, Int>) -> List<Wait> {
 
   var waits = List<Wait>()
   for (round, owner), by_route in ready_work(plan, all_groups, routes) {
-    lines = by_route.map((route, work) => lines_that_fit(plan, reviews, route, work)).sum()
+    lines = by_route
+      .map((route, work) => {
+        :join(host) = route else return lines_in(plan, work)
+        lines_that_fit(plan, all_groups, plan.limits.max_lines - reviews[host].lines, work)
+      })
+      .sum()
+
     if has_room(plan, all_loads, (round, owner), lines) { continue }
 
     var wait = Wait { owner, round, lines }
@@ -69,10 +75,45 @@ fn ready_work(
   ready
 }
 
-// Groups that could each join a review may not all fit there together.
-fn lines_that_fit(plan: Plan, reviews: [Contents], route: Route, work: [ReadyFile]) -> Int {
-  lines = work.sum(each => plan.change.files[each.file].lines)
-  if route is :join(host) { min(lines, plan.limits.max_lines - reviews[host].lines) } else { lines }
+// Only a review with space for this many lines can give more choices. Further groups then count as
+// if they could be cut up, which may name an owner but never spares one.
+const max_choices = 10_000
+
+// Groups that could each join a review may not all fit there together. Files that are kept together
+// take up space as a whole, whoever approves them, or else don't count.
+fn lines_that_fit(plan: Plan, all_groups: [Group], space: Int, work: [ReadyFile]) -> Int {
+  var loose_lines = 0, choices: List<Choice> = [Choice { size: 0, lines: 0 }]
+  for theirs in work.chunks_by(each => each.group) {
+    group = all_groups[theirs[0].group]
+    lines = lines_in(plan, theirs)
+    if group.is_wished_for and choices.size <= max_choices {
+      larger =
+        choices.map(each => Choice { size: each.size + group.lines, lines: each.lines + lines })
+      choices = best_of(choices + larger.filter(each => each.size <= space))
+    } else {
+      loose_lines += lines
+    }
+  }
+
+  choices.map(each => each.lines + min(loose_lines, space - each.size)).max()
+    else panic("one choice is to take none")
+}
+
+// Some whole groups. `size` is all their lines, and `lines` is the owner's.
+data Choice { size: Int, lines: Int }
+
+// Those that have more of the owner's lines than any that's no larger.
+fn best_of(choices: [Choice]) -> List<Choice> {
+  var best = List<Choice>()
+  for choice in choices.sorted_by(each => (each.size, -each.lines)) {
+    if best.is_empty() or choice.lines > best[best.size - 1].lines { best.push(choice) }
+  }
+
+  best
+}
+
+fn lines_in(plan: Plan, work: [ReadyFile]) -> Int {
+  work.sum(each => plan.change.files[each.file].lines)
 }
 
 // How a group could go a round sooner, taking along all that it needs from its own review: in a
