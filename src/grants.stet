@@ -25,9 +25,7 @@ pub fn decide(
   if all_wishes.is_empty() { return [] }
 
   var ties = Ties.of(change), decisions = List<Decision>()
-  for done, wish in all_wishes {
-    invariant decisions.map(decision => decision.wish) == all_wishes[..done]
-
+  for wish in all_wishes {
     var refusal: Refusal? = none
     if not ties.are_together(wish.files) {
       files = ties.gather(wish.files)

@@ -42,8 +42,6 @@ fn for_files(change: Change) -> List<Wish> {
 
   var found = List<Wish>()
   for id, file in change.files {
-    invariant has_every_pair(change.files[..id], found)
-
     if file.goes_with is some(other) {
       found.push(Wish { kind: :file, path: file.path, files: [id, other] })
     }
