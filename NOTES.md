@@ -1,17 +1,17 @@
 # Notes
 
 ## Open questions about the spec
-- **Should a colleague excuse a wait by taking just the part that its owner had no room for?** An
-  owner's ready work in a round is one wait, and like any wait it's excused only by a colleague who
-  could take all of it. So an owner with room for one of two reviews is named for both, even if a
-  colleague had room for the other.
+- **Should `--json` tell too many files from too many lines?** The ticket adds no field but
+  `max_files`, so both count as size. A cycle with too many files has `over_size_limit`, and a wish
+  that gathers too many is refused for `size`. The text says which it is.
 
 ## Rules that must always hold
 1. Every file is in exactly one review.
 2. Every file has an approver who owns it and didn't write it.
 3. A review comes in a later round than every review that it depends on, and never in the same one.
 4. Files that depend on each other, directly or through others, are in the same review.
-5. A review is over the size limit only if it can't be split, and then it's flagged.
+5. A review is over a size limit, on lines or on files, only if it can't be split, and then it's
+   flagged.
 6. Nobody gets more lines in a round than they have free, unless there's no way to share the work
    out, and then the report says so. The search for a way to share a cycle is bounded, so it may
    miss one that only just fits, and report an overload.
@@ -23,6 +23,8 @@
 11. Files that were asked to be kept together are in one review, or else the plan says so, with a
     true reason. The search for a way to share them is bounded, as it is for cycles.
 12. The order of the input never affects which wishes are granted.
+13. Without `--max-files`, nothing limits the files in a review, and no answer mentions such a limit.
+14. No owner is named for work that the limit on files would have kept waiting anyway.
 
 ## Other rules that a user would notice
 - Capacity is for each round, so a busy owner makes the plan longer and never makes it impossible.
@@ -44,6 +46,8 @@
   file may be flagged though a smaller team could have approved it.
 - A cycle may go to any owners whom it puts no more lines over capacity than it has to. Someone who
   already has lines in a round is never the one who's put over.
+- Every listed file counts as one toward `--max-files`, even if it has no lines. Capacity is in lines
+  alone, so one person may have any number of reviews in a round.
 - A single file over the size limit is flagged too. Nothing else joins a flagged review.
 - An owner with no capacity gets at most one review's worth of lines in a round, unless a single file
   or cycle is larger.
@@ -52,6 +56,12 @@
   and no colleague had room for it (README.md). All their ready work for a round counts together, and
   each review that has some of it is listed. Those with the most rounds' worth of work are listed
   first, and ties go by name.
+- A colleague excuses a wait only by having room for all of it. So an owner with room for one of two
+  reviews is named for both, even if a colleague had room for the other.
+- If the limit on files lets only some of an owner's ready work join a review, their wait is the most
+  lines of theirs that could have gone. All that has to go along counts toward that limit, whoever
+  approves it. Two waits may both be excused though a review has places for the files of only one,
+  since it's then the limit that keeps the other waiting.
 - A colleague who excuses a wait needs room for only as much of it as would fit in a review that it
   has to join. Whatever waiting work depends on in its own review goes along, and takes up its own
   approver's room first. If two waits want the same lines or seat, the one with fewer colleagues to
