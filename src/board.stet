@@ -13,6 +13,7 @@ pub data Slot { review: ReviewId, picks: List<Person> }
 pub data OpenReview {
   round: Round,
   lines: Int = 0,
+  files: Int = 0,
   approvers: Map<Person, Int> = Map(),
   groups: Set<GroupId> = Set(),
   stand_ins: Set<Person> = Set(),
@@ -90,6 +91,7 @@ pub fn Board.slot_in(self, group: GroupId, id: ReviewId, max_new: Int) -> Slot? 
   review = @reviews[id]
   free_seats = @work.limits.max_approvers - review.approvers.size
   if free_seats < 0 or review.lines + task.group.lines > @work.limits.max_lines { return none }
+  if not @work.limits.allow_files(review.files + task.files.size) { return none }
 
   picks = try approvers.assign(
     task.jobs,
@@ -174,6 +176,7 @@ pub fn Board.put(edit self, group: GroupId, take slot: Slot) {
 
     review.approvers.increment(person)
     review.lines += lines
+    review.files += 1
     @loads.get_or_insert((review.round, person), 0) += lines
   }
 
@@ -190,6 +193,7 @@ pub fn Board.take_out(edit self, group: GroupId) -> Slot {
     lines = @work.tasks[group].jobs[at].lines
     review.approvers[person] -= 1
     review.lines -= lines
+    review.files -= 1
     @loads[(review.round, person)] -= lines
     if review.approvers[person] == 0 {
       _ = review.approvers.swap_remove(person)

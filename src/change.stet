@@ -33,7 +33,11 @@ expect File { path: "a", lines: 1, author: 2, owners: [0, 1] }.entitled() == [0,
 pub type Limit = Int where it >= 1
 
 // What one review may hold, unless it can't be split.
-pub data Limits { max_lines: Limit, max_approvers: Limit }
+pub data Limits { max_lines: Limit, max_approvers: Limit, max_files: Limit? = none }
+
+pub fn Limits.allow_files(self, count: Int) -> Bool {
+  @max_files is not some(most) or count <= most
+}
 
 // The lines that they can be given in a round. Someone with no capacity only gets files that nobody
 // else can take. They get a review's worth at a time, since a round for each file would help

@@ -53,14 +53,23 @@ fn flags(review: ReviewEntry, limits: Limits) -> List<Text> {
     else => "its {review.files.size.with_commas()} files depend on each other"
   }
 
-  var excesses = List<Text>()
-  if review.over_size_limit { excesses.push(too_many_lines(review.lines, limits)) }
+  var excesses = size_excesses(review.lines, review.files.size, limits)
   if review.over_approver_limit {
     excesses.push("{review.approvers.size} approvers (limit {limits.max_approvers})")
   }
 
   if excesses.is_empty() { return [] }
   ["Review {review.number} has {listed(excesses)}, because {reason}."]
+}
+
+fn size_excesses(lines: Int, files: Int, limits: Limits) -> List<Text> {
+  var excesses = List<Text>()
+  if lines > limits.max_lines { excesses.push(too_many_lines(lines, limits)) }
+  if limits.max_files is some(most) and files > most {
+    excesses.push("{counted(files, "file")} (limit {most.with_commas()})")
+  }
+
+  excesses
 }
 
 fn too_many_lines(lines: Int, limits: Limits) -> Text {

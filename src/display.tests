@@ -1,14 +1,14 @@
 // Reads printed plans back, as a person would, and compares that with what the report holds.
 import json
 import random
-import ./change { Lines }
+import ./change { Limit, Lines }
 import ./grants { Reason }
 import ./planner
 import ./report { FileEntry }
-import ./samples { change_of, file, limits }
+import ./samples { change_of, file, limits, limits_for }
 
 // It's crowded enough to have waits, overloads and flags of both kinds.
-fn random_report(seed: u64) -> Report {
+fn random_report(seed: u64, max_files: Limit? = none) -> Report {
   var rng = random.new(seed)
   count = rng.between(1, 15)
   files = List.filled_by(count, _ => {
@@ -17,7 +17,7 @@ fn random_report(seed: u64) -> Report {
   })
 
   capacities = List.filled_by(4, _ => Lines(30 * rng.below(5)))
-  Report.of(planner.split(change_of(files, capacities), limits))
+  Report.of(planner.split(change_of(files, capacities), limits_for(max_files)))
 }
 
 fn numbers_in(text: Str) -> List<Int> {
@@ -40,7 +40,8 @@ fn block(text: Str, start: Str) -> List<Str> {
 }
 
 test "each review is printed under its round, with its files, approvers and flags" (seed: u64) {
-  report = random_report(seed)
+  max_files: Limit? = each(none, 2)
+  report = random_report(seed, max_files)
   text = as_text(report)
   expect text.count("\n  Review ")
     == report.reviews.size + block(text, "Flagged:").count(line => line != "Flagged:")
@@ -63,7 +64,10 @@ test "each review is printed under its round, with its files, approvers and flag
     })
 
     flag = block(text, "  Review {review.number} has ").join("")
-    expect flag.contains("{review.lines} lines (limit 100)") == review.over_size_limit
+    has_too_many_files = max_files == 2 and review.files.size > 2
+    expect review.over_size_limit == (review.lines > 100 or has_too_many_files)
+    expect flag.contains("{review.lines} lines (limit 100)") == (review.lines > 100)
+    expect flag.contains("{review.files.size} files (limit 2)") == has_too_many_files
     expect flag.contains("{review.approvers.size} approvers (limit 2)")
       == review.over_approver_limit
   }
@@ -88,7 +92,7 @@ test "each owner who holds things up is printed in order, with the reasons" (see
 }
 
 test "the JSON reads back as the same report" (seed: u64) {
-  report = random_report(seed)
+  report = random_report(seed, max_files: each(none, 2))
   expect json.decode_strict<Report>(json.pretty(json.encode(report))) == report
 }
 

@@ -48,9 +48,10 @@ pub type Plan {
           or @reviews[@placements[needed].review].round < @reviews[@placements[id].review].round)
     }
   }
-  // A review only has too many lines or approvers if it's a single file, or a single cycle.
+  // A review only has too many lines, files or approvers if it's a single file or a single cycle.
   claim every review in @reviews {
     if review.files.sum(file => @change.files[file].lines) > @limits.max_lines
+        or (@limits.max_files is some(most) and review.files.size > most)
         or approvers_of(review, @placements).size > @limits.max_approvers {
       every a in review.files {
         every b in review.files { are_inseparable(@change.files, a, b) }
@@ -107,6 +108,7 @@ pub fn Plan.of(
   leaders = dependencies.leaders(change.files)
   for review in reviews {
     is_over_limit = review.files.sum(file => change.files[file].lines) > limits.max_lines
+      or not limits.allow_files(review.files.size)
       or approvers_of(review, draft.placements).size > limits.max_approvers
     if is_over_limit and review.files.any(file => leaders[file] != leaders[review.files[0]]) {
       return none

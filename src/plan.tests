@@ -1,6 +1,6 @@
-import ./change { File, Lines, Reviewer }
+import ./change { File, Limit, Lines, Reviewer }
 import ./grants { Refusal }
-import ./samples { change_of, file, limits }
+import ./samples { change_of, file, limits, limits_for }
 import ./wishes { Wish }
 
 // Ann (0) wrote both files and owns them with Bo (1). Cy (2) owns nothing, and b depends on a.
@@ -36,9 +36,10 @@ test "no file may be left out, or put in a review that doesn't exist" {
 }
 
 // Whether these files may be one review, in which each is approved by its first owner.
-fn may_be_one_review(files: List<File>) -> Bool {
+fn may_be_one_review(files: List<File>, max_files: Limit? = none) -> Bool {
   placements = files.map(each => Placement { review: 0, approver: each.owners[0] })
-  Plan.of(change_of(files, [999, 999, 999]), limits, Draft { rounds: [0], placements }) is not none
+  draft = Draft { rounds: [0], placements }
+  Plan.of(change_of(files, [999, 999, 999]), limits_for(max_files), draft) is not none
 }
 
 test "only a single file or a single cycle may be over the size limit" {
@@ -50,6 +51,13 @@ test "only a single file or a single cycle may be over the size limit" {
   expect not may_be_one_review([file(60, [0]), file(41, [0], [0])])
   expect not may_be_one_review([file(60, [0], [1]), file(41, [0], [0]), file(0, [0], [0])])
   expect not may_be_one_review([file(60, [0], [0]), file(41, [0], [1])])
+}
+
+test "only a single cycle may have too many files, even if they have no lines" {
+  cycle: List<File> = [file(0, [0], [1]), file(0, [0], [0])]
+  expect may_be_one_review(cycle, max_files: 1)
+  expect may_be_one_review(cycle + [file(0, [0], [0])], max_files: 3)
+  expect not may_be_one_review(cycle + [file(0, [0], [0])], max_files: 2)
 }
 
 test "only a single cycle may have too many approvers" {

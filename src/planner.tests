@@ -1,9 +1,14 @@
-import ./change { File, FileId, Lines, Person }
-import ./samples { change_of, file, limits }
+import ./change { File, FileId, Limit, Lines, Person }
+import ./samples { change_of, file, limits, limits_for }
 
 // Each review's round and files.
-fn layout(files: List<File>, capacities: List<Lines>) -> List<(Size, List<FileId>)> {
-  split(change_of(files, capacities), limits).reviews.map(review => (review.round, review.files))
+fn layout(
+  files: List<File>,
+  capacities: List<Lines>,
+  max_files: Limit? = none,
+) -> List<(Size, List<FileId>)> {
+  plan = split(change_of(files, capacities), limits_for(max_files))
+  plan.reviews.map(review => (review.round, review.files))
 }
 
 fn approvers_of(files: List<File>, capacities: List<Lines>) -> List<Person> {
@@ -155,4 +160,20 @@ test "a file stays with the one that it goes with, even if that costs a round or
 test "other files may still join their review" {
   files: List<File> = [file(10, [0]), File { ..file(10, [0]), goes_with: 0 }, file(10, [0])]
   expect layout(files, [99]) == [(0, [0, 1, 2])]
+}
+
+test "nine hundred moves make eighteen reviews of fifty files, in one round" {
+  reviews = layout(List.filled(900, file(0, [0])), [100], max_files: 50)
+  expect reviews.map(((round, files)) => (round, files.size)) == List.filled(18, (Size(0), 50))
+}
+
+test "files with no lines fill up the reviews that have no space for more lines" {
+  files = List.filled(8, file(0, [0])) + List.filled(4, file(100, [0]))
+  expect layout(files, [999], max_files: 3).map(((_, ids)) => ids.size) == [3, 3, 3, 3]
+}
+
+test "a cycle with too many files stays together, and nothing joins it" {
+  files: List<File> = [file(0, [0], [1]), file(0, [0], [2]), file(0, [0], [0]), file(0, [0], [0])]
+  expect layout(files, [99], max_files: each(2, 3)) == [(0, [0, 1, 2]), (1, [3])]
+  expect layout(files, [99], max_files: 4) == [(0, [0, 1, 2, 3])]
 }

@@ -22,8 +22,8 @@ pub data ReviewEntry {
   round: Int,
   lines: Int,
   approvers: List<Text>,
-  after: List<Int>,  // the reviews that this one depends on directly
-  over_size_limit: Bool,
+  after: List<Int>,       // the reviews that this one depends on directly
+  over_size_limit: Bool,  // in lines or in files
   over_approver_limit: Bool,
   files: List<FileEntry>,
 }
@@ -77,7 +77,9 @@ spec fn sums_up_files(entry: ReviewEntry, limits: Limits) -> Bool {
     and (every name in entry.approvers {
       any file in entry.files { file.approver == name }
     })
-    and entry.over_size_limit == (entry.lines > limits.max_lines)
+    and entry.over_size_limit
+      == (entry.lines > limits.max_lines
+        or (limits.max_files is some(most) and entry.files.size > most))
     and entry.over_approver_limit == (entry.approvers.size > limits.max_approvers)
 }
 
@@ -267,7 +269,7 @@ fn review_entry(plan: Plan, id: ReviewId) -> ReviewEntry {
     lines,
     approvers,
     after: needed_reviews(plan, id).map(needed => needed + 1),
-    over_size_limit: lines > plan.limits.max_lines,
+    over_size_limit: lines > plan.limits.max_lines or not plan.limits.allow_files(files.size),
     over_approver_limit: approvers.size > plan.limits.max_approvers,
     files,
   }

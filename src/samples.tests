@@ -1,7 +1,9 @@
 // Helpers that build changes for tests.
-import ./change { Change, File, FileId, Limits, Lines, Person, Reviewer }
+import ./change { Change, File, FileId, Limit, Limits, Lines, Person, Reviewer }
 
 pub const limits = Limits { max_lines: 100, max_approvers: 2 }
+
+pub fn limits_for(max_files: Limit?) -> Limits { Limits { ..limits, max_files } }
 
 const outsider: Person = 99  // an author who owns nothing
 
