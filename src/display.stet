@@ -64,16 +64,16 @@ fn flags(review: ReviewEntry, limits: Limits) -> List<Text> {
 
 fn size_excesses(lines: Int, files: Int, limits: Limits) -> List<Text> {
   var excesses = List<Text>()
-  if lines > limits.max_lines { excesses.push(too_many_lines(lines, limits)) }
+  if lines > limits.max_lines { excesses.push(over_limit(lines, "line", limits.max_lines)) }
   if limits.max_files is some(most) and files > most {
-    excesses.push("{counted(files, "file")} (limit {most.with_commas()})")
+    excesses.push(over_limit(files, "file", most))
   }
 
   excesses
 }
 
-fn too_many_lines(lines: Int, limits: Limits) -> Text {
-  "{counted(lines, "line")} (limit {limits.max_lines.with_commas()})"
+fn over_limit(count: Int, noun: Str, limit: Int) -> Text {
+  "{counted(count, noun)} (limit {limit.with_commas()})"
 }
 
 fn why_parted(wish: PartedEntry, limits: Limits) -> Text {
@@ -83,7 +83,7 @@ fn why_parted(wish: PartedEntry, limits: Limits) -> Text {
   }
 
   harm = match wish.reason {
-    :size => "have {too_many_lines(wish.gathered_lines, limits)}"
+    :size => "have {listed(size_excesses(wish.gathered_lines, wish.gathered_files, limits))}"
     :capacity => "put someone over capacity"
     :approvers => "need too many approvers (limit {limits.max_approvers})"
   }

@@ -119,3 +119,24 @@ test "either kind of wish may be parted for any reason" {
     "  Folder web is in reviews 3, 4 and 6, because one review would {words}.",
   ]
 }
+
+test "a wish that's too large is parted for just the limits that it's over" {
+  cases: List<(Int, Int, Text)> = [
+    (100, 1_200, "1,200 files (limit 50)"),
+    (101, 50, "101 lines (limit 100)"),
+    (101, 51, "101 lines (limit 100) and 51 files (limit 50)"),
+  ]
+
+  (gathered_lines, gathered_files, words) = cases[each(0..3)]
+  wish = PartedEntry {
+    kind: :folder,
+    path: "web",
+    reviews: [1, 2],
+    reason: :size,
+    gathered_lines,
+    gathered_files,
+  }
+
+  expect why_parted(wish, limits_for(50))
+    == "Folder web is in reviews 1 and 2, because one review would have {words}."
+}

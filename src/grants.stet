@@ -8,8 +8,8 @@ import ./workload { Task }
 
 pub type Reason = size | capacity | approvers
 
-// `lines` is all that the wish gathered.
-pub data Refusal { reason: Reason, lines: Int }
+// `lines` and `files` count all that the wish gathered.
+pub data Refusal { reason: Reason, lines: Int, files: Int }
 
 pub data Decision { wish: Wish, refusal: Refusal? = none }
 
@@ -31,7 +31,7 @@ pub fn decide(
       files = ties.gather(wish.files)
       group = Group { files, lines: files.sum(file => change.files[file].lines) }
       refusal = reason_to_refuse(group, limits, task_for)
-        .map(reason => { Refusal { reason, lines: group.lines } })
+        .map(reason => { Refusal { reason, lines: group.lines, files: files.size } })
 
       if refusal is none { ties.join(files) }
     }
@@ -43,7 +43,7 @@ pub fn decide(
 }
 
 fn reason_to_refuse(group: Group, limits: Limits, task_for: fn(Group) -> Task) -> Reason? {
-  if group.lines > limits.max_lines { return :size }
+  if group.lines > limits.max_lines or not limits.allow_files(group.files.size) { return :size }
 
   task = task_for(group)
   if task.excess > 0 { return :capacity }

@@ -1,5 +1,5 @@
-import ./change { File, Lines }
-import ./samples { change_of, file, limits }
+import ./change { File, Limit, Lines }
+import ./samples { change_of, file, limits_for }
 import ./workload { Workload }
 
 // What's decided about a wish for each of these lists of files, in turn.
@@ -7,9 +7,11 @@ fn refusals(
   files: List<File>,
   capacities: List<Lines>,
   wanted: List<List<FileId>>,
+  max_files: Limit? = none,
 ) -> List<Refusal?> {
   all_wishes = wanted.map(each => Wish { kind: :folder, path: "", files: each })
-  Workload.of(change_of(files, capacities), limits, all_wishes).decisions.map(each => each.refusal)
+  work = Workload.of(change_of(files, capacities), limits_for(max_files), all_wishes)
+  work.decisions.map(each => each.refusal)
 }
 
 // The reason to refuse a wish for all of these files.
@@ -17,7 +19,7 @@ fn reason_for(files: List<File>, capacities: List<Lines>) -> Reason? {
   refusals(files, capacities, [List.filled_by(files.size, id => FileId(id))])[0]?.reason
 }
 
-fn too_large(lines: Int) -> Refusal? { Refusal { reason: :size, lines } }
+fn too_large(lines: Int, files: Int) -> Refusal? { Refusal { reason: :size, lines, files } }
 
 test "a wish may fill a review, a round's capacity and every seat, and no more" {
   expect reason_for([file(60, [0]), file(40, [1])], [60, 40]) is none
@@ -45,23 +47,36 @@ test "someone with no capacity takes only what nobody with capacity may approve"
 
 test "files that have to share a review anyway may, whatever the limits" {
   cycle: List<File> = [file(90, [0], [1]), file(90, [1], [2]), file(90, [2], [0]), file(0, [0])]
-  expect refusals(cycle, [9, 9, 9], [[0, 2], [1, 1], [0, 3]]) == [none, none, too_large(270)]
+  expect refusals(cycle, [9, 9, 9], [[0, 2], [1, 1], [0, 3]]) == [none, none, too_large(270, 4)]
 }
 
 test "a wish gathers what the dependencies put between its files, and nothing to either side" {
   chain = List.filled_by(5, id => file(34, [0], if id > 0 { [id - 1] } else { [] }))
-  expect refusals(chain, [999], [[1, 3], [3, 1], [1, 2]]) == [too_large(102), too_large(102), none]
+  expect refusals(chain, [999], [[1, 3], [3, 1], [1, 2]])
+    == [too_large(102, 3), too_large(102, 3), none]
 }
 
 test "and what earlier wishes have joined to them, but not what they were refused" {
   files = List.filled(4, file(40, [0]))
   expect refusals(files, [999], [[0, 1], [1, 2], [2, 3], [3, 0]])
-    == [none, too_large(120), none, too_large(160)]
+    == [none, too_large(120, 3), none, too_large(160, 4)]
 }
 
 test "an earlier wish can put files between two that were unrelated" {
   // 3 needs 2, and 1 needs 0.
   files: List<File> = [file(30, [0]), file(30, [0], [0]), file(30, [0]), file(30, [0], [2])]
   expect refusals(files, [999], [[0, 3]]) == [none]
-  expect refusals(files, [999], [[1, 2], [0, 3]]) == [none, too_large(120)]
+  expect refusals(files, [999], [[1, 2], [0, 3]]) == [none, too_large(120, 4)]
+}
+
+test "a wish is refused for size if it gathers too many files, even ones with no lines" {
+  chain: List<File> = [file(0, [0]), file(0, [0], [0]), file(20, [0], [1])]
+  expect refusals(chain, [20], [[0, 2]], max_files: 3) == [none]
+  expect refusals(chain, [each(20, 19)], [[0, 2]], max_files: 2) == [too_large(20, 3)]
+}
+
+test "but not if they have to share a review anyway" {
+  cycle: List<File> = [file(1, [0], [1]), file(1, [0], [0]), file(0, [0])]
+  expect refusals(cycle, [9], [[0, 1], [2, 2], [0, 2]], max_files: 1)
+    == [none, none, too_large(2, 3)]
 }

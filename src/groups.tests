@@ -36,6 +36,6 @@ test "a granted wish makes one group of its files and those between, and a refus
     Group { files: [3], lines: 4, needs: [0] },
   ]
 
-  refused = Decision { wish, refusal: Refusal { reason: :size, lines: 6 } }
+  refused = Decision { wish, refusal: Refusal { reason: :size, lines: 6, files: 3 } }
   expect groups_of(change, [refused]) == groups_of(change, [])
 }

@@ -116,7 +116,9 @@ test "the files of a wish may be apart only if it was refused" {
   change = change_of(List.filled(3, file(1, [0])), [9])
   wish = Wish { kind: :folder, path: ".", files: [0, 1, 2] }
   granted: List<Decision> = [Decision { wish }]
-  refused: List<Decision> = [Decision { wish, refusal: Refusal { reason: :size, lines: 3 } }]
+  refused: List<Decision> = [
+    Decision { wish, refusal: Refusal { reason: :size, lines: 3, files: 3 } },
+  ]
   var draft = Draft {
     rounds: [0, 0],
     placements: List.filled(3, Placement { review: 0, approver: 0 }),

@@ -40,18 +40,20 @@ pub data HoldUpEntry {
   overloaded_rounds: List<Int>,
 }
 
-// A refused wish whose files are in several reviews. The last two fields are only for the text.
+// A refused wish whose files are in several reviews. The last three fields are only for the text.
 pub data PartedEntry {
   kind: Kind,
   path: Text,
   reviews: List<Int>,
   reason: Reason,
   gathered_lines: Int = 0,
+  gathered_files: Int = 0,
   goes_with: Text? = none,
 }
 
 PartedEntry is Json {
   skip gathered_lines
+  skip gathered_files
   skip goes_with
 }
 
@@ -125,6 +127,7 @@ spec fn shows_refusal(entry: PartedEntry, plan: Plan, decision: Decision) -> Boo
     and entry.path == decision.wish.path
     and entry.reason == refusal.reason
     and entry.gathered_lines == refusal.lines
+    and entry.gathered_files == refusal.files
     and every review: ReviewId {
       entry.reviews.has(review + 1)
         == any file in decision.wish.files { review_of(plan, file) == review }
@@ -208,6 +211,7 @@ fn parted_entry(plan: Plan, decision: Decision) -> PartedEntry? {
     reviews: Set.of(reviews).keys().sorted().map(review => review + 1),
     reason: refusal.reason,
     gathered_lines: refusal.lines,
+    gathered_files: refusal.files,
     goes_with: if wish.kind is :file { plan.change.files[wish.files[1]].path } else { none },
   }
 }

@@ -264,9 +264,17 @@ fn World.tied(self, paths: [Text]) -> World {
   world
 }
 
+fn has_too_many_files(files: [FileEntry], limits: Limits) -> Bool {
+  limits.max_files is some(most) and files.size > most
+}
+
+fn is_too_large(files: [FileEntry], limits: Limits) -> Bool {
+  files.sum(file => file.lines) > limits.max_lines or has_too_many_files(files, limits)
+}
+
 fn World.reason_to_refuse(self, files: [FileEntry], limits: Limits) -> Reason? {
   rooms = @allowances(limits)
-  if files.sum(file => file.lines) > limits.max_lines { return :size }
+  if is_too_large(files, limits) { return :size }
   if not @has_way(files, shares => excess_of(shares, rooms) == 0) { return :capacity }
 
   has_team = @has_way(files, shares => {
@@ -305,6 +313,7 @@ fn expect_wishes(
       reviews,
       reason,
       gathered_lines: files.sum(file => file.lines),
+      gathered_files: files.size,
       goes_with: if wish.kind is :file { wish.paths[1] } else { none },
     })
   }
@@ -600,7 +609,7 @@ fn expect_approvers(world: World, review: ReviewEntry) {
 
 fn expect_limits(world: World, review: ReviewEntry, limits: Limits) {
   expect review.lines == review.files.sum(file => file.lines)
-  expect review.over_size_limit == (review.lines > limits.max_lines)
+  expect review.over_size_limit == is_too_large(review.files, limits)
   expect review.over_approver_limit == (review.approvers.size > limits.max_approvers)
   if review.over_size_limit or review.over_approver_limit {
     expect world.is_inseparable(review.files.map(file => file.path))
