@@ -1,8 +1,8 @@
-import ./change { File, Lines }
+import ./change { File, Limit, Lines }
 import ./grants { Decision }
 import ./plan { Draft, Placement }
 import ./planner
-import ./samples { change_of, file, limits }
+import ./samples { change_of, file, limits, limits_for }
 import ./wishes
 
 fn hold_ups(files: List<File>, capacities: List<Lines>) -> List<HoldUp> {
@@ -11,7 +11,12 @@ fn hold_ups(files: List<File>, capacities: List<Lines>) -> List<HoldUp> {
 
 // The hold-ups if each file goes to its first owner, in reviews that have these rounds. Each review
 // has one file, and the last has the rest. Every wish is granted.
-fn split_in(rounds: List<Round>, files: List<File>, capacities: List<Lines>) -> List<HoldUp> {
+fn split_in(
+  rounds: List<Round>,
+  files: List<File>,
+  capacities: List<Lines>,
+  max_files: Limit? = none,
+) -> List<HoldUp> {
   placements = List.filled_by(files.size, id => Placement {
     review: min(id, rounds.size - 1),
     approver: files[id].owners[0],
@@ -19,7 +24,8 @@ fn split_in(rounds: List<Round>, files: List<File>, capacities: List<Lines>) -> 
 
   change = change_of(files, capacities)
   decisions = wishes.of(change, by_folder: false).map(wish => Decision { wish })
-  find(Plan.of(change, limits, Draft { rounds, placements }, decisions) else panic("it's valid"))
+  draft = Draft { rounds, placements }
+  find(Plan.of(change, limits_for(max_files), draft, decisions) else panic("it's valid"))
 }
 
 test "an owner is named when ready work waits for their capacity" {
@@ -62,6 +68,8 @@ test "a file that's needed in two ways only has to fit once" {
   ]
   expect split_in([0, 1], [file(70, [0])] + diamond, [99]).size == 1
   expect split_in([0, 1], [file(71, [0])] + diamond, [99]) == []
+  expect split_in([0, 1], [file(70, [0])] + diamond, [99], max_files: 5).size == 1
+  expect split_in([0, 1], [file(70, [0])] + diamond, [99], max_files: 4) == []
 }
 
 test "an owner isn't blamed if they have room for as much as would fit" {
@@ -121,4 +129,16 @@ test "an owner who's overloaded, or has no capacity, is named even if nothing co
 test "the owner who's furthest behind comes first" {
   files = List.filled(2, file(40, [0])) + List.filled(3, file(10, [1]))
   expect hold_ups(files, [40, 10]).map(each => each.person) == [1, 0]
+}
+
+test "nobody is named for work that has too many files for the review that it needs" {
+  // The last file has to bring a colleague's rename along.
+  files: List<File> = [file(50, [0]), file(0, [1]), file(10, [0], [0, 1])]
+  expect split_in([0, 1], files, [50, 50], max_files: 3).size == 1
+  expect split_in([0, 1], files, [50, 50], max_files: 2) == []
+}
+
+test "but the limit on files is no excuse if the work could have had its own review" {
+  files = List.filled(2, file(50, [0]))
+  expect split_in([0, 1], files, [50], max_files: 1).map(each => each.delayed_reviews) == [[1]]
 }

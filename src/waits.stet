@@ -170,11 +170,12 @@ fn files_to_move(plan: Plan, all_groups: [Group], ids: [GroupId]) -> List<FileId
 }
 
 // What the limits on a review count.
-data Contents { lines: Int, approvers: Set<Person> }
+data Contents { lines: Int, files: Int, approvers: Set<Person> }
 
 fn contents_of(plan: Plan, files: [FileId]) -> Contents {
   Contents {
     lines: files.sum(file => plan.change.files[file].lines),
+    files: files.size,
     approvers: Set.of(files.map(file => plan.placements[file].approver)),
   }
 }
@@ -182,10 +183,13 @@ fn contents_of(plan: Plan, files: [FileId]) -> Contents {
 // Counting twice can overflow, and an estimate that's too high only costs an exact count.
 fn Contents.add(edit self, other: Contents) {
   @lines = @lines.saturating_add(other.lines)
+  @files = @files.saturating_add(other.files)
   @approvers.add_all(other.approvers)
 }
 
 fn Contents.fits_with(self, other: Contents, limits: Limits) -> Bool {
   newcomers = other.approvers.count(person => not @approvers.has(person))
-  other.lines <= limits.max_lines - @lines and @approvers.size + newcomers <= limits.max_approvers
+  other.lines <= limits.max_lines - @lines
+    and limits.allow_files(@files.saturating_add(other.files))
+    and @approvers.size + newcomers <= limits.max_approvers
 }
