@@ -127,6 +127,7 @@ fn Search.take_back(edit self, id: WaitId) {
 
 // Whether the review is within the limits once the work that has colleagues has joined it. If one
 // wait's work is more than would fit, the rest is waiting for the size limit and not for its owner.
+// So is whatever the limit on files keeps out, however many waits want the same places.
 fn Search.keeps_limits(self, host: ReviewId) -> Bool {
   guests = @guests[host].filter(id => @colleagues[id] is not none)
   joining = Set.of(guests.flat_map(id => @waits[id].joins[host])).keys()

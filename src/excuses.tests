@@ -1,11 +1,16 @@
-import ./change { File, Lines }
+import ./change { File, Limit, Lines }
 import ./holdups
 import ./plan { Draft, Placement }
-import ./samples { change_of, file, limits }
+import ./samples { change_of, file, limits_for }
 
 // Who's named for a wait if each file goes to its first owner. The files in `first` are a review
 // each in round 1, and each list in `second` is a review in round 2.
-fn blamed(first: List<File>, second: List<List<File>>, capacities: List<Lines>) -> List<Person> {
+fn blamed(
+  first: List<File>,
+  second: List<List<File>>,
+  capacities: List<Lines>,
+  max_files: Limit? = none,
+) -> List<Person> {
   var files = List<File>(), draft = Draft { rounds: [], placements: [] }
   for review, members in first.map(each => List.filled(1, each)) + second {
     draft.rounds.push(if review < first.size { 0 } else { 1 })
@@ -15,6 +20,7 @@ fn blamed(first: List<File>, second: List<List<File>>, capacities: List<Lines>) 
     }
   }
 
+  limits = limits_for(max_files)
   holdups.find(Plan.of(change_of(files, capacities), limits, draft) else panic("it's valid"))
     .filter(found => not found.delayed_reviews.is_empty())
     .map(found => found.person)
@@ -103,4 +109,18 @@ test "a colleague only needs room for as much as would fit in the review" {
   work: List<File> = [file(20, [0, 1], [0]), file(20, [0, 1], [0])]
   expect blamed([file(80, [0])], [work], [80, 20]) == []
   expect blamed([file(80, [0])], [work], [80, 19]) == [0]
+}
+
+test "or for as many files as there are places for" {
+  work: List<File> = [file(10, [0, 1], [0]), file(20, [0, 1], [0])]
+  expect blamed([full(0)], [work], [50, 20], max_files: 3) == [0]
+  expect blamed([full(0)], [work], [50, 20], max_files: 2) == []
+  expect blamed([full(0)], [work], [50, 19], max_files: 2) == [0]
+}
+
+test "if two waits that colleagues had room for want the last place, one waits for the limit" {
+  first: List<File> = [file(60, [3]), full(0), full(1)]
+  second: List<List<File>> = [[file(20, [0, 2], [0])], [file(20, [1, 2], [0])]]
+  expect blamed(first, second, [50, 50, 40, 60], max_files: 2) == []
+  expect blamed(first, second, [50, 50, 19, 60], max_files: 2) == [0, 1]
 }

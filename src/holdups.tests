@@ -142,3 +142,24 @@ test "but the limit on files is no excuse if the work could have had its own rev
   files = List.filled(2, file(50, [0]))
   expect split_in([0, 1], files, [50], max_files: 1).map(each => each.delayed_reviews) == [[1]]
 }
+
+test "only as many files count as there are places for in the review that they need" {
+  files: List<File> = [file(50, [0]), file(10, [0], [0]), file(20, [0], [0]), file(15, [0], [0])]
+  expect split_in([0, 1], files, [85], max_files: 4).size == 1
+  expect split_in([0, 1], files, [85], max_files: 3) == []
+  expect split_in([0, 1], files, [84], max_files: 3).size == 1
+}
+
+test "and they have to fit its lines too" {
+  // There's space for 50 lines, but any two files that fit have 35.
+  files: List<File> = [file(50, [0]), file(30, [0], [0]), file(30, [0], [0]), file(5, [0], [0])]
+  expect split_in([0, 1], files, [85], max_files: 3) == []
+  expect split_in([0, 1], files, [84], max_files: 3).size == 1
+}
+
+test "work can't go alone if what it needs has joined a review with no place for it" {
+  // The last two files both need the second, and the last needs review 1 as well.
+  files: List<File> = [file(50, [0]), file(10, [0]), file(10, [0], [1]), file(10, [0], [0, 1])]
+  expect split_in([0, 1], files, [70], max_files: 4).size == 1
+  expect split_in([0, 1], files, [70], max_files: 3) == []
+}

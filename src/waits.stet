@@ -3,6 +3,7 @@ import graph
 import ./change { FileId, Limits, Person }
 import ./groups { Group, GroupId }
 import ./loads { Duty }
+import ./places { Piece }
 import ./plan { Plan, ReviewId, Round }
 
 // All of an owner's work that's ready for one round, if they have no room for it all.
@@ -22,12 +23,13 @@ pub fn find(plan: Plan, all_loads: Map<Duty, Int>) -> List<Wait> {
 
   var waits = List<Wait>()
   for (round, owner), by_route in ready_work(plan, all_groups, routes) {
-    lines = by_route
-      .map((route, work) => {
-        :join(host) = route else return lines_in(plan, work)
-        lines_that_fit(plan, all_groups, plan.limits.max_lines - reviews[host].lines, work)
-      })
-      .sum()
+    var alone: List<ReadyFile> = copy by_route.get(:alone) else []
+    var lines = lines_in(plan, alone)
+    for route, work in by_route {
+      :join(host) = route else continue
+      fitting = lines_that_fit(plan, all_groups, plan.limits.max_lines - reviews[host].lines, work)
+      lines += lines_with_places(plan, all_groups, host, work, fitting, edit alone)
+    }
 
     if has_room(plan, all_loads, (round, owner), lines) { continue }
 
@@ -110,6 +112,44 @@ fn best_of(choices: [Choice]) -> List<Choice> {
   }
 
   best
+}
+
+// As many of the `fitting` lines of this work as the limit on files lets join the review. Work that
+// could go `alone` can't once something that it needs has joined, so any that's linked to this is
+// weighed with it, and then taken off that list.
+fn lines_with_places(
+  plan: Plan,
+  all_groups: [Group],
+  host: ReviewId,
+  work: [ReadyFile],
+  fitting: Int,
+  edit alone: List<ReadyFile>,
+) -> Int {
+  if plan.limits.max_files is none { return fitting }
+
+  round = plan.round_of(work[0].file)
+  linked = graph.reachable(work.map(each => each.group), id => {
+    (all_groups[id].needs + all_groups[id].needed_by).filter(
+      other => plan.round_of(all_groups[other].files[0]) == round
+    )
+  })
+
+  rivals = alone.filter(each => linked.has(each.group))
+  files = files_to_move(plan, all_groups, (copy work + rivals).map(each => each.group))
+  if plan.limits.allow_files(plan.reviews[host].files.size + files.size) { return fitting }
+
+  alone.retain(each => not linked.has(each.group))
+  pieces = pieces_of(plan, all_groups, work, true) + pieces_of(plan, all_groups, rivals, false)
+  counted = lines_in(plan, rivals)
+  places.most_lines(plan, host, pieces, enough: counted + fitting) - counted
+}
+
+fn pieces_of(plan: Plan, all_groups: [Group], work: [ReadyFile], needs_host: Bool) -> List<Piece> {
+  work.chunks_by(each => each.group).map(theirs => Piece {
+    lines: lines_in(plan, theirs),
+    files: files_to_move(plan, all_groups, [theirs[0].group]),
+    needs_host,
+  })
 }
 
 fn lines_in(plan: Plan, work: [ReadyFile]) -> Int {
