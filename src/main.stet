@@ -24,6 +24,7 @@ data Options {
   file: cli.FileOrDash?,
   max_lines: Limit = 400,    // the most changed lines in one review
   max_approvers: Limit = 2,  // the most approvers for one review
+  max_files: Limit?,         // the most files in one review, even those with no changed lines
   by_folder: Bool,           // keep each folder's files in one review, if they fit
   json: Bool,                // print the plan as JSON
 }
@@ -53,6 +54,7 @@ fn main() -> u8 {
       and any cli.read<Options>(_, _, _, _, _) returned options {
         limits.max_lines == options.max_lines
           and limits.max_approvers == options.max_approvers
+          and limits.max_files == options.max_files
           and by_folder == options.by_folder
       }
   }
@@ -65,7 +67,12 @@ fn main() -> u8 {
   }
 
   options = cli.read<Options>("split-review") catch e { return cli.report(e) }
-  limits = Limits { max_lines: options.max_lines, max_approvers: options.max_approvers }
+  limits = Limits {
+    max_lines: options.max_lines,
+    max_approvers: options.max_approvers,
+    max_files: options.max_files,
+  }
+
   source = read_source(options) catch e { return report_error(2, "{e}") }
   change = input.read(source) catch e { return report_error(2, e.message) }
   plan = planner.split(change, limits, options.by_folder) catch e {

@@ -510,3 +510,244 @@ test "a file that goes with one that isn't listed is bad input" with scenarios {
     expect run_command("", input: input) == CommandResult { exit_code: 2, stderr: "{stderr}\n" }
   })
 }
+
+// Files api/a.go, api/b.go and so on, with these lines. In a chain, each needs the one before.
+fn bo_has(lines: List<Int>, capacity: Int, is_chain: Bool) -> Text {
+  paths = "abcdef".chars.map(letter => json.quote("api/{letter}.go"))
+  files = List.filled_by(lines.size, at => {
+    needed = if is_chain and at > 0 { paths[at - 1] } else { "" }
+    `{"path": ` + paths[at] + `, "lines": ` + "{lines[at]}" + `, "depends_on": [` + needed + "]}"
+  })
+
+  `
+    {"author": "ann", "files": [FILES], "rules": [{"folder": "api", "owners": ["bo"]}],
+     "reviewers": [{"name": "ann", "capacity": 0}, {"name": "bo", "capacity": CAPACITY}]}
+    `
+    .replace("FILES", files.join(", "))
+    .replace("CAPACITY", "{capacity}")
+}
+
+test "--max-files cuts a chain into rounds" with scenarios {
+  stdout = """
+    Round 1
+      Review 1 for bo: 3 files, 3 lines
+        1  api/a.go
+        1  api/b.go
+        1  api/c.go
+
+    Round 2
+      Review 2 for bo: 3 files, 3 lines, after review 1
+        1  api/d.go
+        1  api/e.go
+        1  api/f.go
+
+    6 files and 6 changed lines, in 2 reviews over 2 rounds.
+
+    No owner holds things up.
+
+    """
+  with_tool(() => {
+    expect run_command("--max-files 3", input: bo_has([1, 1, 1, 1, 1, 1], 400, is_chain: true))
+      == CommandResult { stdout }
+  })
+}
+
+test "files with no lines count toward it" with scenarios {
+  stdout = """
+    Round 1
+      Review 1 for bo: 2 files, 0 lines
+        0  api/a.go
+        0  api/b.go
+
+    Round 2
+      Review 2 for bo: 2 files, 0 lines, after review 1
+        0  api/c.go
+        0  api/d.go
+
+    4 files and 0 changed lines, in 2 reviews over 2 rounds.
+
+    No owner holds things up.
+
+    """
+  with_tool(() => {
+    expect run_command("--max-files 2", input: bo_has([0, 0, 0, 0], 400, is_chain: true))
+      == CommandResult { stdout }
+  })
+}
+
+test "a review may have just that many files" with scenarios {
+  stdout = """
+    Round 1
+      Review 1 for bo: 3 files, 12 lines
+        5  api/a.go
+        0  api/b.go
+        7  api/c.go
+
+    3 files and 12 changed lines, in 1 review over 1 round.
+
+    No owner holds things up.
+
+    """
+  with_tool(() => {
+    expect run_command("--max-files 3", input: bo_has([5, 0, 7], 400, is_chain: false))
+      == CommandResult { stdout }
+  })
+}
+
+test "one owner may have many reviews in a round" with scenarios {
+  stdout = """
+    Round 1
+      Review 1 for bo: 1 file, 5 lines
+        5  api/a.go
+
+      Review 2 for bo: 1 file, 5 lines
+        5  api/b.go
+
+      Review 3 for bo: 1 file, 5 lines
+        5  api/c.go
+
+    3 files and 15 changed lines, in 3 reviews over 1 round.
+
+    No owner holds things up.
+
+    """
+  with_tool(() => {
+    expect run_command("--max-files 1", input: bo_has([5, 5, 5], 400, is_chain: false))
+      == CommandResult { stdout }
+  })
+}
+
+test "the limit on lines still applies" with scenarios {
+  stdout = """
+    Round 1
+      Review 1 for bo: 1 file, 300 lines
+        300  api/a.go
+
+    Round 2
+      Review 2 for bo: 2 files, 301 lines, after review 1
+        300  api/b.go
+          1  api/c.go
+
+    Round 3
+      Review 3 for bo: 2 files, 2 lines, after review 2
+        1  api/d.go
+        1  api/e.go
+
+    5 files and 603 changed lines, in 3 reviews over 3 rounds.
+
+    No owner holds things up.
+
+    """
+  with_tool(() => {
+    expect run_command("--max-files 2", input: bo_has([300, 300, 1, 1, 1], 1000, is_chain: true))
+      == CommandResult { stdout }
+  })
+}
+
+test "nobody is named for work that needs a review with no place left" with scenarios {
+  stdout = """
+    Round 1
+      Review 1 for bo: 2 files, 20 lines
+        10  api/a.go
+        10  api/b.go
+
+    Round 2
+      Review 2 for bo: 2 files, 55 lines, after review 1
+        45  api/c.go
+        10  api/d.go
+
+    4 files and 75 changed lines, in 2 reviews over 2 rounds.
+
+    No owner holds things up.
+
+    """
+  with_tool(() => {
+    expect run_command("--max-files 2", input: bo_has([10, 10, 45, 10], 60, is_chain: true))
+      == CommandResult { stdout }
+  })
+}
+
+test "but they are if it has one" with scenarios {
+  stdout = """
+    Round 1
+      Review 1 for bo: 2 files, 20 lines
+        10  api/a.go
+        10  api/b.go
+
+    Round 2
+      Review 2 for bo: 2 files, 55 lines, after review 1
+        45  api/c.go
+        10  api/d.go
+
+    4 files and 75 changed lines, in 2 reviews over 2 rounds.
+
+    Owners who will hold things up:
+      bo has 75 lines to review, and capacity for 60 a round.
+        Nobody else may approve 75 of those lines.
+        Work in review 2 waits for them to have room.
+
+    """
+  with_tool(() => {
+    expect run_command("--max-files 3", input: bo_has([10, 10, 45, 10], 60, is_chain: true))
+      == CommandResult { stdout }
+  })
+}
+
+test "a bad --max-files is refused just as a bad --max-lines is" with scenarios {
+  with_tool(() => {
+    expect run_command("in --max-files 0").stderr.contains("at least 1")
+    for value in ["0", "-1", "1.5", "x", "99999999999999999999", ""] {
+      stderr = run_command("in --max-lines {value}").stderr.replace("lines", "files")
+      expect run_command("in --max-files {value}") == CommandResult { exit_code: 2, stderr }
+    }
+  })
+}
+
+test "--max-files is in the help, and in --json only if it's given" with scenarios {
+  with_tool(() => {
+    expect run_command("--help").stdout.contains("--max-files N")
+
+    without = run_command("in --json").stdout
+    most = Int.max_value()
+    expect not without.contains("max_files")
+    expect run_command("in --json --max-files {most}").stdout
+      == without.replace(`"max_approvers": 2`, "\"max_approvers\": 2,\n    \"max_files\": {most}")
+  })
+}
+
+test "a cycle with too many files is flagged, and a folder with too many is parted" with scenarios {
+  input = `
+    {"author": "me",
+     "files": [
+       {"path": "web/a.ts", "lines": 1, "depends_on": ["web/c.ts"]},
+       {"path": "web/b.ts", "lines": 0, "depends_on": ["web/a.ts"]},
+       {"path": "web/c.ts", "lines": 0, "depends_on": ["web/b.ts"]},
+       {"path": "web/d.ts", "lines": 2}],
+     "rules": [{"folder": "web", "owners": ["dee"]}],
+     "reviewers": [{"name": "me", "capacity": 0}, {"name": "dee", "capacity": 250}]}
+    `
+  stdout = """
+    Round 1
+      Review 1 for dee: 3 files, 1 line (flagged)
+        1  web/a.ts
+        0  web/b.ts
+        0  web/c.ts
+
+      Review 2 for dee: 1 file, 2 lines
+        2  web/d.ts
+
+    4 files and 3 changed lines, in 2 reviews over 1 round.
+
+    Flagged:
+      Review 1 has 3 files (limit 2), because its 3 files depend on each other.
+
+    Not kept together:
+      Folder web is in reviews 1 and 2, because one review would have 4 files (limit 2).
+
+    No owner holds things up.
+
+    """
+  with_tool(() => {
+    expect run_command("--max-files 2 --by-folder", input: input) == CommandResult { stdout }
+  })
+}
