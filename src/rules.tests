@@ -394,8 +394,11 @@ fn could_go_in(world: World, limits: Limits, files: [FileEntry], before: [Review
   hosts = before.filter(review => review.files.any(file => needed.has(file.path)))
   [host] = hosts else return hosts.is_empty()
   joined = host.files + files
-  joined.sum(file => file.lines) <= limits.max_lines
-    and shares_in(joined).size <= limits.max_approvers
+  may_be_one_review(joined, limits)
+}
+
+fn may_be_one_review(files: [FileEntry], limits: Limits) -> Bool {
+  not is_too_large(files, limits) and shares_in(files).size <= limits.max_approvers
 }
 
 // A file can only move along with whatever it needs from its own review.
@@ -449,7 +452,12 @@ fn expect_waits_named(world: World, report: Report, reviews: [ReviewEntry], befo
     room = world.own_room(member.name, report.limits, before)
     pieces = ready_pieces(world, report.limits, member.name, reviews, before)
     all_at_once = if keep_limits(pieces, report.limits) { files_in(pieces) } else { [] }
-    for files in moves + [all_at_once] {
+    var too_much = List<FileEntry>()
+    if report.limits.max_files is not none {
+      too_much = more_than(room, member.name, pieces, report.limits)
+    }
+
+    for files in moves + [all_at_once, too_much] {
       theirs = files.filter(file => file.approver == member.name and file.lines > 0)
       if theirs.sum(file => file.lines) > room {
         expect not blamed.is_empty() or world.has_free_colleague(theirs, before)
@@ -460,7 +468,29 @@ fn expect_waits_named(world: World, report: Report, reviews: [ReviewEntry], befo
       expect share_in(pieces, member.name) > room
       expect Set.of(blamed) == Set.of(pieces.map(piece => piece.review))
     }
+
+    // Nobody is named for work that the limit on files would have kept waiting anyway.
+    if not blamed.is_empty() and report.limits.max_files is not none and too_much.is_empty() {
+      unlimited = Limits { ..report.limits, max_files: Int.max_value() }
+      expect more_than(room, member.name, pieces, unlimited).is_empty()
+    }
   }
+}
+
+// Tries every set of these pieces, for one that could go together and has more than `room` of this
+// person's lines. Returns its files, or no files if there's no such set.
+fn more_than(room: Int, name: Str, pieces: [Piece], limits: Limits) -> List<FileEntry> {
+  var sets: List<(Size, List<Piece>)> = [(0, [])]
+  while sets.pop() is some((done, chosen)) {
+    if share_in(chosen + pieces[done..], name) <= room or not keep_limits(chosen, limits) {
+      continue
+    }
+
+    if share_in(chosen, name) > room { return files_in(chosen) }
+    sets.append([(done + 1, chosen), (done + 1, chosen + [pieces[done]])])
+  }
+
+  []
 }
 
 // `host` is the review in the round before that these files would have to join.
@@ -534,9 +564,20 @@ fn joined_reviews(pieces: [Piece]) -> List<List<FileEntry>> {
 }
 
 fn keep_limits(pieces: [Piece], limits: Limits) -> Bool {
-  joined_reviews(pieces).all(files => {
-    files.sum(file => file.lines) <= limits.max_lines
-      and shares_in(files).size <= limits.max_approvers
+  if limits.max_files is none {
+    return joined_reviews(pieces).all(files => may_be_one_review(files, limits))
+  }
+
+  // A piece that shares a file with one that joins a review takes places there too.
+  pieces.filter_map(piece => piece.host).all(host => {
+    var guests = pieces.filter(piece => piece.host?.number == host.number)
+    for _ in pieces {
+      paths = files_in(guests).map(file => file.path)
+      guests = pieces.filter(piece => piece.files.any(file => paths.has(file.path)))
+    }
+
+    guests.all(piece => (piece.host?.number else host.number) == host.number)
+      and may_be_one_review(host.files + files_in(guests), limits)
   })
 }
 
@@ -669,6 +710,36 @@ test "plans for small changes keep every rule" (
   expect_rules(random_world(seed, file_count), Limits { max_lines, max_approvers })
 }
 
+type MaxFiles = Int where 1 <= it <= 8
+
+test "and so do those with a limit on files" (
+  seed: u64,
+  file_count: FileCount,
+  max_lines: MaxLines,
+  max_approvers: MaxApprovers,
+  max_files: MaxFiles,
+  by_folder: Bool,
+) {
+  limits = Limits { max_lines, max_approvers, max_files }
+  expect_rules(random_world(seed, file_count), limits)
+  expect_rules(with_wishes(seed, random_world(seed, file_count)), limits, by_folder)
+  expect_rules(with_wishes(seed, heavy_world(seed, file_count)), limits, by_folder)
+  expect_rules(crowded_world(seed), limits)
+}
+
+test "a limit on files that no review could reach changes nothing" (
+  seed: u64,
+  file_count: FileCount,
+  max_lines: MaxLines,
+  by_folder: Bool,
+) {
+  limits = Limits { max_lines, max_approvers: 2 }
+  world = with_wishes(seed, random_world(seed, file_count))
+  without = world.report(limits, by_folder) catch _ { return }
+  limited = world.report(Limits { ..limits, max_files: max(file_count, 1) }, by_folder)
+  expect Report { ..limited, limits } == without
+}
+
 type CycleSize = Int where 2 <= it <= 12
 
 test "plans for a single cycle keep every rule" (
@@ -764,12 +835,7 @@ test "nor while one has just handed their own large file over" {
 
 // The planner seldom passes over a colleague who has room. So this plans for one owner of each
 // folder, and then reports on that plan as if the folder had all of its owners.
-test "owners are named for just the waits that colleagues couldn't have spared them" (
-  seed: u64,
-  max_lines: MaxLines,
-  max_approvers: MaxApprovers,
-) {
-  limits = Limits { max_lines, max_approvers }
+fn expect_fair_blame(seed: u64, limits: Limits) {
   var world = random_world(seed, 24), rng = random.new(seed)
   for edit member in world.reviewers { member.capacity = 10 * rng.between(4, 9) }
   for edit rule in world.rules { rule.owners.truncate(1) }
@@ -785,6 +851,16 @@ test "owners are named for just the waits that colleagues couldn't have spared t
   draft = Draft { rounds: plan.reviews.map(review => review.round), placements: plan.placements }
   same = Plan.of(input.read(json.encode(world)), limits, draft) else panic("its approvers own it")
   expect_hold_ups(world, Report.of(same))
+}
+
+test "owners are named for just the waits that colleagues couldn't have spared them" (
+  seed: u64,
+  max_lines: MaxLines,
+  max_approvers: MaxApprovers,
+  max_files: MaxFiles,
+) {
+  expect_fair_blame(seed, Limits { max_lines, max_approvers })
+  expect_fair_blame(seed, Limits { max_lines, max_approvers, max_files })
 }
 
 // Every review is over the size limit here, so none can be moved later to join another.
@@ -819,12 +895,18 @@ test "and so do those with wishes" {
   expect_rules(world, Limits { max_lines: 100, max_approvers: 2 }, by_folder: true)
 }
 
+test "and those with a limit on files" {
+  seed = u64(each(1..4))
+  world = with_wishes(seed, random_world(seed, 900))
+  expect_rules(world, Limits { max_lines: 100, max_approvers: 2, max_files: 5 }, by_folder: true)
+}
+
 test "the order of the input doesn't affect the plan" (
   seed: u64,
   file_count: FileCount,
   has_wishes: Bool,
 ) {
-  limits = Limits { max_lines: 100, max_approvers: 2 }
+  limits = Limits { max_lines: 100, max_approvers: 2, max_files: each(none, 3) }
   var world = random_world(seed, file_count), rng = random.new(seed)
   if has_wishes { world = with_wishes(seed, world) }
   before = world.report(limits, by_folder: has_wishes) catch _ { return }
