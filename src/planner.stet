@@ -2,6 +2,7 @@
 // valid, since the board only offers slots that keep the limits, and Plan.of checks the rest.
 import ./board { Board, Slot }
 import ./change { Change, Limits }
+import ./clusters
 import ./groups { GroupId }
 import ./large_files
 import ./plan { Draft, Plan }
@@ -17,15 +18,33 @@ pub fn split(take change: Change, limits: Limits, by_folder: Bool = false) -> Pl
     result.decisions.map(decision => decision.wish) == wishes.of(old change, by_folder)
   }
 
-  work = Workload.of(change, limits, wishes.of(change, by_folder))
-  drafts = match work.with_stand_ins() {
-    // Asking stand-ins from the start is usually shorter, but can keep them from their own work.
-    some(wider) => attempts(work, wider) + attempts(wider, wider)
-    none => attempts(work, work)
+  all_wishes = wishes.of(change, by_folder)
+  work = Workload.of(change, limits, all_wishes)
+  var drafts = drafts_for(work)
+  if drafts.any(draft => runs_out_of_places(draft, work)) {
+    drafts.append(drafts_for(Workload.of(change, limits, all_wishes + clusters.wishes_for(work))))
   }
 
   best = drafts.min_by(draft => cost(draft)) else panic("there are several attempts")
   Plan.of(change, limits, best, work.decisions) else panic("the planner keeps the rules of a plan")
+}
+
+fn drafts_for(work: Workload) -> List<Draft> {
+  match work.with_stand_ins() {
+    // Asking stand-ins from the start is usually shorter, but can keep them from their own work.
+    some(wider) => attempts(work, wider) + attempts(wider, wider)
+    none => attempts(work, work)
+  }
+}
+
+// Whether the limit on files may have kept a group out of one of the draft's reviews.
+fn runs_out_of_places(draft: Draft, work: Workload) -> Bool {
+  max_files = work.limits.max_files else return false
+  if draft.placements.size <= max_files { return false }
+
+  reviews = draft.placements.group_by(placement => placement.review)
+  fullest = reviews.map((_, files) => files.size).max() else panic("there are files")
+  work.tasks.any(task => fullest + task.files.size > max_files)
 }
 
 // Each places the groups as `work` allows, and then settles the large files as `wider` does.

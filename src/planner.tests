@@ -177,3 +177,26 @@ test "a cycle with too many files stays together, and nothing joins it" {
   expect layout(files, [99], max_files: each(2, 3)) == [(0, [0, 1, 2]), (1, [3])]
   expect layout(files, [99], max_files: 4) == [(0, [0, 1, 2, 3])]
 }
+
+test "a review's last place isn't filled if that would cost a round" {
+  pairs = List.filled_by(900, id => file(0, [0], if id < 450 { [] } else { [id - 450] }))
+  reviews = layout(pairs, [100], max_files: 25)
+  expect reviews.size == 38 and reviews.all(((round, _)) => round == 0)
+
+  // The last two files each need two others.
+  forks = List.filled(4, file(1, [0])) + [file(1, [0], [0, 2]), file(1, [0], [1, 3])]
+  expect layout(forks, [100], max_files: each(3..6)) == [(0, [0, 2, 4]), (0, [1, 3, 5])]
+}
+
+test "nor in a later round, when every source needs the same two files" {
+  sources = List.filled(30, file(1, [0], [0, 1]))
+  tests = List.filled_by(30, id => file(1, [0], [id + 2]))
+  reviews = layout(List.filled(2, file(1, [0])) + sources + tests, [100], max_files: each(3, 5, 7))
+  expect reviews.all(((round, _)) => round <= 1)
+}
+
+test "but it is if that saves an approval, and the round is needed anyway" {
+  files = List.filled_by(10, id => file(0, [0], if id % 2 == 0 { [] } else { [id - 1] }))
+  reviews = layout(files + List.filled(2, file(9, [1])), [9, 9], max_files: 5)
+  expect reviews.map(((round, _)) => round) == [0, 0, 1, 1]
+}
