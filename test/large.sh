@@ -95,3 +95,35 @@ awk 'BEGIN {
 }' > in
 "$PROGRAM" --by-folder in > out
 [ "$(grep -c 'too many approvers' out)" = 47 ] || { echo "tight folders aren't refused"; exit 1; }
+
+# A review has too many files only if it's a cycle, and then it's flagged.
+for count in 900 10000; do
+  for shape in tree chain cycle; do
+    generate $shape $count 1 > in
+    "$PROGRAM" --max-files 7 --by-folder in > out
+    awk -v count=$count -v shape=$shape '
+      /^  Review [0-9]* for / { files = 0; is_flagged = /flagged/ }
+      /^    .* d[0-9]*\/f[0-9]*/ {
+        listed++
+        if (++files > 7 && !(shape == "cycle" && is_flagged)) is_over = 1
+      }
+      END { exit is_over || listed != count }
+      ' out || { echo "$shape of $count: the limit on files wasn't kept"; exit 1; }
+  done
+done
+
+# Bo is full in round 1, and any of his 900 small files could have joined Ann's review there. The
+# search for the most that could have gone has far too many choices to try them all.
+awk 'BEGIN {
+  print "{\"author\": \"me\", \"files\": [{\"path\": \"a/core\", \"lines\": 1},"
+  print "{\"path\": \"b/big\", \"lines\": 5000},"
+  print "{\"path\": \"b/after\", \"lines\": 0, \"depends_on\": [\"b/big\"]}"
+  for (i = 0; i < 900; i++)
+    printf ",{\"path\": \"b/f%d\", \"lines\": %d, \"depends_on\": [\"a/core\"]}\n", i, i % 6 + 1
+  print "], \"rules\": [{\"folder\": \"a\", \"owners\": [\"ann\"]},"
+  print "{\"folder\": \"b\", \"owners\": [\"bo\"]}], \"reviewers\": ["
+  print "{\"name\": \"me\", \"capacity\": 0}, {\"name\": \"ann\", \"capacity\": 5000},"
+  print "{\"name\": \"bo\", \"capacity\": 5000}]}"
+}' > in
+"$PROGRAM" --max-files 50 in > out
+grep -q '^  bo has ' out || { echo "a long wait isn't named"; exit 1; }
