@@ -24,7 +24,8 @@
     true reason. The search for a way to share them is bounded, as it is for cycles.
 12. The order of the input never affects which wishes are granted.
 13. Without `--max-files`, nothing limits the files in a review, and no answer mentions such a limit.
-14. No owner is named for work that the limit on files would have kept waiting anyway.
+14. No owner is named for work that the limit on files would have kept waiting anyway. The search for
+    what could have gone is bounded, and where it gives up, rule 7 comes first.
 
 ## Other rules that a user would notice
 - Capacity is for each round, so a busy owner makes the plan longer and never makes it impossible.
@@ -35,7 +36,8 @@
   colleague's file in a review that also holds their own, which someone else approves.
 - Of the plans that it finds, the planner prefers fewer rounds, then fewer approvals to ask for, and
   then fewer approvers on each review. So it may fill one owner's capacity before it asks another,
-  and it asks for any number of extra approvals to save a round.
+  and it asks for any number of extra approvals to save a round. It may leave a review short of
+  `--max-files` for the same reason.
 - A file that's in no cycle, and is too large for everyone who may approve it, may go to any of them
   who has at least three quarters of the most capacity among them. Fewer rounds come first, and it
   doesn't wait while one of them is idle. Of those who have no other lines in its round, one with the
