@@ -751,3 +751,40 @@ test "a cycle with too many files is flagged, and a folder with too many is part
     expect run_command("--max-files 2 --by-folder", input: input) == CommandResult { stdout }
   })
 }
+
+// A copy of the pattern for each number from `first` up to `end`, with that number in place of #.
+fn numbered(first: Int, end: Int, pattern: Str, separator: Str = "") -> Text {
+  List.filled_by(end - first, at => pattern.replace("#", (first + at).zero_pad(3))).join(separator)
+}
+
+test "files of one size that go with one schema are refused without a long search" with scenarios {
+  input = `
+    {"author": "me", "files": [{"path": "api.proto", "lines": 10}, FILES],
+     "rules": [{"folder": ".", "owners": ["ann", "bo", "cy", "dee", "ed", "flo"]}],
+     "reviewers": [{"name": "me", "capacity": 0}, {"name": "ann", "capacity": 200},
+                   {"name": "bo", "capacity": 200}, {"name": "cy", "capacity": 200},
+                   {"name": "dee", "capacity": 200}, {"name": "ed", "capacity": 200},
+                   {"name": "flo", "capacity": 200}]}
+    `.replace(
+    "FILES",
+    numbered(0, 299, `{"path": "gen/f#", "lines": 3, "goes_with": "api.proto"}`, ","),
+  )
+  why = "because one review would need too many approvers (limit 2)"
+  parts: List<Text> = [
+    "Round 1\n  Review 1 for ann and bo: 130 files, 397 lines\n    10  api.proto  ann\n",
+    numbered(0, 63, "     3  gen/f#   ann\n"),
+    numbered(63, 129, "     3  gen/f#   bo\n"),
+    "\n  Review 2 for cy: 66 files, 198 lines\n",
+    numbered(129, 195, "    3  gen/f#\n"),
+    "\n  Review 3 for dee: 66 files, 198 lines\n",
+    numbered(195, 261, "    3  gen/f#\n"),
+    "\n  Review 4 for ed: 38 files, 114 lines\n",
+    numbered(261, 299, "    3  gen/f#\n"),
+    "\n300 files and 907 changed lines, in 4 reviews over 1 round.\n\nNot kept together:\n",
+    numbered(129, 299, "  gen/f# is apart from api.proto, {why}.\n"),
+    "\nNo owner holds things up.\n",
+  ]
+  with_tool(() => {
+    expect run_command("", input: input) == CommandResult { stdout: parts.join("") }
+  })
+}
