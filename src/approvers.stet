@@ -5,6 +5,7 @@
 // it gives up on a larger cycle, balance.stet and teams.stet take over.
 import ./balance
 import ./change { Lines, Person }
+import ./packing
 import ./teams
 
 const max_backtracks = 500
@@ -73,9 +74,13 @@ fn backtrack(
   search.picks
 }
 
+// Where a best way to share tight work can be worked out, a quick search takes it. A patient one
+// trades files until it's done as well, which keeps more of its preferences but can take long.
+pub type Pace = quick | patient
+
 // Picks approvers for a review of these jobs alone. It goes as few lines over people's room as it
 // can, and then asks as few people as it can.
-pub fn assign_fewest(jobs: [Job], room: fn(Person) -> Int) -> List<Person> {
+pub fn assign_fewest(jobs: [Job], room: fn(Person) -> Int, pace: Pace = :patient) -> List<Person> {
   // Whoever takes a file that's too large for anyone, the part that nobody has room for is over.
   // Leaving it out changes no choice, and lets the searches rule out bad ways much sooner.
   trimmed = jobs.map(job => {
@@ -83,8 +88,8 @@ pub fn assign_fewest(jobs: [Job], room: fn(Person) -> Int) -> List<Person> {
     Job { ..job, lines: min(job.lines, most_room) }
   })
 
-  picks = assign_least_over(trimmed, room)
-  if jobs.size == 1 { picks } else { with_fewer_people(trimmed, picks, room) }
+  picks = assign_least_over(trimmed, room, pace)
+  if jobs.size == 1 { picks } else { with_fewer_people(trimmed, picks, room, pace) }
 }
 
 // It may change who's overloaded, but never goes more lines over in all.
@@ -92,12 +97,13 @@ fn with_fewer_people(
   jobs: [Job],
   take picks: List<Person>,
   room: fn(Person) -> Int,
+  pace: Pace,
 ) -> List<Person> {
   loop {
     fewer = Set.of(picks).size - 1
     excess = excess_of(jobs, picks, room)
     better = backtrack(jobs, [], fewer, excess, person => Room { lines: room(person) }) catch _ {
-      return teams.smallest(jobs, fewer, excess, room) else picks
+      return teams.smallest(jobs, fewer, excess, room, pace) else picks
     }
 
     picks = better else return picks
@@ -105,14 +111,17 @@ fn with_fewer_people(
 }
 
 // Picks that go as few lines over people's room as it can, however many people that takes.
-pub fn assign_least_over(jobs: [Job], room: fn(Person) -> Int) -> List<Person> {
+pub fn assign_least_over(jobs: [Job], room: fn(Person) -> Int, pace: Pace) -> List<Person> {
   assign(jobs, [], jobs.size, 0, person => Room { lines: room(person) })
-    else assign_overloaded(jobs, room)
+    else assign_overloaded(jobs, room, pace)
 }
 
 // For jobs that the search couldn't fit: gives each to whoever it puts least far over their room,
 // and then lets them trade.
-fn assign_overloaded(jobs: [Job], room: fn(Person) -> Int) -> List<Person> {
+fn assign_overloaded(jobs: [Job], room: fn(Person) -> Int, pace: Pace) -> List<Person> {
+  packed = packing.of(jobs, room)
+  if pace is :quick and packed.best_picks is some(best) { return best }
+
   var picks = List<Person>(), shares = Map<Person, Int>()
   for job in jobs {
     person = job.candidates.min_by(candidate => {
@@ -124,7 +133,7 @@ fn assign_overloaded(jobs: [Job], room: fn(Person) -> Int) -> List<Person> {
     picks.push(person)
   }
 
-  balance.rebalance(jobs, picks, room)
+  balance.rebalance(jobs, picks, packed.least_excess, room)
 }
 
 // `reach` is the lines of all the jobs that this person could take.

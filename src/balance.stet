@@ -15,9 +15,15 @@ fn effort_for(jobs: [Job]) -> Int {
   min(jobs.size * min(200 * jobs.size, 4_000), 1_000_000 + 10 * jobs.size)
 }
 
-// Improves on `picks`, to go as few lines over people's room as it can.
-pub fn rebalance(jobs: [Job], take picks: List<Person>, room: fn(Person) -> Int) -> List<Person> {
-  unavoidable = demand.shortfall(demand.pools_of(jobs), room).lines
+// Improves on `picks`, to go as few lines over people's room as it can. Every way goes at least
+// `least_excess` over.
+pub fn rebalance(
+  jobs: [Job],
+  take picks: List<Person>,
+  least_excess: Int,
+  room: fn(Person) -> Int,
+) -> List<Person> {
+  unavoidable = max(least_excess, demand.shortfall(demand.pools_of(jobs), room).lines)
   var office = Office.new(jobs, picks, room), least = office.excess
   var rng = random.new(0)  // The seed is fixed, so that a change always gets the same plan.
   var moves = List<(Size, Person)>()  // those since the best picks so far

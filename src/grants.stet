@@ -1,7 +1,7 @@
 // Decides which wishes are granted. It does so before anything is placed, so the planner can move
 // the files that are kept together as one group, just as it does a cycle.
 import graph
-import ./change { Change, FileId, Limits }
+import ./change { Change, FileId, Limits, Person }
 import ./groups { Group }
 import ./wishes { Wish }
 import ./workload { Task }
@@ -13,7 +13,7 @@ pub data Refusal { reason: Reason, lines: Int, files: Int }
 
 pub data Decision { wish: Wish, refusal: Refusal? = none }
 
-// `task_for` shares a group out as the planner will, so what's granted is sure to have a way.
+// `task_for` shares a group out in a way that the planner can repeat, so what's granted has a way.
 pub fn decide(
   change: Change,
   limits: Limits,
@@ -24,13 +24,13 @@ pub fn decide(
 
   if all_wishes.is_empty() { return [] }
 
-  var ties = Ties.of(change), decisions = List<Decision>()
+  var ties = Ties.of(change), judge = Judge.of(change, limits), decisions = List<Decision>()
   for wish in all_wishes {
     var refusal: Refusal? = none
     if not ties.are_together(wish.files) {
       files = ties.gather(wish.files)
       group = Group { files, lines: files.sum(file => change.files[file].lines) }
-      refusal = reason_to_refuse(group, limits, task_for)
+      refusal = judge.reason_to_refuse(group, task_for)
         .map(reason => { Refusal { reason, lines: group.lines, files: files.size } })
 
       if refusal is none { ties.join(files) }
@@ -42,12 +42,34 @@ pub fn decide(
   decisions
 }
 
-fn reason_to_refuse(group: Group, limits: Limits, task_for: fn(Group) -> Task) -> Reason? {
-  if group.lines > limits.max_lines or not limits.allow_files(group.files.size) { return :size }
+const max_remembered = 1_000
+
+// A sweep may have hundreds of wishes that are refused alike, each after a long search. Files with
+// the same lines and possible approvers are of one kind, and a refusal is remembered by its kinds.
+type Judge { limits: Limits, kinds: List<Int>, refused: Map<List<Int>, Reason> = Map() }
+
+fn Judge.of(change: Change, limits: Limits) -> Judge {
+  var known = Map<(Int, List<Person>), Int>(), kinds = List<Int>()
+  for id, file in change.files {
+    kinds.push(known.get_or_insert((file.lines, file.entitled()), id))
+  }
+
+  Judge { limits, kinds }
+}
+
+fn Judge.reason_to_refuse(edit self, group: Group, task_for: fn(Group) -> Task) -> Reason? {
+  if group.lines > @limits.max_lines or not @limits.allow_files(group.files.size) { return :size }
+
+  kinds = group.files.map(file => @kinds[file])
+  if @refused.get(kinds) is some(reason) { return reason }
 
   task = task_for(group)
-  if task.excess > 0 { return :capacity }
-  if task.seats > limits.max_approvers { :approvers } else { none }
+  if task.keeps(@limits) { return none }
+
+  reason: Reason = if task.excess > 0 { :capacity } else { :approvers }
+  if @refused.size == max_remembered { @refused.clear() }
+  @refused[kinds] = reason
+  reason
 }
 
 // Which files have to share a review so far. Each such set is known by one of its files, its

@@ -80,3 +80,26 @@ test "but not if they have to share a review anyway" {
   expect refusals(cycle, [9], [[0, 1], [2, 2], [0, 2]], max_files: 1)
     == [none, none, too_large(2, 3)]
 }
+
+test "a wish is only refused like an earlier one if its files have the same lines and approvers" {
+  refused = file(31, [0, 1])
+  others: List<File> = [file(30, [0, 1]), file(31, [0, 2]), File { ..file(31, [0, 2]), author: 2 }]
+  files: List<File> = [file(30, [0]), refused, refused, file(30, [0])]
+  wanted: List<List<FileId>> = [[0, 1], [0, 2], [3, 4]]
+  reasons = others.map(other => {
+    refusals(files + [other], [60, 30, 31], wanted).map(refusal => refusal?.reason)
+  })
+
+  expect reasons.all(each => each[0] == :capacity and each[1] == :capacity)
+  expect reasons.map(each => each[2]) == [none, none, :capacity]
+}
+
+test "a wish that only fits if the schema goes to the second owner is granted, and kept" {
+  files = List.filled(1, file(19, [0, 1]))
+    + List.filled(190, file(2, [0, 1]))
+    + List.filled(100, file(0, [0, 1]))
+  wish = Wish { kind: :folder, path: "", files: List.filled_by(files.size, id => FileId(id)) }
+  work =
+    Workload.of(change_of(files, [200, 199]), Limits { max_lines: 400, max_approvers: 2 }, [wish])
+  expect work.decisions[0].refusal is none and work.tasks[0].excess == 0
+}

@@ -1,8 +1,9 @@
 // Looks for the fewest people who can share a cycle that's too large for the search in
 // approvers.stet to try every way. It chooses the people first, and the files for them afterward.
-import ./approvers { Job }
+import ./approvers { Job, Pace }
 import ./change { Person }
 import ./demand { Pool }
+import ./packing
 
 // The search is bounded. Sharing the files out costs far more than ruling a team out by its room.
 const max_effort = 500
@@ -15,6 +16,7 @@ pub fn smallest(
   max_size: Int,
   max_excess: Int,
   room: fn(Person) -> Int,
+  pace: Pace = :patient,
 ) -> List<Person>? {
   able = narrowed(jobs, (job, person) => job.lines - room(person) <= max_excess)
   pools = demand.pools_of(able)
@@ -28,8 +30,11 @@ pub fn smallest(
 
       recruits = helpers_needed(pools, team, max_excess, room) else {
         effort += effort_to_share
-        if max_excess > 0 or has_room_for_as_many(jobs, team, room) {
-          picks = approvers.assign_least_over(narrowed(able, (_, person) => team.has(person)), room)
+        theirs = narrowed(able, (_, person) => team.has(person))
+        may_fit = (max_excess > 0 or has_room_for_as_many(jobs, team, room))
+          and packing.of(theirs, room).least_excess <= max_excess
+        if may_fit {
+          picks = approvers.assign_least_over(theirs, room, pace)
           if approvers.excess_of(jobs, picks, room) <= max_excess { return picks }
         }
 

@@ -1,5 +1,5 @@
 // What the planner knows before it places anything: the groups, and who could take each one.
-import ./approvers { Job }
+import ./approvers { Job, Pace }
 import ./change { Change, FileId, Limits, Lines, Person }
 import ./grants { Decision }
 import ./groups { Group }
@@ -47,8 +47,19 @@ pub fn Workload.of(change: Change, limits: Limits, all_wishes: [Wish]) -> Worklo
   demand = expected_rounds(jobs, allowances)
   for edit job in jobs { job.candidates.sort_by(person => demand[person]) }
 
-  decisions = grants.decide(change, limits, all_wishes, group => task_for(group, jobs, allowances))
-  tasks = groups.groups_of(change, decisions).map(group => task_for(group, jobs, allowances))
+  decisions = grants.decide(change, limits, all_wishes, group => {
+    task_for(group, jobs, allowances, :quick)
+  })
+
+  // The patient search may miss the way for which a wish was granted.
+  tasks = groups.groups_of(change, decisions).map(group => {
+    task = task_for(group, jobs, allowances, :patient)
+    if task.keeps(limits) or not group.is_wished_for { return task }
+
+    other = task_for(group, jobs, allowances, :quick)
+    if other.keeps(limits) { other } else { task }
+  })
+
   Workload { tasks, allowances, limits, decisions }
 }
 
@@ -65,13 +76,16 @@ fn expected_rounds(jobs: [Job], allowances: [Lines]) -> List<F64> {
   rounds
 }
 
-fn task_for(group: Group, all_jobs: [Job], allowances: [Lines]) -> Task {
+fn task_for(group: Group, all_jobs: [Job], allowances: [Lines], pace: Pace) -> Task {
   files = group.files.sorted_by(file => (all_jobs[file].candidates.size, -all_jobs[file].lines))
   jobs = files.map(file => all_jobs[file])
-  best_picks = approvers.assign_fewest(jobs, person => allowances[person])
+  best_picks = approvers.assign_fewest(jobs, person => allowances[person], pace)
   excess = approvers.excess_of(jobs, best_picks, person => allowances[person])
   Task { group, files, jobs, best_picks, seats: Set.of(best_picks).size, excess }
 }
+
+// Whether it overloads nobody, and has no more approvers than a review may.
+pub fn Task.keeps(self, limits: Limits) -> Bool { @excess == 0 and @seats <= limits.max_approvers }
 
 // Whether it's a file that's in no cycle, and is too large for everyone who may approve it.
 pub fn Task.is_large_file(self) -> Bool { @excess > 0 and @jobs.size == 1 }
