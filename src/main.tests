@@ -788,3 +788,85 @@ test "files of one size that go with one schema are refused without a long searc
     expect run_command("", input: input) == CommandResult { stdout: parts.join("") }
   })
 }
+
+test "nobody is named if they had room for the one whole file that could have gone sooner"
+    with scenarios {
+  input = `
+    {"author": "me",
+     "files": [
+       {"path": "core/x", "lines": 300},
+       {"path": "bo/big", "lines": 220},
+       {"path": "bo/f1", "lines": 60, "depends_on": ["core/x"]},
+       {"path": "bo/f2", "lines": 60, "depends_on": ["core/x"]}],
+     "rules": [{"folder": "core", "owners": ["ann"]}, {"folder": "bo", "owners": ["bo"]}],
+     "reviewers": [{"name": "me", "capacity": 0}, {"name": "ann", "capacity": 400},
+                   {"name": "bo", "capacity": 300}]}
+    `
+  stdout = """
+    Round 1
+      Review 1 for ann: 1 file, 300 lines
+        300  core/x
+
+      Review 2 for bo: 1 file, 220 lines
+        220  bo/big
+
+    Round 2
+      Review 3 for bo: 2 files, 120 lines, after review 1
+        60  bo/f1
+        60  bo/f2
+
+    4 files and 640 changed lines, in 3 reviews over 2 rounds.
+
+    No owner holds things up.
+
+    """
+  with_tool(() => {
+    expect run_command("", input: input) == CommandResult { stdout }
+  })
+}
+
+test "or if a colleague had room for it" with scenarios {
+  input = `
+    {"author": "me",
+     "files": [
+       {"path": "core/x", "lines": 300},
+       {"path": "bo/big", "lines": 300},
+       {"path": "bo/z", "lines": 0, "depends_on": ["bo/big"]},
+       {"path": "ui/f1", "lines": 60, "depends_on": ["core/x"]},
+       {"path": "ui/f2", "lines": 60, "depends_on": ["core/x"]}],
+     "rules": [{"folder": "core", "owners": ["ann"]}, {"folder": "bo", "owners": ["bo"]},
+               {"folder": "ui", "owners": ["bo", "cy"]}],
+     "reviewers": [{"name": "me", "capacity": 0}, {"name": "ann", "capacity": 400},
+                   {"name": "bo", "capacity": 300}, {"name": "cy", "capacity": 60}]}
+    `
+  reviews = """
+    Round 1
+      Review 1 for bo: 2 files, 300 lines
+        300  bo/big
+          0  bo/z
+
+      Review 2 for ann: 1 file, 300 lines
+        300  core/x
+
+    Round 2
+      Review 3 for bo: 2 files, 120 lines, after review 2
+        60  ui/f1
+        60  ui/f2
+
+    5 files and 720 changed lines, in 3 reviews over 2 rounds.
+
+    """
+  blame = """
+    Owners who will hold things up:
+      bo has 420 lines to review, and capacity for 300 a round.
+        Nobody else may approve 300 of those lines.
+        Work in review 3 waits for them to have room.
+
+    """
+  with_tool(() => {
+    expect run_command("", input: input.replace(`"capacity": 60`, `"capacity": 59`))
+      == CommandResult { stdout: "{reviews}\n{blame}" }
+    expect run_command("", input: input)
+      == CommandResult { stdout: "{reviews}\nNo owner holds things up.\n" }
+  })
+}
