@@ -452,11 +452,7 @@ fn expect_waits_named(world: World, report: Report, reviews: [ReviewEntry], befo
     room = world.own_room(member.name, report.limits, before)
     pieces = ready_pieces(world, report.limits, member.name, reviews, before)
     all_at_once = if keep_limits(pieces, report.limits) { files_in(pieces) } else { [] }
-    var too_much = List<FileEntry>()
-    if report.limits.max_files is not none {
-      too_much = more_than(room, member.name, pieces, report.limits)
-    }
-
+    too_much = more_than(room, member.name, pieces, report.limits)
     for files in moves + [all_at_once, too_much] {
       theirs = files.filter(file => file.approver == member.name and file.lines > 0)
       if theirs.sum(file => file.lines) > room {
@@ -464,15 +460,10 @@ fn expect_waits_named(world: World, report: Report, reviews: [ReviewEntry], befo
       }
     }
 
+    // Nobody is named for work that a review's limits would have kept waiting anyway.
     if not blamed.is_empty() {
-      expect share_in(pieces, member.name) > room
+      expect not too_much.is_empty()
       expect Set.of(blamed) == Set.of(pieces.map(piece => piece.review))
-    }
-
-    // Nobody is named for work that the limit on files would have kept waiting anyway.
-    if not blamed.is_empty() and report.limits.max_files is not none and too_much.is_empty() {
-      unlimited = Limits { ..report.limits, max_files: Int.max_value() }
-      expect more_than(room, member.name, pieces, unlimited).is_empty()
     }
   }
 }
@@ -491,6 +482,15 @@ fn more_than(room: Int, name: Str, pieces: [Piece], limits: Limits) -> List<File
   }
 
   []
+}
+
+// The most of this person's lines in any set of these pieces that could go together.
+fn most_for(name: Str, pieces: [Piece], limits: Limits) -> Int {
+  var most = 0
+  loop {
+    files = more_than(most, name, pieces, limits)
+    most = shares_in(files).get(name) else return most
+  }
 }
 
 // `host` is the review in the round before that these files would have to join.
@@ -564,11 +564,7 @@ fn joined_reviews(pieces: [Piece]) -> List<List<FileEntry>> {
 }
 
 fn keep_limits(pieces: [Piece], limits: Limits) -> Bool {
-  if limits.max_files is none {
-    return joined_reviews(pieces).all(files => may_be_one_review(files, limits))
-  }
-
-  // A piece that shares a file with one that joins a review takes places there too.
+  // A piece that shares a file with one that joins a review takes space there too.
   pieces.filter_map(piece => piece.host).all(host => {
     var guests = pieces.filter(piece => piece.host?.number == host.number)
     for _ in pieces {
@@ -581,10 +577,10 @@ fn keep_limits(pieces: [Piece], limits: Limits) -> Bool {
   })
 }
 
-// Nobody is named while a colleague has room for all of their waiting work, and for anyone else's
-// that could want the same lines. Waits that share a review are left to excuses.tests.
+// Nobody is named while a colleague has room for all of their work that could have gone, and for
+// anyone else's that could want the same lines. Waits that share a review are left to
+// excuses.tests.
 fn expect_no_wrong_blame(world: World, limits: Limits, waits: [Wait], before: [ReviewEntry]) {
-  all_files = files_in(waits.flat_map(wait => wait.pieces))
   for named in waits.filter(wait => wait.is_named) {
     (name, pieces) = (named.name, named.pieces)
     rivals = waits.filter(wait => wait.name != name).flat_map(wait => wait.pieces)
@@ -596,9 +592,12 @@ fn expect_no_wrong_blame(world: World, limits: Limits, waits: [Wait], before: [R
 
     own_files = files_in(pieces).filter(file => file.approver == name)
     for colleague in world.colleagues_for(own_files) {
-      wanted = all_files.filter(file => world.entitled(world.file(file.path)).has(colleague))
       moved = reassigned(pieces, own_files, colleague)
-      expect wanted.sum(file => file.lines) > world.free_lines(colleague, before)
+      wanted = files_in(rivals).filter(file => world.entitled(world.file(file.path)).has(colleague))
+      room = world.free_lines(colleague, before)
+        - wanted.sum(file => file.lines)
+        - most_for(colleague, pieces, limits)
+      expect most_for(name, pieces, limits) > room
         or joined_reviews(moved).any(files => shares_in(files).size > limits.max_approvers)
     }
   }
