@@ -4,6 +4,7 @@ import ./change { Person }
 import ./excuses
 import ./loads { Duty }
 import ./plan { Plan, ReviewId, Round }
+import ./routes { Routes }
 import ./waits
 
 pub data HoldUp {
@@ -89,7 +90,7 @@ fn overloaded_rounds(plan: Plan, all_loads: Map<Duty, Int>) -> List<List<Round>>
 // A list for each person.
 fn delayed_reviews(plan: Plan, all_loads: Map<Duty, Int>) -> List<List<ReviewId>> {
   var reviews = List.filled(plan.change.reviewers.size, List<ReviewId>())
-  for wait in excuses.unexcused(plan, all_loads, waits.find(plan, all_loads)) {
+  for wait in excuses.unexcused(plan, all_loads, waits.find(Routes.of(plan), all_loads)) {
     reviews[wait.owner].extend(wait.reviews)
   }
 

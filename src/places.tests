@@ -3,6 +3,7 @@ import random
 import ./change { File, Limit, Limits, Lines }
 import ./loads
 import ./plan { Draft, Placement, Round }
+import ./routes { Routes }
 import ./samples { change_of, file }
 import ./waits
 
@@ -17,7 +18,7 @@ fn wait_for(hosts: List<List<File>>, work: List<File>, limits: Limits) -> Int {
 
   draft = Draft { rounds: hosts.map(_ => Round(0)) + [1, 0], placements }
   plan = Plan.of(change_of(files, List.filled(4, 9_999)), limits, draft) else panic("it's valid")
-  waits.find(plan, loads.add_up(files, plan.duties)).sum(wait => wait.lines)
+  waits.find(Routes.of(plan), loads.add_up(files, plan.duties)).sum(wait => wait.lines)
 }
 
 // Whether these files could be in round 1. Those that are linked to a host have to be in it.
