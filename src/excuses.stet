@@ -40,17 +40,15 @@ fn Search.new(plan: Plan, take loads: Map<Duty, Int>, waits: [Wait]) -> Search {
     for review in wait.reviews { by_review[(review, wait.owner)] = id }
   }
 
-  // If waiting work needs someone else's file, that takes up their room before any excuse can.
-  var wait_of = Map<FileId, WaitId>(), carried = Set<FileId>()
+  var wait_of = Map<FileId, WaitId>()
   for wait in waits {
     for file in wait.files {
       placement = plan.placements[file]
       if by_review.get((placement.review, placement.approver)) is some(id) { wait_of[file] = id }
-      if placement.approver != wait.owner and carried.add(file) {
-        loads.get_or_insert((wait.round, placement.approver), 0) += plan.change.files[file].lines
-      }
     }
   }
+
+  for duty, lines in carried_lines(plan, waits) { loads.get_or_insert(duty, 0) += lines }
 
   var hosts = List.filled(waits.size, Set<ReviewId>()), guests = Map<ReviewId, List<WaitId>>()
   for id, wait in waits {
@@ -72,6 +70,23 @@ fn Search.new(plan: Plan, take loads: Map<Duty, Int>, waits: [Wait]) -> Search {
 
   colleagues = List<Person?>.filled(waits.size, none)
   Search { plan, waits, loads, candidates, colleagues, hosts, wait_of, guests }
+}
+
+// If waiting work needs someone else's file, that takes up their room before any excuse can. It
+// does so once, however many waits need it.
+fn carried_lines(plan: Plan, waits: [Wait]) -> Map<Duty, Int> {
+  var lines = Map<Duty, Int>(), files = Map<Duty, Set<FileId>>()
+  for wait in waits {
+    for person, most in wait.carried { lines.get_or_insert((wait.round, person), 0) += most }
+    for file in wait.files {
+      approver = plan.placements[file].approver
+      if approver != wait.owner { files.get_or_insert((wait.round, approver), Set()).add(file) }
+    }
+  }
+
+  Map.of_pairs(lines.map((duty, most) => {
+    (duty, min(most, files[duty].keys().sum(file => plan.change.files[file].lines)))
+  }))
 }
 
 // It goes by capacity and not by allowance, since someone with no capacity has no room.

@@ -111,6 +111,16 @@ test "a colleague only needs room for as much as would fit in the review" {
   expect blamed([file(80, [0])], [work], [80, 19]) == [0]
 }
 
+test "and for only those of their own files that would have gone along" {
+  // There's space for one of the two pairs.
+  pairs: List<List<File>> = [
+    [file(10, [1]), file(20, [0, 1], [0, 1])],
+    [file(10, [1]), file(20, [0, 1], [0, 3])],
+  ]
+  expect blamed([full(0)], pairs, [50, 30]) == []
+  expect blamed([full(0)], pairs, [50, 29]) == [0]
+}
+
 test "or for as many files as there are places for" {
   work: List<File> = [file(10, [0, 1], [0]), file(20, [0, 1], [0])]
   expect blamed([full(0)], [work], [50, 20], max_files: 3) == [0]

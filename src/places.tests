@@ -116,3 +116,15 @@ test "a search that has too much to remember never counts too little" {
 
   expect 13 * 5 <= wait_for([host], work, roomy) <= 20 * 5
 }
+
+const lines_only = Limits { max_lines: 9_999, max_approvers: 2 }
+
+test "of hundreds of files of one size, only whole ones count" {
+  work = List.filled(899, file(7, [0], [0]))
+  expect wait_for([[file(5_000, [3])]], work, lines_only) == 4_998
+}
+
+test "and so too if they're in long chains" {
+  work = List.filled_by(899, id => file(7, [0], [if id % 100 == 0 { 0 } else { FileId(id) }]))
+  expect wait_for([[file(5_000, [3])]], work, lines_only) == 4_998
+}
