@@ -870,3 +870,53 @@ test "or if a colleague had room for it" with scenarios {
       == CommandResult { stdout: "{reviews}\nNo owner holds things up.\n" }
   })
 }
+
+test "nobody is named for files that want the one place in a review, if a colleague had room"
+    with scenarios {
+  files = List.filled_by(20, id => {
+    path = json.quote("{if id < 10 { "b" } else { "d" }}/f{id % 10}")
+    `{"path": ` + path + `, "lines": 20, "depends_on": ["core/x"]}`
+  })
+
+  input = `
+    {"author": "me",
+     "files": [
+       {"path": "core/x", "lines": 10},
+       {"path": "bo/big", "lines": 300},
+       {"path": "bo/z", "lines": 0, "depends_on": ["bo/big"]},
+       {"path": "dee/big", "lines": 300},
+       {"path": "dee/z", "lines": 0, "depends_on": ["dee/big"]},
+       FILES],
+     "rules": [{"folder": "core", "owners": ["ann"]}, {"folder": "bo", "owners": ["bo"]},
+               {"folder": "dee", "owners": ["dee"]}, {"folder": "b", "owners": ["bo", "cy"]},
+               {"folder": "d", "owners": ["dee", "cy"]}],
+     "reviewers": [{"name": "me", "capacity": 0}, {"name": "ann", "capacity": 400},
+                   {"name": "bo", "capacity": 300}, {"name": "dee", "capacity": 300},
+                   {"name": "cy", "capacity": 100}]}
+    `.replace("FILES", files.join(", "))
+  first_round = """
+    Round 1
+      Review 1 for bo: 2 files, 300 lines
+        300  bo/big
+          0  bo/z
+
+      Review 2 for ann: 1 file, 10 lines
+        10  core/x
+
+      Review 3 for dee: 2 files, 300 lines
+        300  dee/big
+          0  dee/z
+
+    """
+  pairs = List.filled_by(10, at => {
+    (owner, folder) = if at < 5 { ("bo", "b") } else { ("dee", "d") }
+    "  Review {at + 4} for {owner}: 2 files, 40 lines, after review 2\n"
+      + "    20  {folder}/f{at % 5 * 2}\n    20  {folder}/f{at % 5 * 2 + 1}\n\n"
+  })
+
+  summary = "25 files and 1,010 changed lines, in 13 reviews over 2 rounds."
+  stdout = "{first_round}\nRound 2\n{pairs.join("")}{summary}\n\nNo owner holds things up.\n"
+  with_tool(() => {
+    expect run_command("--max-files 2", input: input) == CommandResult { stdout }
+  })
+}
