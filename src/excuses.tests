@@ -1,4 +1,5 @@
-import ./change { File, Limit, Lines }
+import random
+import ./change { File, Limit, Limits, Lines }
 import ./holdups
 import ./plan { Draft, Placement }
 import ./samples { change_of, file, limits_for }
@@ -133,4 +134,43 @@ test "if two waits that colleagues had room for want the last place, one waits f
   second: List<List<File>> = [[file(20, [0, 2], [0])], [file(20, [1, 2], [0])]]
   expect blamed(first, second, [50, 50, 40, 60], max_files: 2) == []
   expect blamed(first, second, [50, 50, 19, 60], max_files: 2) == [0, 1]
+}
+
+// Owners 0 to 2 are full in round 1, and each has two files that need a review there or none. Each
+// has one colleague, 3 or 4, who's idle.
+test "nobody is named just when colleagues could have taken whatever their owners could have" {
+  limits = limits_for(each(none, 2, 3))
+  for seed in 0..2_000 {
+    var rng = random.new(u64(seed))
+    capacities =
+      List.filled_by(6, id => Lines(rng.between(40, 95) - if id is 3..=4 { 35 } else { 0 }))
+    first = [Person(0), 1, 2, 5].map(person => file(capacities[person], [person]))
+    colleagues = List.filled_by(3, _ => Person(rng.between(3, 4)))
+    hosts: List<List<FileId>> = [[], [0], [0], [3], [3], [3]]
+    work = List.filled_by(6, id => {
+      file(5 * rng.between(1, 4), [id / 2, colleagues[id / 2]], hosts[rng.below(hosts.size)])
+    })
+
+    var sets: List<List<File>> = [[]]
+    for each in work { sets += sets.map(set => set + [each]) }
+    are_all_excused = sets.filter(set => could_join(first, set, 0, limits)).all(set => {
+      could_join(first, set, 1, limits) and colleagues.all(person => {
+        set.filter(each => each.owners[1] == person).sum(each => each.lines) <= capacities[person]
+      })
+    })
+
+    second = work.map(each => List.filled(1, each))
+    expect blamed(first, second, capacities, limits.max_files).is_empty() == are_all_excused
+  }
+}
+
+// Whether these files could all join those that they need, if each goes to its owner at `choice`.
+fn could_join(first: [File], files: [File], choice: Int, limits: Limits) -> Bool {
+  files.group_by(each => each.depends_on.first()).all((needed, guests) => {
+    host = first[needed else return true]
+    people = Set.of(guests.map(each => each.owners[choice]) + [host.owners[0]])
+    host.lines + guests.sum(each => each.lines) <= limits.max_lines
+      and 1 + guests.size <= (limits.max_files else Int.max_value())
+      and people.size <= limits.max_approvers
+  })
 }
