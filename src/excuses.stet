@@ -1,15 +1,18 @@
 // An owner isn't to blame for a wait if one colleague could have taken all of that work a round
 // sooner. The excuses have to hold all at once, so this hands the work out as if it were moving it.
 import ./change { FileId, Person }
+import ./groups { GroupId }
 import ./loads { Duty }
-import ./plan { Plan, ReviewId, approvers_of }
+import ./places { Ready }
+import ./plan { Plan, ReviewId }
+import ./routes { Routes }
 import ./waits { Wait }
 
 type WaitId = Size  // a position in the list of waits
 
 // The waits for which no colleague was found.
-pub fn unexcused(plan: Plan, all_loads: Map<Duty, Int>, all_waits: [Wait]) -> List<Wait> {
-  var search = Search.new(plan, all_loads, all_waits), left = List<Wait>()
+pub fn unexcused(routes: Routes, all_loads: Map<Duty, Int>, all_waits: [Wait]) -> List<Wait> {
+  var search = Search.new(routes, all_loads, all_waits), left = List<Wait>()
   order = List.filled_by(all_waits.size, id => WaitId(id)).sorted_by(id => {
     (search.candidates[id].size, all_waits[id].lines, all_waits[id].owner)
   })
@@ -23,7 +26,7 @@ pub fn unexcused(plan: Plan, all_loads: Map<Duty, Int>, all_waits: [Wait]) -> Li
 }
 
 type Search {
-  plan: read Plan,
+  routes: read Routes,
   waits: [Wait],
   loads: Map<Duty, Int>,
   candidates: List<List<Person>>,  // indexed by WaitId, as are the next two
@@ -34,7 +37,8 @@ type Search {
   taken: Map<Duty, Set<WaitId>> = Map(),
 }
 
-fn Search.new(plan: Plan, take loads: Map<Duty, Int>, waits: [Wait]) -> Search {
+fn Search.new(routes: Routes, take loads: Map<Duty, Int>, waits: [Wait]) -> Search {
+  plan = routes.plan
   var by_review = Map<(ReviewId, Person), WaitId>()
   for id, wait in waits {
     for review in wait.reviews { by_review[(review, wait.owner)] = id }
@@ -63,13 +67,13 @@ fn Search.new(plan: Plan, take loads: Map<Duty, Int>, waits: [Wait]) -> Search {
     files = files_by_wait[id]
     plan.change.files[files[0]].entitled().filter(person => {
       person != waits[id].owner
-        and has_room(plan, loads, waits[id], person)
+        and waits[id].lines <= free_lines(plan, loads, (waits[id].round, person))
         and files.all(file => plan.change.files[file].entitled().has(person))
     })
   })
 
   colleagues = List<Person?>.filled(waits.size, none)
-  Search { plan, waits, loads, candidates, colleagues, hosts, wait_of, guests }
+  Search { routes, waits, loads, candidates, colleagues, hosts, wait_of, guests }
 }
 
 // If waiting work needs someone else's file, that takes up their room before any excuse can. It
@@ -90,8 +94,8 @@ fn carried_lines(plan: Plan, waits: [Wait]) -> Map<Duty, Int> {
 }
 
 // It goes by capacity and not by allowance, since someone with no capacity has no room.
-fn has_room(plan: Plan, loads: Map<Duty, Int>, wait: Wait, person: Person) -> Bool {
-  wait.lines <= plan.change.reviewers[person].capacity - (loads.get((wait.round, person)) else 0)
+fn free_lines(plan: Plan, loads: Map<Duty, Int>, duty: Duty) -> Int {
+  plan.change.reviewers[duty.1].capacity - (loads.get(duty) else 0)
 }
 
 // Finds a colleague for this wait, if need be by passing one of theirs on to someone else. Each is
@@ -119,10 +123,8 @@ fn Search.excuse(edit self, id: WaitId, edit asked: Set<Person>) -> Bool {
 }
 
 fn Search.try_to_give(edit self, id: WaitId, person: Person) -> Bool {
-  if not has_room(@plan, @loads, @waits[id], person) { return false }
-
   @give(id, person)
-  fits = @hosts[id].all(host => @keeps_limits(host))
+  fits = @has_room((@waits[id].round, person)) and @hosts[id].all(host => @has_seats(host))
   if not fits { @take_back(id) }
   fits
 }
@@ -140,22 +142,41 @@ fn Search.take_back(edit self, id: WaitId) {
   _ = @taken[duty].swap_remove(id)
 }
 
-// Whether the review is within the limits once the work that has colleagues has joined it. If one
-// wait's work is more than would fit, the rest is waiting for the size limit and not for its owner.
-// So is whatever the limit on files keeps out, however many waits want the same places.
-fn Search.keeps_limits(self, host: ReviewId) -> Bool {
-  guests = @guests[host].filter(id => @colleagues[id] is not none)
-  joining = Set.of(guests.flat_map(id => @waits[id].joins[host])).keys()
-  review = @plan.reviews[host]
-  lines = (review.files + joining).sum(file => @plan.change.files[file].lines)
+// Whether a colleague has room for the waits that they've been given. If those want the same
+// review, they need room for only as much as could have gone together.
+fn Search.has_room(self, duty: Duty) -> Bool {
+  free = free_lines(@routes.plan, @loads, duty)
+  if free >= 0 { return true }
 
-  var people = Set.of(approvers_of(review, @plan.placements))
-  for file in joining {
-    people.add(@colleague_for(file) else @plan.placements[file].approver)
+  guests = @taken[duty].keys().filter(id => not @waits[id].joins.is_empty())
+  if guests.size < 2 { return false }
+
+  var shares = Map<GroupId, Int>()
+  for each in guests.flat_map(id => @waits[id].work) {
+    shares.get_or_insert(each.group, 0) += each.lines
   }
 
-  people.size <= @plan.limits.max_approvers
-    and (guests.size == 1 or lines <= @plan.limits.max_lines)
+  together = places.most_lines(@routes, shares.map((group, lines) => Ready { group, lines }))
+  together <= free + guests.sum(id => @waits[id].lines)
+}
+
+// Whether the colleagues have seats for whatever their owners could have brought to this review.
+// Work that it has no space, place or seat for anyway is waiting for that limit, and not for them.
+fn Search.has_seats(self, host: ReviewId) -> Bool {
+  plan = @routes.plan
+  guests = @guests[host].filter(id => @colleagues[id] is not none)
+  var people = copy @routes.reviews[host].approvers
+  people.extend(guests.flat_map(id => @waits[id].joins[host]).map(file => @approver_of(file)))
+  if people.size <= plan.limits.max_approvers { return true }
+
+  joining = guests
+    .flat_map(id => @waits[id].work.map(each => each.group))
+    .filter(group => @routes.of_group[group] == :join(host))
+  not places.may_lack_seats(@routes, host, joining, file => @approver_of(file))
+}
+
+fn Search.approver_of(self, file: FileId) -> Person {
+  @colleague_for(file) else @routes.plan.placements[file].approver
 }
 
 fn Search.colleague_for(self, file: FileId) -> Person? { @colleagues[try @wait_of.get(file)] }

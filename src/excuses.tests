@@ -92,12 +92,19 @@ test "a colleague needs a seat on the review that the work would join" {
   expect blamed([full(0)], [[file(5, [1], [0]), file(5, [0, 2], [1])]], [50, 50, 50]) == [0]
 }
 
-test "the same seat or space in a review can't excuse two waits" {
+test "nobody is named for the space or seat that only one of two waits could have had" {
   first: List<File> = [file(60, [4]), full(0), full(1)]
   capacities: List<Lines> = [50, 50, 50, 50, 60]
   expect blamed(first, [[file(20, [0, 2], [0])], [file(20, [1, 2], [0])]], capacities) == []
-  expect blamed(first, [[file(20, [0, 2], [0])], [file(20, [1, 3], [0])]], capacities) == [1]
-  expect blamed(first, [[file(20, [0, 2], [0])], [file(21, [1, 2], [0])]], capacities) == [1]
+  expect blamed(first, [[file(20, [0, 2], [0])], [file(20, [1, 3], [0])]], capacities) == []
+  expect blamed(first, [[file(20, [0, 2], [0])], [file(21, [1, 2], [0])]], capacities) == []
+}
+
+test "but the same seat can't excuse two waits that could both have gone with their owners" {
+  // Person 0 is on the review already.
+  second: List<List<File>> = [[file(20, [0, 2], [0])], [file(20, [1, 3], [0])]]
+  expect blamed([full(0), full(1)], second, [50, 50, 50, 50]) == [1]
+  expect blamed([full(0), full(1)], second, [50, 50, 50, 50], max_files: 2) == []
 }
 
 test "nor can a file be handed over alone, when other work needs it in a full review" {
@@ -132,7 +139,7 @@ test "or for as many files as there are places for" {
 test "if two waits that colleagues had room for want the last place, one waits for the limit" {
   first: List<File> = [file(60, [3]), full(0), full(1)]
   second: List<List<File>> = [[file(20, [0, 2], [0])], [file(20, [1, 2], [0])]]
-  expect blamed(first, second, [50, 50, 40, 60], max_files: 2) == []
+  expect blamed(first, second, [50, 50, each(20, 40), 60], max_files: 2) == []
   expect blamed(first, second, [50, 50, 19, 60], max_files: 2) == [0, 1]
 }
 

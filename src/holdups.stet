@@ -90,7 +90,8 @@ fn overloaded_rounds(plan: Plan, all_loads: Map<Duty, Int>) -> List<List<Round>>
 // A list for each person.
 fn delayed_reviews(plan: Plan, all_loads: Map<Duty, Int>) -> List<List<ReviewId>> {
   var reviews = List.filled(plan.change.reviewers.size, List<ReviewId>())
-  for wait in excuses.unexcused(plan, all_loads, waits.find(Routes.of(plan), all_loads)) {
+  routes = Routes.of(plan)
+  for wait in excuses.unexcused(routes, all_loads, waits.find(routes, all_loads)) {
     reviews[wait.owner].extend(wait.reviews)
   }
 

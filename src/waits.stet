@@ -10,6 +10,7 @@ pub data Wait {
   owner: Person,
   round: Round,  // the one that had no room, so the work is in the next
   lines: Int,    // the owner's, but only the most that could have gone together
+  work: List<Ready>,
   reviews: List<ReviewId> = [],
   files: List<FileId> = [],  // with all that they need from their own reviews, whoever has that
   // the most of each other approver's lines that could have gone
@@ -27,7 +28,7 @@ pub fn find(routes: Routes, all_loads: Map<Duty, Int>) -> List<Wait> {
     lines = places.most_lines(routes, work)
     if has_room(plan, all_loads, (round, owner), lines) { continue }
 
-    var wait = Wait { owner, round, lines }
+    var wait = Wait { owner, round, lines, work }
     for route, ids in work.map(each => each.group).group_by(id => routes.of_group[id]) {
       files = routes.files_to_move(ids)
       for id in ids { wait.reviews.push_unique(routes.review_of(id)) }
