@@ -920,3 +920,52 @@ test "nobody is named for files that want the one place in a review, if a collea
     expect run_command("--max-files 2", input: input) == CommandResult { stdout }
   })
 }
+
+test "a cycle waits for each owner who had no room for it in some earlier round" with scenarios {
+  input = `
+    {"author": "me",
+     "files": [
+       {"path": "a/0", "lines": 400},
+       {"path": "a/1", "lines": 400, "depends_on": ["a/0"]},
+       {"path": "a/2", "lines": 400, "depends_on": ["a/1"]},
+       {"path": "a/3", "lines": 400, "depends_on": ["a/2"]},
+       {"path": "a/4", "lines": 400, "depends_on": ["a/3"]},
+       {"path": "b/last", "lines": 400, "depends_on": ["a/4"]},
+       {"path": "b/z", "lines": 0, "depends_on": ["b/last"]},
+       {"path": "a/x", "lines": 10, "depends_on": ["b/x"]},
+       {"path": "b/x", "lines": 10, "depends_on": ["a/x"]}],
+     "rules": [{"folder": "a", "owners": ["ann"]}, {"folder": "b", "owners": ["bo"]}],
+     "reviewers": [{"name": "me", "capacity": 0}, {"name": "ann", "capacity": 400},
+                   {"name": "bo", "capacity": 400}]}
+    `
+  chain = List.filled_by(5, at => {
+    after = if at == 0 { "" } else { ", after review {at}" }
+    "Round {at + 1}\n  Review {at + 1} for ann: 1 file, 400 lines{after}\n    400  a/{at}\n\n"
+  })
+
+  rest = """
+    Round 6
+      Review 6 for bo: 2 files, 400 lines, after review 5
+        400  b/last
+          0  b/z
+
+    Round 7
+      Review 7 for ann and bo: 2 files, 20 lines
+        10  a/x  ann
+        10  b/x  bo
+
+    9 files and 2,420 changed lines, in 7 reviews over 7 rounds.
+
+    Owners who will hold things up:
+      ann has 2,010 lines to review, and capacity for 400 a round.
+        Nobody else may approve 2,010 of those lines.
+        Work in review 7 waits for them to have room.
+      bo has 410 lines to review, and capacity for 400 a round.
+        Nobody else may approve 410 of those lines.
+        Work in review 7 waits for them to have room.
+
+    """
+  with_tool(() => {
+    expect run_command("", input: input) == CommandResult { stdout: chain.join("") + rest }
+  })
+}
