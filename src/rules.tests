@@ -357,13 +357,18 @@ fn expect_hold_ups(world: World, report: Report) {
       < (-second.lines * rooms[first.name], second.name)
   }
 
+  stalls = stalls_in(world, report)
+  expect_stalls_named(world, report, stalls)
+
+  // A review that's listed for a stall tells nothing about the round just before it.
+  stalled = Set.of(stalls.map(stall => (stall.name, stall.review)))
   for round, reviews in rounds {
     before = rounds.get(round - 1) else continue
-    expect_waits_named(world, report, reviews, before)
+    expect_waits_named(world, report, reviews, before, stalled)
 
-    waits = waits_in(world, report, reviews, before)
+    waits = waits_in(world, report, reviews, before, stalled)
     expect_no_wrong_blame(world, report.limits, waits, before)
-    excused = waits.filter(wait => not wait.is_named)
+    excused = waits.filter(wait => wait.is_excused)
     expect_excusable(world, report.limits, excused, before)
     for wait in excused { expect_excusable(world, report.limits, [wait], before) }
   }
@@ -383,7 +388,63 @@ fn expect_hold_ups(world: World, report: Report) {
     for round, reviews in delayed.group_by(review => review.round) {
       expect reviews.all(review => review.approvers.has(owner.name))
       expect lines_for(owner.name, rounds[round - 1] + reviews) > owner.capacity
+        or reviews.all(review => stalled.has((owner.name, review.number)))
     }
+  }
+}
+
+// Someone's `part` of `files` that must share a review and have several approvers. They had no room
+// for it in a `round` before the last, in which those files could have been a review by themselves.
+data Stall { name: Text, review: Int, round: Int, part: List<FileEntry>, files: List<FileEntry> }
+
+fn stalls_in(world: World, report: Report) -> List<Stall> {
+  rounds = report.reviews.group_by(review => review.round)
+  var stalls = List<Stall>()
+  for review in report.reviews.filter(each => each.approvers.size > 1) {
+    for _, files in review.files.group_by(
+      file => world.piece_for(file, review).map(each => each.path)
+    ) {
+      parts = files.group_by(file => file.approver)
+      if parts.size < 2 { continue }
+
+      needed = Set.of(files.flat_map(file => world.file(file.path).depends_on))
+        .difference(Set.of(files.map(file => file.path)))
+      latest = report.reviews.last_where(other => other.files.any(file => needed.has(file.path)))
+      for round in (latest?.round else 0) + 1..review.round - 1 {
+        for name, part in parts {
+          if part.sum(file => file.lines) > world.own_room(name, report.limits, rounds[round]) {
+            stalls.push(Stall { name, review: review.number, round, part, files })
+          }
+        }
+      }
+    }
+  }
+
+  stalls
+}
+
+// A stall is listed unless a colleague had room in its round. And it isn't a review's only ground
+// if one had room for it and for all else that could want the same lines.
+fn expect_stalls_named(world: World, report: Report, stalls: [Stall]) {
+  rounds = report.reviews.group_by(review => review.round)
+  by_round = stalls.group_by(stall => stall.round)
+  for (name, number), theirs in stalls.group_by(stall => (stall.name, stall.review)) {
+    review = report.reviews[number - 1]
+    if blamed_on(report, name, [review]).is_empty() {
+      expect theirs.all(stall => world.has_free_colleague(stall.part, rounds[stall.round]))
+      continue
+    }
+
+    before = rounds[review.round - 1]
+    pieces = ready_pieces(world, report.limits, name, rounds[review.round], before)
+    if share_in(pieces, name) > world.own_room(name, report.limits, before) { continue }
+
+    expect theirs.any(stall => world.colleagues_for(stall.part).all(colleague => {
+      rivals = by_round[stall.round].flat_map(each => each.files)
+        + rounds[stall.round + 1].flat_map(each => each.files)
+      wanted = rivals.filter(file => world.entitled(world.file(file.path)).has(colleague))
+      wanted.sum(file => file.lines) > world.free_lines(colleague, rounds[stall.round])
+    }))
   }
 }
 
@@ -435,7 +496,13 @@ fn blamed_on(report: Report, name: Str, reviews: [ReviewEntry]) -> List<Int> {
   })
 }
 
-fn expect_waits_named(world: World, report: Report, reviews: [ReviewEntry], before: [ReviewEntry]) {
+fn expect_waits_named(
+  world: World,
+  report: Report,
+  reviews: [ReviewEntry],
+  before: [ReviewEntry],
+  stalled: Set<(Text, Int)>,
+) {
   var moves = List<List<FileEntry>>()
   for review in reviews {
     pieces = review.files
@@ -461,9 +528,11 @@ fn expect_waits_named(world: World, report: Report, reviews: [ReviewEntry], befo
     }
 
     // Nobody is named for work that a review's limits would have kept waiting anyway.
-    if not blamed.is_empty() {
+    for_waiting = blamed.filter(number => not stalled.has((member.name, number)))
+    if not for_waiting.is_empty() {
       expect not too_much.is_empty()
-      expect Set.of(blamed) == Set.of(pieces.map(piece => piece.review))
+      ready = Set.of(pieces.map(piece => piece.review))
+      expect ready.has_all(Set.of(for_waiting)) and Set.of(blamed).has_all(ready)
     }
   }
 }
@@ -497,8 +566,8 @@ fn most_for(name: Str, pieces: [Piece], limits: Limits) -> Int {
 data Piece { review: Int, host: ReviewEntry?, files: List<FileEntry> }
 
 // All of someone's work in a round that's ready a round sooner, if it's more than they have room
-// for.
-data Wait { name: Text, is_named: Bool, pieces: List<Piece> }
+// for. It may be neither named nor excused, if a stall accounts for each review that's listed.
+data Wait { name: Text, is_named: Bool, is_excused: Bool, pieces: List<Piece> }
 
 fn files_in(pieces: [Piece]) -> List<FileEntry> {
   Map.of(pieces.flat_map(piece => piece.files), file => (file.path, file)).values()
@@ -533,12 +602,19 @@ fn waits_in(
   report: Report,
   reviews: [ReviewEntry],
   before: [ReviewEntry],
+  stalled: Set<(Text, Int)>,
 ) -> List<Wait> {
   var waits = List<Wait>()
   for name in world.reviewers.map(member => member.name) {
     pieces = ready_pieces(world, report.limits, name, reviews, before)
     if share_in(pieces, name) > world.own_room(name, report.limits, before) {
-      waits.push(Wait { name, is_named: not blamed_on(report, name, reviews).is_empty(), pieces })
+      blamed = blamed_on(report, name, reviews)
+      waits.push(Wait {
+        name,
+        is_named: blamed.any(number => not stalled.has((name, number))),
+        is_excused: not pieces.all(piece => blamed.has(piece.review)),
+        pieces,
+      })
     }
   }
 
@@ -832,9 +908,7 @@ test "nor while one has just handed their own large file over" {
   expect_no_queue(279189125069, 12, are_all_large: true)
 }
 
-// The planner seldom passes over a colleague who has room. So this plans for one owner of each
-// folder, and then reports on that plan as if the folder had all of its owners.
-fn expect_fair_blame(seed: u64, limits: Limits) {
+fn world_with_sole_owners(seed: u64) -> World {
   var world = random_world(seed, 24), rng = random.new(seed)
   for edit member in world.reviewers { member.capacity = 10 * rng.between(4, 9) }
   for edit rule in world.rules { rule.owners.truncate(1) }
@@ -843,6 +917,13 @@ fn expect_fair_blame(seed: u64, limits: Limits) {
     file.lines = min(file.lines, 40)
   }
 
+  world
+}
+
+// The planner seldom passes over a colleague who has room. So this plans for one owner of each
+// folder, and then reports on that plan as if the folder had more.
+fn expect_fair_blame(take world: World, seed: u64, limits: Limits) {
+  var rng = random.new(~seed)
   plan = planner.split(input.read(json.encode(world)), limits)
   names = world.reviewers.map(member => member.name)
   for edit rule in world.rules { rule.owners.append(rng.sample(names, 2)) }
@@ -858,8 +939,47 @@ test "owners are named for just the waits that colleagues couldn't have spared t
   max_approvers: MaxApprovers,
   max_files: MaxFiles,
 ) {
-  expect_fair_blame(seed, Limits { max_lines, max_approvers })
-  expect_fair_blame(seed, Limits { max_lines, max_approvers, max_files })
+  expect_fair_blame(world_with_sole_owners(seed), seed, Limits { max_lines, max_approvers })
+  expect_fair_blame(world_with_sole_owners(seed), seed, Limits {
+    max_lines,
+    max_approvers,
+    max_files,
+  })
+}
+
+// Long chains keep each owner full in some rounds and free in others, so small cycles wait for
+// several of them in turn.
+fn stalling_world(seed: u64) -> World {
+  var rng = random.new(seed)
+  names = List.filled_by(4, id => "p{id}")
+  var world = World {
+    files: [],
+    rules: names.map(name => Rule { folder: "{name}/", owners: [name], inherit: false }),
+    reviewers: (names + ["outsider"]).map(name => Member { name, capacity: 50 }),
+  }
+
+  for id in 0..18 {
+    path = "{names[rng.below(names.size)]}/f{id}"
+    depends_on: List<Text> = if id % 6 == 0 { [] } else { [world.files[id - 1].path] }
+    world.files.push(Edit { path, lines: 5 * rng.between(8, 10), author: "outsider", depends_on })
+  }
+
+  for cycle in 0..3 {
+    paths = rng.sample(names, 2).map(name => "{name}/c{cycle}")
+    for at, path in paths {
+      var depends_on: List<Text> = [paths[1 - at]]
+      if rng.chance(0.2) { depends_on.push(world.files[rng.below(18)].path) }
+      world.files.push(Edit { path, lines: 5 * rng.below(5), author: "outsider", depends_on })
+    }
+  }
+
+  world
+}
+
+test "and so are those whom a cycle waits for in any earlier round" (seed: u64) {
+  limits = Limits { max_lines: 50, max_approvers: 2 }
+  expect_rules(stalling_world(seed), limits)
+  expect_fair_blame(stalling_world(seed), seed, limits)
 }
 
 // Every review is over the size limit here, so none can be moved later to join another.
