@@ -1,101 +1,143 @@
-// An owner isn't to blame for a wait if one colleague could have taken all of that work a round
-// sooner. The excuses have to hold all at once, so this hands the work out as if it were moving it.
+// An owner isn't to blame for a wait if one colleague could have taken all of that work in the
+// round that had no room. The excuses for a round have to hold all at once, so this hands the work
+// out as if it were moving it.
 import ./change { FileId, Person }
 import ./groups { GroupId }
 import ./loads { Duty }
 import ./places { Ready }
-import ./plan { Plan, ReviewId }
+import ./plan { Plan, ReviewId, Round }
 import ./routes { Routes }
-import ./waits { Wait }
+import ./waits { Part, Wait }
 
-type WaitId = Size  // a position in the list of waits
+type WaitId = Size  // a position in one round's list of waits
 
-// The waits for which no colleague was found.
-pub fn unexcused(routes: Routes, all_loads: Map<Duty, Int>, all_waits: [Wait]) -> List<Wait> {
-  var search = Search.new(routes, all_loads, all_waits), left = List<Wait>()
-  order = List.filled_by(all_waits.size, id => WaitId(id)).sorted_by(id => {
-    (search.candidates[id].size, all_waits[id].lines, all_waits[id].owner)
-  })
+// Each owner and review that has work that waits for them, with no colleague to excuse it.
+pub fn delays(plan: Plan, all_loads: Map<Duty, Int>) -> Set<(Person, ReviewId)> {
+  routes = Routes.of(plan)
+  by_round = waits.find(routes, all_loads).group_by(wait => wait.round)
+  by_last_round = waits.parts(routes).group_by(part => part.last_round)
 
+  // A part needs no more excuses once its review is listed. That's usually in the latest rounds.
+  var found = Set<(Person, ReviewId)>(), parts = List<Part>()
+  for round in reverse 0..(plan.reviews.map(review => review.round).max() else 0) {
+    parts.extend(by_last_round.get(round) else [])
+    parts.retain(part => {
+      part.first_round <= round and not found.has((part.owner, routes.review_of(part.group)))
+    })
+
+    var all_waits: List<Wait> = copy by_round.get(round) else []
+    all_waits.append(parts.filter_map(part => part.wait_in(round, routes, all_loads)))
+
+    // Work that's in the very next round has first call on the colleagues.
+    var search = Search.new(routes, all_loads, round, all_waits)
+    for are_parts in [false, true] {
+      ids = List
+        .filled_by(all_waits.size, id => WaitId(id))
+        .filter(id => all_waits[id].is_part == are_parts)
+      for id in search.unexcused(ids) {
+        found.extend(all_waits[id].reviews.map(review => (all_waits[id].owner, review)))
+      }
+    }
+  }
+
+  found
+}
+
+type Search {
+  routes: read Routes,
+  loads: read Map<Duty, Int>,
+  round: Round,
+  waits: [Wait],
+  candidates: List<List<Person>>,  // indexed by WaitId, as are the next three
+  colleagues: List<Person?>,
+  files: List<List<FileId>>,   // those that a colleague would take over
+  hosts: List<Set<ReviewId>>,  // the reviews that its files would join, or be brought along to
+  wait_of: Map<FileId, WaitId>,
+  guests: Map<ReviewId, List<WaitId>>,  // the waits whose work would have to join each review
+  taken: Map<Person, Set<WaitId>> = Map(),
+  extra_lines: Map<Person, Int> = Map(),
+}
+
+fn Search.new(routes: Routes, loads: Map<Duty, Int>, round: Round, waits: [Wait]) -> Search {
+  var by_review = Map<(ReviewId, Person), WaitId>()
+  for id, wait in waits {
+    if wait.is_part { continue }
+    for review in wait.reviews { by_review[(review, wait.owner)] = id }
+  }
+
+  var wait_of = Map<FileId, WaitId>(), files = List.filled(waits.size, List<FileId>())
+  for id, wait in waits {
+    for file in wait.files {
+      placement = routes.plan.placements[file]
+      own: WaitId? = if placement.approver == wait.owner { id } else { none }
+      wait_of[file] = own else by_review.get((placement.review, placement.approver)) else continue
+    }
+  }
+
+  for file, id in wait_of { files[id].push(file) }
+
+  var hosts = List.filled(waits.size, Set<ReviewId>()), guests = Map<ReviewId, List<WaitId>>()
+  for id, wait in waits {
+    for host, joining in wait.joins {
+      guests.get_or_insert(host, []).push(id)
+      for file in joining { hosts[wait_of.get(file) else continue].add(host) }
+    }
+  }
+
+  candidates = List.filled(waits.size, List<Person>())
+  colleagues = List<Person?>.filled(waits.size, none)
+  Search { routes, loads, round, waits, candidates, colleagues, files, hosts, wait_of, guests }
+}
+
+// Looks for colleagues for these waits, and returns those for which it found none.
+fn Search.unexcused(edit self, ids: [WaitId]) -> List<WaitId> {
+  @carry(ids)
+  for id in ids { @candidates[id] = @candidates_for(id) }
+
+  var left = List<WaitId>()
+  order = ids.sorted_by(id => (@candidates[id].size, @waits[id].lines, @waits[id].owner))
   for id in order {
     var asked = Set<Person>()
-    if not search.excuse(id, edit asked) { left.push(all_waits[id]) }
+    if not @excuse(id, edit asked) { left.push(id) }
   }
 
   left
 }
 
-type Search {
-  routes: read Routes,
-  waits: [Wait],
-  loads: Map<Duty, Int>,
-  candidates: List<List<Person>>,  // indexed by WaitId, as are the next two
-  colleagues: List<Person?>,
-  hosts: List<Set<ReviewId>>,  // the reviews that its files would join, or be brought along to
-  wait_of: Map<FileId, WaitId>,
-  guests: Map<ReviewId, List<WaitId>>,  // the waits whose work would have to join each review
-  taken: Map<Duty, Set<WaitId>> = Map(),
-}
-
-fn Search.new(routes: Routes, take loads: Map<Duty, Int>, waits: [Wait]) -> Search {
-  plan = routes.plan
-  var by_review = Map<(ReviewId, Person), WaitId>()
-  for id, wait in waits {
-    for review in wait.reviews { by_review[(review, wait.owner)] = id }
-  }
-
-  var wait_of = Map<FileId, WaitId>()
-  for wait in waits {
-    for file in wait.files {
-      placement = plan.placements[file]
-      if by_review.get((placement.review, placement.approver)) is some(id) { wait_of[file] = id }
-    }
-  }
-
-  for duty, lines in carried_lines(plan, waits) { loads.get_or_insert(duty, 0) += lines }
-
-  var hosts = List.filled(waits.size, Set<ReviewId>()), guests = Map<ReviewId, List<WaitId>>()
-  for id, wait in waits {
-    for host, files in wait.joins {
-      guests.get_or_insert(host, []).push(id)
-      for file in files { hosts[wait_of.get(file) else continue].add(host) }
-    }
-  }
-
-  files_by_wait = wait_of.keys().group_by(file => wait_of[file])
-  candidates = List.filled_by(waits.size, id => {
-    files = files_by_wait[id]
-    plan.change.files[files[0]].entitled().filter(person => {
-      person != waits[id].owner
-        and waits[id].lines <= free_lines(plan, loads, (waits[id].round, person))
-        and files.all(file => plan.change.files[file].entitled().has(person))
-    })
-  })
-
-  colleagues = List<Person?>.filled(waits.size, none)
-  Search { routes, waits, loads, candidates, colleagues, hosts, wait_of, guests }
-}
-
 // If waiting work needs someone else's file, that takes up their room before any excuse can. It
 // does so once, however many waits need it.
-fn carried_lines(plan: Plan, waits: [Wait]) -> Map<Duty, Int> {
-  var lines = Map<Duty, Int>(), files = Map<Duty, Set<FileId>>()
-  for wait in waits {
-    for person, most in wait.carried { lines.get_or_insert((wait.round, person), 0) += most }
-    for file in wait.files {
-      approver = plan.placements[file].approver
-      if approver != wait.owner { files.get_or_insert((wait.round, approver), Set()).add(file) }
-    }
+fn Search.carry(edit self, ids: [WaitId]) {
+  plan = @routes.plan
+  var most = Map<Person, Int>(), files = Set<FileId>()
+  for id in ids {
+    wait = @waits[id]
+    for person, lines in wait.carried { most.get_or_insert(person, 0) += lines }
+    files.extend(wait.files.filter(file => plan.placements[file].approver != wait.owner))
   }
 
-  Map.of_pairs(lines.map((duty, most) => {
-    (duty, min(most, files[duty].keys().sum(file => plan.change.files[file].lines)))
-  }))
+  for person, lines in waits.shares_of(plan, files.keys()) {
+    @extra_lines.get_or_insert(person, 0) += min(lines, most[person])
+  }
+}
+
+fn Search.candidates_for(self, id: WaitId) -> List<Person> {
+  all_files = @routes.plan.change.files
+  all_files[@files[id][0]].entitled().filter(person => {
+    person != @waits[id].owner
+      and @waits[id].lines <= @free_lines(person) + @lines_taken_by(person)
+      and @files[id].all(file => all_files[file].entitled().has(person))
+  })
+}
+
+// Another colleague may be found for these, so they don't rule anyone out.
+fn Search.lines_taken_by(self, person: Person) -> Int {
+  (@taken.get(person) else return 0).keys().sum(id => @waits[id].lines)
 }
 
 // It goes by capacity and not by allowance, since someone with no capacity has no room.
-fn free_lines(plan: Plan, loads: Map<Duty, Int>, duty: Duty) -> Int {
-  plan.change.reviewers[duty.1].capacity - (loads.get(duty) else 0)
+fn Search.free_lines(self, person: Person) -> Int {
+  load = (@loads.get((@round, person)) else 0) + (@extra_lines.get(person) else 0)
+  @routes.plan.change.reviewers[person].capacity - load
 }
 
 // Finds a colleague for this wait, if need be by passing one of theirs on to someone else. Each is
@@ -108,7 +150,7 @@ fn Search.excuse(edit self, id: WaitId, edit asked: Set<Person>) -> Bool {
 
   for person in candidates {
     if not asked.add(person) { continue }
-    for other in @taken.get((@waits[id].round, person))?.keys() else continue {
+    for other in @taken.get(person)?.keys() else continue {
       @take_back(other)
       if @try_to_give(id, person) {
         if @excuse(other, edit asked) { return true }
@@ -124,31 +166,30 @@ fn Search.excuse(edit self, id: WaitId, edit asked: Set<Person>) -> Bool {
 
 fn Search.try_to_give(edit self, id: WaitId, person: Person) -> Bool {
   @give(id, person)
-  fits = @has_room((@waits[id].round, person)) and @hosts[id].all(host => @has_seats(host))
+  fits = @has_room(person) and @hosts[id].all(host => @has_seats(host))
   if not fits { @take_back(id) }
   fits
 }
 
 fn Search.give(edit self, id: WaitId, person: Person) {
-  duty = (@waits[id].round, person)
   @colleagues[id] = person
-  @loads.get_or_insert(duty, 0) += @waits[id].lines
-  @taken.get_or_insert(duty, Set()).add(id)
+  @extra_lines.get_or_insert(person, 0) += @waits[id].lines
+  @taken.get_or_insert(person, Set()).add(id)
 }
 
 fn Search.take_back(edit self, id: WaitId) {
-  duty = (@waits[id].round, @colleagues[id].take() else panic("the wait has a colleague"))
-  @loads[duty] -= @waits[id].lines
-  _ = @taken[duty].swap_remove(id)
+  person = @colleagues[id].take() else panic("the wait has a colleague")
+  @extra_lines[person] -= @waits[id].lines
+  _ = @taken[person].swap_remove(id)
 }
 
 // Whether a colleague has room for the waits that they've been given. If those want the same
 // review, they need room for only as much as could have gone together.
-fn Search.has_room(self, duty: Duty) -> Bool {
-  free = free_lines(@routes.plan, @loads, duty)
+fn Search.has_room(self, person: Person) -> Bool {
+  free = @free_lines(person)
   if free >= 0 { return true }
 
-  guests = @taken[duty].keys().filter(id => not @waits[id].joins.is_empty())
+  guests = @taken[person].keys().filter(id => not @waits[id].joins.is_empty())
   if guests.size < 2 { return false }
 
   var shares = Map<GroupId, Int>()

@@ -4,8 +4,6 @@ import ./change { Person }
 import ./excuses
 import ./loads { Duty }
 import ./plan { Plan, ReviewId, Round }
-import ./routes { Routes }
-import ./waits
 
 pub data HoldUp {
   person: Person,
@@ -90,10 +88,6 @@ fn overloaded_rounds(plan: Plan, all_loads: Map<Duty, Int>) -> List<List<Round>>
 // A list for each person.
 fn delayed_reviews(plan: Plan, all_loads: Map<Duty, Int>) -> List<List<ReviewId>> {
   var reviews = List.filled(plan.change.reviewers.size, List<ReviewId>())
-  routes = Routes.of(plan)
-  for wait in excuses.unexcused(routes, all_loads, waits.find(routes, all_loads)) {
-    reviews[wait.owner].extend(wait.reviews)
-  }
-
+  for (person, review) in excuses.delays(plan, all_loads) { reviews[person].push(review) }
   reviews
 }

@@ -1,15 +1,18 @@
-// Finds the work in a plan that could have gone a round sooner, if its approvers had had room.
+// Finds the work in a plan that could have gone sooner, if its approvers had had room.
 import ./change { FileId, Person }
+import ./groups { GroupId }
 import ./loads { Duty }
 import ./places { Ready }
 import ./plan { Plan, ReviewId, Round }
 import ./routes { Routes }
 
-// All of an owner's work that's ready for one round, if they have no room for it all.
+// All of an owner's work that's ready for one round, if they have no room for it all. Or else
+// their `Part` of one group, if they had no room for it in some round before that.
 pub data Wait {
   owner: Person,
-  round: Round,  // the one that had no room, so the work is in the next
-  lines: Int,    // the owner's, but only the most that could have gone together
+  round: Round,  // the one that had no room
+  is_part: Bool = false,
+  lines: Int,  // the owner's, but only the most that could have gone together
   work: List<Ready>,
   reviews: List<ReviewId> = [],
   files: List<FileId> = [],  // with all that they need from their own reviews, whoever has that
@@ -51,6 +54,47 @@ pub fn find(routes: Routes, all_loads: Map<Duty, Int>) -> List<Wait> {
   waits
 }
 
+// One approver's lines in a group that has several. The group needs a round in which they all have
+// room, so it may wait for each in turn. `find` covers the round just before its own, and these are
+// the others in which it could have been a review by itself.
+pub data Part { group: GroupId, owner: Person, lines: Int, first_round: Round, last_round: Round }
+
+pub fn parts(routes: Routes) -> List<Part> {
+  var found = List<Part>()
+  for id, group in routes.groups {
+    if Set.of(group.files.map(file => routes.plan.placements[file].approver)).size < 2 { continue }
+
+    first_round = group.needs.map(needed => routes.round_of(needed) + 1).max() else 0
+    last_round = routes.round_of(id) - 2
+    if first_round > last_round { continue }
+
+    for owner, lines in shares_of(routes.plan, group.files) {
+      found.push(Part { group: id, owner, lines, first_round, last_round })
+    }
+  }
+
+  found
+}
+
+// Returns none if its owner had room for it in this round.
+pub fn Part.wait_in(self, round: Round, routes: Routes, all_loads: Map<Duty, Int>) -> Wait? {
+  if has_room(routes.plan, all_loads, (round, @owner), @lines) { return none }
+
+  files = routes.groups[@group].files
+  var carried = shares_of(routes.plan, files)
+  _ = carried.swap_remove(@owner)
+  Wait {
+    owner: @owner,
+    round,
+    is_part: true,
+    lines: @lines,
+    work: [Ready { group: @group, lines: @lines }],
+    reviews: [routes.review_of(@group)],
+    files,
+    carried,
+  }
+}
+
 // Someone who's idle can take anything.
 fn has_room(plan: Plan, all_loads: Map<Duty, Int>, duty: Duty, lines: Int) -> Bool {
   load = all_loads.get(duty) else 0
@@ -85,7 +129,7 @@ fn most_carried(routes: Routes, work: [Ready], person: Person) -> Int {
 
 // Each approver's lines in these files. Someone with none never waits for room, so they're left
 // out.
-fn shares_of(plan: Plan, files: [FileId]) -> Map<Person, Int> {
+pub fn shares_of(plan: Plan, files: [FileId]) -> Map<Person, Int> {
   var shares = Map<Person, Int>()
   for file in files {
     lines = plan.change.files[file].lines
