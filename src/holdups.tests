@@ -1,4 +1,4 @@
-import ./change { File, FileId, Limit, Lines }
+import ./change { File, FileId, Limit, Limits, Lines }
 import ./grants { Decision }
 import ./plan { Draft, Placement }
 import ./planner
@@ -203,4 +203,10 @@ test "the same free lines can't excuse two cycles, but each may have its own col
   expect named_for(cycle(2, [0, 2]) + cycle(4, [0, 2]), [69, 69, 20]) == [1]
   expect named_for(cycle(2, [0, 2]) + cycle(4, [0, 2]), [69, 69, 19]) == [0, 1]
   expect named_for(cycle(2, [0, 2]) + cycle(4, [0, 3]), [69, 69, 10, 10]) == [1]
+}
+
+test "thirty chains that fill a review in each round wait for their owner" {
+  files = List.filled_by(900, id => file(10, [0], if id % 30 == 0 { [] } else { [id - 1] }))
+  plan = planner.split(change_of(files, [400]), Limits { max_lines: 400, max_approvers: 2 })
+  expect find(plan).map(each => each.delayed_reviews) == [List.filled_by(21, at => Size(at + 2))]
 }

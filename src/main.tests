@@ -969,3 +969,74 @@ test "a cycle waits for each owner who had no room for it in some earlier round"
     expect run_command("", input: input) == CommandResult { stdout: chain.join("") + rest }
   })
 }
+
+test "an owner whose capacity sets the plan's length is named" with scenarios {
+  input = `
+    {"author": "me",
+     "files": [{"path": "a", "lines": 200}, {"path": "b", "lines": 200},
+               {"path": "c", "lines": 200, "depends_on": ["a"]}],
+     "rules": [{"folder": ".", "owners": ["bo"]}],
+     "reviewers": [{"name": "me", "capacity": 0}, {"name": "bo", "capacity": 400}]}
+    `
+  stdout = """
+    Round 1
+      Review 1 for bo: 2 files, 400 lines
+        200  a
+        200  b
+
+    Round 2
+      Review 2 for bo: 1 file, 200 lines, after review 1
+        200  c
+
+    3 files and 600 changed lines, in 2 reviews over 2 rounds.
+
+    Owners who will hold things up:
+      bo has 600 lines to review, and capacity for 400 a round.
+        Nobody else may approve 600 of those lines.
+        Work in review 2 waits for them to have room.
+
+    """
+  with_tool(() => {
+    expect run_command("", input: input) == CommandResult { stdout }
+  })
+}
+
+test "and so are owners whose capacity does so together" with scenarios {
+  pair = `{"path": "#/x", "lines": 200}, {"path": "#/y", "lines": 200, "depends_on": ["#/x"]}`
+  input = `
+    {"author": "me", "files": [FILES], "rules": [{"folder": ".", "owners": ["bo", "cy"]}],
+     "reviewers": [{"name": "me", "capacity": 0}, {"name": "bo", "capacity": 400},
+                   {"name": "cy", "capacity": 400}]}
+    `.replace("FILES", "abcd".chars.map(folder => pair.replace("#", "{folder}")).join(", "))
+  stdout = """
+    Round 1
+      Review 1 for bo: 2 files, 400 lines
+        200  a/x
+        200  b/x
+
+      Review 2 for cy: 2 files, 400 lines
+        200  c/x
+        200  d/x
+
+    Round 2
+      Review 3 for bo: 2 files, 400 lines, after review 1
+        200  a/y
+        200  b/y
+
+      Review 4 for cy: 2 files, 400 lines, after review 2
+        200  c/y
+        200  d/y
+
+    8 files and 1,600 changed lines, in 4 reviews over 2 rounds.
+
+    Owners who will hold things up:
+      bo has 800 lines to review, and capacity for 400 a round.
+        Work in review 3 waits for them to have room.
+      cy has 800 lines to review, and capacity for 400 a round.
+        Work in review 4 waits for them to have room.
+
+    """
+  with_tool(() => {
+    expect run_command("", input: input) == CommandResult { stdout }
+  })
+}
