@@ -3,8 +3,10 @@
 import json { Json }
 import random
 import ./change { Limits }
+import ./excuses
 import ./grants { Reason }
 import ./input
+import ./loads
 import ./plan { Draft, Plan }
 import ./planner
 import ./report { FileEntry, PartedEntry, Report, ReviewEntry }
@@ -203,16 +205,21 @@ fn World.has_way(self, files: [FileEntry], is_good_enough: fn(Map<Text, Int>) ->
   false
 }
 
+fn World.plan(self, limits: Limits, by_folder: Bool = false) -> Plan {
+  planner.split(input.read(json.encode(self)), limits, by_folder)
+}
+
 fn World.report(self, limits: Limits, by_folder: Bool = false) -> Report {
-  Report.of(planner.split(input.read(json.encode(self)), limits, by_folder))
+  Report.of(@plan(limits, by_folder))
 }
 
 fn expect_rules(world: World, limits: Limits, by_folder: Bool = false) {
-  report = world.report(limits, by_folder) catch _ {
+  plan = world.plan(limits, by_folder) catch _ {
     expect not world.is_possible()
     return
   }
 
+  report = Report.of(plan)
   listed = report.reviews.flat_map(review => review.files.map(file => (file.path, file.lines)))
   expect listed.sorted() == world.files.map(file => (file.path, file.lines)).sorted()
   expect Set.of(report.reviews.map(review => review.round)).keys()
@@ -235,7 +242,11 @@ fn expect_rules(world: World, limits: Limits, by_folder: Bool = false) {
   }
 
   for member in world.reviewers { expect_not_buried(world, report, member) }
-  expect_hold_ups(expect_wishes(world, report, by_folder, numbers), report)
+  expect_figures(world, report)
+  expect_waits(
+    expect_wishes(world, report, by_folder, numbers),
+    expect_backlogs(world, plan, by_folder),
+  )
 }
 
 data Wish { kind: Kind, path: Text, paths: List<Text> }
@@ -329,7 +340,7 @@ fn lines_for(name: Str, reviews: [ReviewEntry]) -> Int {
     .sum(file => file.lines)
 }
 
-fn expect_hold_ups(world: World, report: Report) {
+fn expect_figures(world: World, report: Report) {
   rounds = report.reviews.group_by(review => review.round)
   for member in world.reviewers {
     named = report.hold_ups.first_where(owner => owner.name == member.name)
@@ -356,7 +367,43 @@ fn expect_hold_ups(world: World, report: Report) {
     expect (-first.lines * rooms[second.name], first.name)
       < (-second.lines * rooms[first.name], second.name)
   }
+}
 
+// Checks who's named only for having more lines than fit in the rounds that the change would take
+// with no limit on capacity. Returns the report without them, so that the rest can be checked too.
+fn expect_backlogs(world: World, plan: Plan, by_folder: Bool) -> Report {
+  report = Report.of(plan)
+  waited_for = excuses.delays(plan, loads.add_up(plan.change.files, plan.duties))
+    .map(((person, _)) => plan.change.reviewers[person].name)
+  others = report.hold_ups.filter(owner => {
+    waited_for.has(owner.name) or not owner.overloaded_rounds.is_empty()
+  })
+
+  var unlimited = copy world, expected = Set<(Text, Int)>()
+  for edit member in unlimited.reviewers { member.capacity = 1 << 40 }
+  rounds = Set.of(unlimited.plan(plan.limits, by_folder).reviews.map(review => review.round)).size
+  for people, files in world.files.group_by(file => world.entitled(file).sorted()) {
+    capacity = people.sum(name => world.capacity(name))
+    if files.sum(file => file.lines) <= rounds * capacity { continue }
+    if others.any(owner => people.has(owner.name)) { continue }
+
+    paths = Set.of(files.filter(file => file.lines > 0).map(file => file.path))
+    for review in report.reviews.filter(each => each.round > rounds) {
+      for file in review.files {
+        if paths.has(file.path) { expected.add((file.approver, review.number)) }
+      }
+    }
+  }
+
+  listed = report.hold_ups
+    .filter(owner => not others.has(owner))
+    .flat_map(owner => owner.delayed_reviews.map(number => (owner.name, number)))
+  expect Set.of(listed) == expected
+  Report { ..report, hold_ups: others }
+}
+
+fn expect_waits(world: World, report: Report) {
+  rounds = report.reviews.group_by(review => review.round)
   stalls = stalls_in(world, report)
   expect_stalls_named(world, report, stalls)
 
@@ -924,13 +971,14 @@ fn world_with_sole_owners(seed: u64) -> World {
 // folder, and then reports on that plan as if the folder had more.
 fn expect_fair_blame(take world: World, seed: u64, limits: Limits) {
   var rng = random.new(~seed)
-  plan = planner.split(input.read(json.encode(world)), limits)
+  plan = world.plan(limits)
   names = world.reviewers.map(member => member.name)
   for edit rule in world.rules { rule.owners.append(rng.sample(names, 2)) }
 
   draft = Draft { rounds: plan.reviews.map(review => review.round), placements: plan.placements }
   same = Plan.of(input.read(json.encode(world)), limits, draft) else panic("its approvers own it")
-  expect_hold_ups(world, Report.of(same))
+  expect_figures(world, Report.of(same))
+  expect_waits(world, expect_backlogs(world, same, by_folder: false))
 }
 
 test "owners are named for just the waits that colleagues couldn't have spared them" (
@@ -980,6 +1028,31 @@ test "and so are those whom a cycle waits for in any earlier round" (seed: u64) 
   limits = Limits { max_lines: 50, max_approvers: 2 }
   expect_rules(stalling_world(seed), limits)
   expect_fair_blame(stalling_world(seed), seed, limits)
+}
+
+// Separate chains of equal files, for owners whose capacity is a whole review or none. So reviews
+// are full, and work seldom has one that it could have joined.
+fn backlogged_world(seed: u64) -> World {
+  var world = random_world(seed, 0), rng = random.new(~seed)
+  for edit member in world.reviewers { member.capacity = min(member.capacity, 1) * 40 }
+  for chain in 0..rng.between(1, 8) {
+    folder = folders[rng.below(3)]
+    for at in 0..rng.between(2, 5) {
+      world.files.push(Edit {
+        path: "{folder}c{chain}f{at}",
+        lines: if rng.chance(0.1) { 0 } else { 20 },
+        author: "outsider",
+        depends_on: if at == 0 { [] } else { ["{folder}c{chain}f{at - 1}"] },
+      })
+    }
+  }
+
+  world
+}
+
+test "and those whose capacity sets the plan's length" (seed: u64, by_folder: Bool) {
+  limits = Limits { max_lines: 40, max_approvers: 2, max_files: each(none, 2) }
+  expect_rules(backlogged_world(seed), limits, by_folder)
 }
 
 // Every review is over the size limit here, so none can be moved later to join another.
