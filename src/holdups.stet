@@ -1,5 +1,6 @@
-// Finds the owners who will hold a plan up. It looks only at the finished plan, so it doesn't
-// depend on how the planner got there.
+// Finds the owners who will hold a plan up. It looks at the finished plan, and not at how the
+// planner got there.
+import ./backlogs
 import ./change { Person }
 import ./excuses
 import ./loads { Duty }
@@ -9,7 +10,7 @@ pub data HoldUp {
   person: Person,
   lines: Int = 0,
   sole_lines: Int = 0,                   // in files that nobody else may approve
-  delayed_reviews: List<ReviewId> = [],  // with work that waits for them, with no colleague free
+  delayed_reviews: List<ReviewId> = [],  // with work that waits for them to have room
   overloaded_rounds: List<Round> = [],   // in which they have more lines than their capacity
 }
 
@@ -40,7 +41,7 @@ pub fn find(plan: Plan) -> List<HoldUp> {
   reviewers = plan.change.reviewers
   all_loads = loads.add_up(plan.change.files, plan.duties)
   overloads = overloaded_rounds(plan, all_loads)
-  delays = delayed_reviews(plan, all_loads)
+  delays = delayed_reviews(plan, all_loads, overloads)
   var lines = List.filled(reviewers.size, 0), sole_lines = List.filled(reviewers.size, 0)
   for id, file in plan.change.files {
     person = plan.placements[id].approver
@@ -85,9 +86,19 @@ fn overloaded_rounds(plan: Plan, all_loads: Map<Duty, Int>) -> List<List<Round>>
   rounds
 }
 
-// A list for each person.
-fn delayed_reviews(plan: Plan, all_loads: Map<Duty, Int>) -> List<List<ReviewId>> {
+// A list for each person, as `overloads` is.
+fn delayed_reviews(
+  plan: Plan,
+  all_loads: Map<Duty, Int>,
+  overloads: [List<Round>],
+) -> List<List<ReviewId>> {
   var reviews = List.filled(plan.change.reviewers.size, List<ReviewId>())
   for (person, review) in excuses.delays(plan, all_loads) { reviews[person].push(review) }
+
+  late = backlogs.delays(
+    plan,
+    person => not reviews[person].is_empty() or not overloads[person].is_empty(),
+  )
+  for (person, review) in late { reviews[person].push(review) }
   reviews
 }

@@ -18,15 +18,32 @@ pub fn split(take change: Change, limits: Limits, by_folder: Bool = false) -> Pl
     result.decisions.map(decision => decision.wish) == wishes.of(old change, by_folder)
   }
 
-  all_wishes = wishes.of(change, by_folder)
-  work = Workload.of(change, limits, all_wishes)
-  var drafts = drafts_for(work)
-  if drafts.any(draft => runs_out_of_places(draft, work)) {
-    drafts.append(drafts_for(Workload.of(change, limits, all_wishes + clusters.wishes_for(work))))
+  work = Workload.of(change, limits, wishes.of(change, by_folder))
+  best = best_draft(change, work)
+  Plan.of(change, limits, best, work.decisions) else panic("the planner keeps the rules of a plan")
+}
+
+// The rounds that this plan's change would take, with the same limits and wishes. The wishes are
+// decided again, since none is then refused for capacity.
+pub fn rounds_with_unlimited_capacity(plan: Plan) -> Int {
+  var change = copy plan.change
+  for edit reviewer in change.reviewers { reviewer.capacity = Int.max_value() }
+  all_wishes = plan.decisions.map(decision => decision.wish)
+  draft = best_draft(change, Workload.of(change, plan.limits, all_wishes)) catch _ {
+    panic("every file in a plan has an approver")
   }
 
-  best = drafts.min_by(draft => cost(draft)) else panic("there are several attempts")
-  Plan.of(change, limits, best, work.decisions) else panic("the planner keeps the rules of a plan")
+  Set.of(draft.rounds).size
+}
+
+fn best_draft(change: Change, work: Workload) -> Draft {
+  var drafts = drafts_for(work)
+  if drafts.any(draft => runs_out_of_places(draft, work)) {
+    all_wishes = work.decisions.map(decision => decision.wish) + clusters.wishes_for(work)
+    drafts.append(drafts_for(Workload.of(change, work.limits, all_wishes)))
+  }
+
+  drafts.min_by(draft => cost(draft)) else panic("there are several attempts")
 }
 
 fn drafts_for(work: Workload) -> List<Draft> {
