@@ -10,9 +10,9 @@ import ./groups { GroupId }
 import ./plan { Plan, ReviewId, approvers_of }
 import ./routes { Routes, contents_of }
 
-const max_sums = 10_000
-const max_remembered = 2_000
-const max_listed = 1_000_000
+const max_sums = 10_000       // different sizes that a set of whole groups may have
+const max_remembered = 2_000  // choices, and the files that tell them apart
+const max_listed = 1_000_000  // files in all the pieces, which grow as the square of a chain
 
 // A group that could have gone sooner, and the lines that count if it does.
 pub data Ready { group: GroupId, lines: Int }
@@ -39,18 +39,11 @@ pub fn most_lines(routes: Routes, work: [Ready]) -> Int {
     for other in others { first_host[other] = host }
   }
 
-  var lines = 0
-  for host, rivals in work.group_by(
-    each => hosts_of.get(each.group).map(ids => first_host[ids[0]])
-  ) {
-    lines += if host is none {
-      rivals.sum(each => each.lines)
-    } else {
-      most_of(routes, rivals, hosts_of)
-    }
-  }
-
-  lines
+  free_lines = work.filter(each => not hosts_of.has(each.group)).sum(each => each.lines)
+  rivalries = work
+    .filter(each => hosts_of.has(each.group))
+    .group_by(each => first_host[hosts_of[each.group][0]])
+  free_lines + rivalries.values().sum(rivals => most_of(routes, rivals, hosts_of))
 }
 
 // `hosts_of` has the reviews that each group is linked to.

@@ -128,3 +128,8 @@ test "and so too if they're in long chains" {
   work = List.filled_by(899, id => file(7, [0], [if id % 100 == 0 { 0 } else { FileId(id) }]))
   expect wait_for([[file(5_000, [3])]], work, lines_only) == 4_998
 }
+
+test "two chains that are too long to search count all that would fit" {
+  work = List.filled_by(3_000, id => file(2, [0], [FileId(max(id - 1, 0))]))
+  expect wait_for([[file(5_000, [3])]], work, lines_only) == 4_998
+}

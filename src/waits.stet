@@ -16,8 +16,7 @@ pub data Wait {
   work: List<Ready>,
   reviews: List<ReviewId> = [],
   files: List<FileId> = [],  // with all that they need from their own reviews, whoever has that
-  // the most of each other approver's lines that could have gone
-  carried: Map<Person, Int> = Map(),
+  carried: Map<Person, Int> = Map(),  // the most lines that could have gone, for each of the others
   joins: Map<ReviewId, List<FileId>> = Map(),  // those of `files` that would have to join a review
 }
 
@@ -127,8 +126,7 @@ fn most_carried(routes: Routes, work: [Ready], person: Person) -> Int {
   }))
 }
 
-// Each approver's lines in these files. Someone with none never waits for room, so they're left
-// out.
+// Each approver's lines in these files, if they have any. Someone with none never waits for room.
 pub fn shares_of(plan: Plan, files: [FileId]) -> Map<Person, Int> {
   var shares = Map<Person, Int>()
   for file in files {
