@@ -10,14 +10,15 @@ import ./waits
 // The lines of person 0's wait, if `work` is a review in round 2 and they're full in round 1. The
 // reviews that it may need have the files in `hosts`, which come first in the change.
 fn wait_for(hosts: List<List<File>>, work: List<File>, limits: Limits) -> Int {
+  capacity: Lines = max(limits.max_lines, 9_999)
   var files = List<File>(), placements = List<Placement>()
-  for review, members in hosts + [work, [file(9_999, [0])]] {
+  for review, members in hosts + [work, [file(capacity, [0])]] {
     files.extend(members)
     placements.append(members.map(member => Placement { review, approver: member.owners[0] }))
   }
 
   draft = Draft { rounds: hosts.map(_ => Round(0)) + [1, 0], placements }
-  plan = Plan.of(change_of(files, List.filled(4, 9_999)), limits, draft) else panic("it's valid")
+  plan = Plan.of(change_of(files, List.filled(4, capacity)), limits, draft) else panic("it's valid")
   waits.find(Routes.of(plan), loads.add_up(files, plan.duties)).sum(wait => wait.lines)
 }
 
@@ -132,4 +133,11 @@ test "and so too if they're in long chains" {
 test "two chains that are too long to search count all that would fit" {
   work = List.filled_by(3_000, id => file(2, [0], [FileId(max(id - 1, 0))]))
   expect wait_for([[file(5_000, [3])]], work, lines_only) == 4_998
+}
+
+test "files with too many different sums never count too little" {
+  // Any even number of lines can be made of them.
+  work = List.filled_by(16, id => file(2 << (id % 14), [0], [0]))
+  limits = Limits { max_lines: 60_000, max_approvers: 2 }
+  expect 29_998 <= wait_for([[file(30_001, [3])]], work, limits) <= 29_999
 }
