@@ -1,9 +1,13 @@
 # Notes
 
 ## Open questions about the spec
-- **Should `--json` tell too many files from too many lines?** The ticket adds no field but
-  `max_files`, so both count as size. A cycle with too many files has `over_size_limit`, and a wish
-  that gathers too many is refused for `size`. The text says which it is.
+- **If a review could take only one of two waits, may one colleague excuse both?** I've said yes, even
+  with room for just one of them, since nobody may be named for work that a review's limits would have
+  kept waiting anyway. That outranks the older rule that the same lines or seat excuse only one wait,
+  which still holds wherever both could have gone.
+- **Does a cycle's wait in an earlier round count together with its owner's other work?** I've said no.
+  It counts if they had no room for their part by itself, and any colleague with room for that part
+  excuses it. So an owner with room for either of two such cycles, but not both, isn't named for them.
 
 ## Rules that must always hold
 1. Every file is in exactly one review.
@@ -24,8 +28,8 @@
     true reason. The search for a way to share them is bounded, as it is for cycles.
 12. The order of the input never affects which wishes are granted.
 13. Without `--max-files`, nothing limits the files in a review, and no answer mentions such a limit.
-14. No owner is named for work that the limit on files would have kept waiting anyway. The search for
-    what could have gone is bounded, and where it gives up, rule 7 comes first.
+14. Nobody is named for work that a review's limits would have kept waiting anyway. The search for what
+    could have gone is bounded, and where it gives up, rule 7 comes first.
 
 ## Other rules that a user would notice
 - Capacity is for each round, so a busy owner makes the plan longer and never makes it impossible.
@@ -44,30 +48,32 @@
   most capacity gets it. They get no other lines in that round, but may get files that have none.
 - A cycle is shared among more approvers than the limit, and flagged, sooner than overload anyone. If
   it can't fit, it goes as few lines over capacity as it can in all, however many people that puts
-  over. The search for the fewest approvers is bounded too, so a cycle with dozens of owners for each
-  file may be flagged though a smaller team could have approved it.
+  over. The search for the fewest approvers is bounded too, so a cycle with many owners for each file
+  may be flagged though a smaller team could have approved it.
 - A cycle may go to any owners whom it puts no more lines over capacity than it has to. Someone who
   already has lines in a round is never the one who's put over.
 - Every listed file counts as one toward `--max-files`, even if it has no lines. Capacity is in lines
   alone, so one person may have any number of reviews in a round.
+- In `--json`, too many files and too many lines both count as size. Only the text says which it is.
 - A single file over the size limit is flagged too. Nothing else joins a flagged review.
 - An owner with no capacity gets at most one review's worth of lines in a round, unless a single file
   or cycle is larger.
-- An owner holds things up if they're over capacity in some round, or if work of theirs could go a
-  round sooner but for their capacity, as a review by itself or by joining one that it depends on,
-  and no colleague had room for it (README.md). All their ready work for a round counts together, and
-  each review that has some of it is listed. Those with the most rounds' worth of work are listed
-  first, and ties go by name.
+- An owner holds things up on any of the four grounds in README.md. Work could go a round sooner as a
+  review by itself, or by joining one that it depends on. All of an owner's ready work for a round
+  counts together, and each review that has some of it is listed. Those with the most rounds' worth of
+  work are listed first, and ties go by name.
+- Someone who's idle in a round had room for any work of their own, even if it would overload them.
 - A colleague excuses a wait only by having room for all of it. So an owner with room for one of two
   reviews is named for both, even if a colleague had room for the other.
-- If the limit on files lets only some of an owner's ready work join a review, their wait is the most
-  lines of theirs that could have gone. All that has to go along counts toward that limit, whoever
-  approves it. Two waits may both be excused though a review has places for the files of only one,
-  since it's then the limit that keeps the other waiting.
-- A colleague who excuses a wait needs room for only as much of it as would fit in a review that it
-  has to join. Whatever waiting work depends on in its own review goes along, and takes up its own
-  approver's room first. If two waits want the same lines or seat, the one with fewer colleagues to
-  turn to is excused, and then the smaller.
+- If a review's limits let only some of an owner's ready work join it, their wait is the most lines of
+  theirs that could have gone. All that has to go along counts toward those limits, whoever approves it.
+- Whatever waiting work depends on in its own review goes along, and takes up its own approver's room
+  before they can excuse anyone. So do the other parts of a cycle.
+- A colleague needs a seat on a review only for work that could have joined it with its own approvers.
+  If two waits that could both have gone want the same free lines or seat, work that's in the very next
+  round is excused first, then the wait with fewer colleagues to turn to, and then the smaller.
+- The rounds that a change would take with no limit on capacity are those that the planner finds for
+  it. Someone with no capacity then has no limit either, and wishes are decided again.
 - Wishes to keep files together are decided one at a time, and the plan keeps every one that's
   granted, whatever that costs in rounds or approvals. Files that are kept together wait as one.
   Where they'd have to join a review, they count toward a wait only if all of them would fit there.

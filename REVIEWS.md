@@ -1,5 +1,7 @@
 # Reviews
 
+The five bugs below have been fixed, and the owner has accepted the known gaps as they are.
+
 ## 2027-01-09, at e3e56f9
 
 ### Bugs
