@@ -17,6 +17,16 @@ test "the example's plan, from a file or standard input" with scenarios {
   })
 }
 
+const readme: Str = embed "../README.md"
+const first_example: Str = embed "../examples/small.json"
+
+test "README.md shows its first example and that example's whole plan" with scenarios {
+  with_tool(() => {
+    expect readme.contains("```json\n{first_example}```")
+    expect readme.contains("```text\n{run_command("", input: first_example).stdout}```")
+  })
+}
+
 test "--json gives the same plan to other programs" with scenarios {
   with_tool(() => {
     printed = run_command("in --json").stdout
