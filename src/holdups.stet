@@ -1,8 +1,8 @@
 // Finds the owners who will hold a plan up. It looks at the finished plan, and not at how the
 // planner got there.
-import ./backlogs
+import ./holdups/backlogs
 import ./change { Person }
-import ./excuses
+import ./holdups/excuses
 import ./loads { Duty }
 import ./plan { Plan, ReviewId, Round }
 

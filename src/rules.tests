@@ -3,7 +3,7 @@
 import json { Json }
 import random
 import ./change { Limits }
-import ./excuses
+import ./holdups/excuses
 import ./grants { Reason }
 import ./input
 import ./loads

@@ -1,9 +1,9 @@
 // Finds the work in a plan that could have gone sooner, if its approvers had had room.
-import ./change { FileId, Person }
-import ./groups { GroupId }
-import ./loads { Duty }
+import ../change { FileId, Person }
+import ../groups { GroupId }
+import ../loads { Duty }
 import ./places { Ready }
-import ./plan { Plan, ReviewId, Round }
+import ../plan { Plan, ReviewId, Round }
 import ./routes { Routes }
 
 // All of an owner's work that's ready for one round, if they have no room for it all. Or else

@@ -1,8 +1,8 @@
 // How each group in a plan could have gone a round sooner, if capacity were no obstacle.
 import graph
-import ./change { FileId, Limits, Person }
-import ./groups { Group, GroupId }
-import ./plan { Plan, ReviewId, Round }
+import ../change { FileId, Limits, Person }
+import ../groups { Group, GroupId }
+import ../plan { Plan, ReviewId, Round }
 
 // A group takes along all that it needs from its own review. It goes in a review of its own, or in
 // the only one in that round that it depends on.

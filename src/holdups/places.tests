@@ -1,10 +1,10 @@
 // Compares the lines of a wait with the best of every set of files that could have gone sooner.
 import random
-import ./change { File, Limit, Limits, Lines }
-import ./loads
-import ./plan { Draft, Placement, Round }
+import ../change { File, Limit, Limits, Lines }
+import ../loads
+import ../plan { Draft, Placement, Round }
 import ./routes { Routes }
-import ./samples { change_of, file }
+import ../samples { change_of, file }
 import ./waits
 
 // The lines of person 0's wait, if `work` is a review in round 2 and they're full in round 1. The

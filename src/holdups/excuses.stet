@@ -1,11 +1,11 @@
 // An owner isn't to blame for a wait if one colleague could have taken all of that work in the
 // round that had no room. The excuses for a round have to hold all at once, so this hands the work
 // out as if it were moving it.
-import ./change { FileId, Person }
-import ./groups { GroupId }
-import ./loads { Duty }
+import ../change { FileId, Person }
+import ../groups { GroupId }
+import ../loads { Duty }
 import ./places { Ready }
-import ./plan { Plan, ReviewId, Round }
+import ../plan { Plan, ReviewId, Round }
 import ./routes { Routes }
 import ./waits { Part, Wait }
 

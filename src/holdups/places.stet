@@ -5,9 +5,9 @@
 // too many choices, the search forgets what told them apart. It can then only count too much, which
 // may name an owner but never spares one.
 import graph
-import ./change { FileId, Limits, Person }
-import ./groups { GroupId }
-import ./plan { Plan, ReviewId, approvers_of }
+import ../change { FileId, Limits, Person }
+import ../groups { GroupId }
+import ../plan { Plan, ReviewId, approvers_of }
 import ./routes { Routes, contents_of }
 
 const max_sums = 10_000       // different sizes that a set of whole groups may have

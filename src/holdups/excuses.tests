@@ -1,8 +1,8 @@
 import random
-import ./change { File, Limit, Limits, Lines }
-import ./holdups
-import ./plan { Draft, Placement }
-import ./samples { change_of, file, limits_for }
+import ../change { File, Limit, Limits, Lines }
+import ../holdups
+import ../plan { Draft, Placement }
+import ../samples { change_of, file, limits_for }
 
 // Who's named for a wait if each file goes to its first owner. The files in `first` are a review
 // each in round 1, and each list in `second` is a review in round 2.

@@ -1,8 +1,8 @@
 // Finds the owners whose capacity sets a plan's length. They may have no wait to show for it, since
 // someone who fills a review in each round leaves it no space for the work that depends on it.
-import ./change { FileId, Person }
-import ./plan { Plan, ReviewId }
-import ./planner
+import ../change { FileId, Person }
+import ../plan { Plan, ReviewId }
+import ../planner
 
 // The files that exactly these people may approve. `capacity` is theirs in all, for one round.
 data Backlog { people: List<Person>, files: List<FileId>, lines: Int, capacity: i128 }
