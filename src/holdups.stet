@@ -1,8 +1,21 @@
 // Finds the owners who will hold a plan up. It looks at the finished plan, and not at how the
-// planner got there.
-import ./holdups/backlogs
+// planner got there. README.md gives four grounds for naming an owner, and each has its own place:
+//
+// 1. They're over capacity in some round: `overloaded_rounds`, below.
+// 2. Work waits a round for them to have room: holdups/waits.stet.
+// 3. They had no room for their part of a group in some earlier round: holdups/stalls.stet.
+// 4. Their capacity sets the plan's length: holdups/backlogs.stet.
+//
+// The second and third both make a Wait, which doesn't count if holdups/excuses.stet finds a
+// colleague who could have taken it. `unexcused_waits`, below, puts those three together. They rest
+// on holdups/routes.stet, which says how each group could have gone sooner, and
+// holdups/places.stet, which says how much could have gone at once.
 import ./change { Person }
-import ./holdups/excuses
+import ./holdups/backlogs
+import ./holdups/excuses { Excuses }
+import ./holdups/routes { Routes }
+import ./holdups/stalls { Stall }
+import ./holdups/waits
 import ./loads { Duty }
 import ./plan { Plan, ReviewId, Round }
 
@@ -93,7 +106,7 @@ fn delayed_reviews(
   overloads: [List<Round>],
 ) -> List<List<ReviewId>> {
   var reviews = List.filled(plan.change.reviewers.size, List<ReviewId>())
-  for (person, review) in excuses.delays(plan, all_loads) { reviews[person].push(review) }
+  for (person, review) in unexcused_waits(plan, all_loads) { reviews[person].push(review) }
 
   late = backlogs.delays(
     plan,
@@ -101,4 +114,32 @@ fn delayed_reviews(
   )
   for (person, review) in late { reviews[person].push(review) }
   reviews
+}
+
+// Each owner and review with work that waits for them on the second or third ground.
+pub fn unexcused_waits(plan: Plan, all_loads: Map<Duty, Int>) -> Set<(Person, ReviewId)> {
+  routes = Routes.of(plan)
+  var waits_by_round = waits.by_round(routes, all_loads)
+  var stalls_by_last_round = stalls.find(routes, all_loads).group_by(stall => stall.last_round)
+
+  // A stall needs no more excuses once its review is listed. That's usually in the latest rounds.
+  var found = Set<(Person, ReviewId)>(), open_stalls = List<Stall>()
+  for round in reverse 0..(plan.reviews.map(review => review.round).max() else 0) {
+    open_stalls.append(stalls_by_last_round.swap_remove(round) else [])
+    open_stalls.retain(stall => {
+      stall.first_round <= round and not found.has((stall.wait.owner, stall.wait.reviews[0]))
+    })
+
+    stalled = open_stalls.filter_map(stall => {
+      wait = stall.wait
+      if waits.has_room(plan, all_loads, (round, wait.owner), wait.lines) { none } else { wait }
+    })
+
+    // Work that's in the very next round has first call on the colleagues.
+    var excuses = Excuses.new(routes, all_loads, round)
+    found.extend(excuses.unexcused(waits_by_round.swap_remove(round) else []))
+    found.extend(excuses.unexcused(stalled))
+  }
+
+  found
 }

@@ -3,7 +3,7 @@
 import json { Json }
 import random
 import ./change { Limits }
-import ./holdups/excuses
+import ./holdups
 import ./grants { Reason }
 import ./input
 import ./loads
@@ -373,7 +373,7 @@ fn expect_figures(world: World, report: Report) {
 // with no limit on capacity. Returns the report without them, so that the rest can be checked too.
 fn expect_backlogs(world: World, plan: Plan, by_folder: Bool) -> Report {
   report = Report.of(plan)
-  waited_for = excuses.delays(plan, loads.add_up(plan.change.files, plan.duties))
+  waited_for = holdups.unexcused_waits(plan, loads.add_up(plan.change.files, plan.duties))
     .map(((person, _)) => plan.change.reviewers[person].name)
   others = report.hold_ups.filter(owner => {
     waited_for.has(owner.name) or not owner.overloaded_rounds.is_empty()

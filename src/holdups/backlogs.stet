@@ -1,5 +1,6 @@
-// Finds the owners whose capacity sets a plan's length. They may have no wait to show for it, since
-// someone who fills a review in each round leaves it no space for the work that depends on it.
+// Finds the owners whose capacity sets a plan's length, which is the fourth ground for naming one.
+// They may have no wait to show for it, since someone who fills a review in each round leaves it no
+// space for the work that depends on it.
 import ../change { FileId, Person }
 import ../plan { Plan, ReviewId }
 import ../planner

@@ -1,7 +1,7 @@
 import random
 import ../change { File, Limit, Limits, Lines }
 import ../holdups
-import ../plan { Draft, Placement }
+import ../plan { Draft, Placement, Plan }
 import ../samples { change_of, file, limits_for }
 
 // Who's named for a wait if each file goes to its first owner. The files in `first` are a review

@@ -19,7 +19,8 @@ fn wait_for(hosts: List<List<File>>, work: List<File>, limits: Limits) -> Int {
 
   draft = Draft { rounds: hosts.map(_ => Round(0)) + [1, 0], placements }
   plan = Plan.of(change_of(files, List.filled(4, capacity)), limits, draft) else panic("it's valid")
-  waits.find(Routes.of(plan), loads.add_up(files, plan.duties)).sum(wait => wait.lines)
+  found = waits.by_round(Routes.of(plan), loads.add_up(files, plan.duties))
+  found.values().join([]).sum(wait => wait.lines)
 }
 
 // Whether these files could be in round 1. Those that are linked to a host have to be in it.
