@@ -9,7 +9,7 @@
 // The second and third both make a Wait, which doesn't count if holdups/excuses.stet finds a
 // colleague who could have taken it. `unexcused_waits`, below, puts those three together. They rest
 // on holdups/routes.stet, which says how each group could have gone sooner, and
-// holdups/places.stet, which says how much could have gone at once.
+// holdups/rivals.stet, which says how much could have gone at once.
 import ./change { Person }
 import ./holdups/backlogs
 import ./holdups/excuses { Excuses }

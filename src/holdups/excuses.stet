@@ -4,9 +4,10 @@
 import ../change { FileId, Person }
 import ../groups { GroupId }
 import ../loads { Duty }
-import ./places { Ready }
 import ../plan { ReviewId, Round }
-import ./routes { Routes }
+import ./rivals
+import ./routes { Ready, Routes }
+import ./seats
 import ./waits { Wait }
 
 type CaseId = Size  // a position in Excuses.cases
@@ -171,7 +172,7 @@ fn Excuses.has_room(self, person: Person) -> Bool {
     shares.get_or_insert(each.group, 0) += each.lines
   }
 
-  together = places.most_lines(@routes, shares.map((group, lines) => Ready { group, lines }))
+  together = rivals.most_at_once(@routes, shares.map((group, lines) => Ready { group, lines }))
   together <= free + guests.sum(id => @cases[id].wait.lines)
 }
 
@@ -187,7 +188,7 @@ fn Excuses.has_seats(self, host: ReviewId) -> Bool {
   joining = guests
     .flat_map(id => @cases[id].wait.work.map(each => each.group))
     .filter(group => @routes.of_group[group] == :join(host))
-  not places.may_lack_seats(@routes, host, joining, file => @approver_of(file))
+  not seats.may_run_out(@routes, host, joining, file => @approver_of(file))
 }
 
 fn Excuses.approver_of(self, file: FileId) -> Person {

@@ -12,6 +12,9 @@ fn Route.plus(self, other: Route) -> Route {
   if self is :alone { other } else if other is :alone or other == self { self } else { :blocked }
 }
 
+// A group that could have gone sooner, and the lines that count if it does.
+pub data Ready { group: GroupId, lines: Int }
+
 pub type Routes {
   pub readonly plan: read Plan,
   pub readonly groups: List<Group>,

@@ -3,9 +3,8 @@
 import ../change { Person }
 import ../groups { GroupId }
 import ../loads { Duty }
-import ./places { Ready }
 import ../plan { Round }
-import ./routes { Routes }
+import ./routes { Ready, Routes }
 import ./waits { Wait }
 
 // One approver's part of such a group, which waits in each of these rounds in which they have no

@@ -2,9 +2,9 @@
 // second ground for naming an owner.
 import ../change { FileId, Person }
 import ../loads { Duty }
-import ./places { Ready }
 import ../plan { Placement, Plan, ReviewId, Round }
-import ./routes { Routes }
+import ./rivals
+import ./routes { Ready, Routes }
 
 // Work that its owner had no room for in some round. It could only have gone along with all that it
 // needs from its own reviews, and some of that may be other people's.
@@ -29,7 +29,7 @@ pub fn by_round(routes: Routes, all_loads: Map<Duty, Int>) -> Map<Round, List<Wa
   for (round, owner), work in ready_work(routes) {
     if has_room(plan, all_loads, (round, owner), work.sum(each => each.lines)) { continue }
 
-    lines = places.most_lines(routes, work)
+    lines = rivals.most_at_once(routes, work)
     if has_room(plan, all_loads, (round, owner), lines) { continue }
 
     found.get_or_insert(round, []).push(Wait.of(routes, owner, work, lines))
@@ -82,7 +82,7 @@ fn Wait.of(routes: Routes, owner: Person, work: [Ready], lines: Int) -> Wait {
 // The most of this person's lines that could have gone along with someone else's work. A file that
 // several groups need counts for each, which may name an owner but never spares one.
 fn most_carried(routes: Routes, work: [Ready], person: Person) -> Int {
-  places.most_lines(routes, work.filter_map(each => {
+  rivals.most_at_once(routes, work.filter_map(each => {
     Ready {
       ..each,
       lines: try shares_of(routes.plan, routes.files_to_move([each.group])).get(person),

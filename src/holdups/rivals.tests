@@ -1,8 +1,8 @@
 // Compares the lines of a wait with the best of every set of files that could have gone sooner.
 import random
-import ../change { File, Limit, Limits, Lines }
+import ../change { File, FileId, Limit, Limits, Lines, Person }
 import ../loads
-import ../plan { Draft, Placement, Round }
+import ../plan { Draft, Placement, Plan, Round }
 import ./routes { Routes }
 import ../samples { change_of, file }
 import ./waits
