@@ -1,6 +1,6 @@
 // A plan in the making. It says where a group would fit, and leaves the choice to the planner.
 import ./approvers { Job, Room }
-import ./change { Person }
+import ./change { Person, ReviewSize }
 import ./groups { GroupId }
 import ./plan { Draft, Placement, ReviewId, Round }
 import ./workload { Task, Workload }
@@ -12,8 +12,7 @@ pub data Slot { review: ReviewId, picks: List<Person> }
 // large file that someone with more capacity may approve.
 pub data OpenReview {
   round: Round,
-  lines: Int = 0,
-  files: Int = 0,
+  size: ReviewSize = ReviewSize {},
   approvers: Map<Person, Int> = Map(),
   groups: Set<GroupId> = Set(),
   stand_ins: Set<Person> = Set(),
@@ -90,8 +89,9 @@ pub fn Board.slot_in(self, group: GroupId, id: ReviewId, max_new: Int) -> Slot? 
   task = @work.tasks[group]
   review = @reviews[id]
   free_seats = @work.limits.max_approvers - review.approvers.size
-  if free_seats < 0 or review.lines + task.group.lines > @work.limits.max_lines { return none }
-  if not @work.limits.allow_files(review.files + task.files.size) { return none }
+  if free_seats < 0 or not @work.limits.allow_size(review.size.plus(task.group.size())) {
+    return none
+  }
 
   picks = try approvers.assign(
     task.jobs,
@@ -175,8 +175,8 @@ pub fn Board.put(edit self, group: GroupId, take slot: Slot) {
     }
 
     review.approvers.increment(person)
-    review.lines += lines
-    review.files += 1
+    review.size.lines += lines
+    review.size.files += 1
     @loads.get_or_insert((review.round, person), 0) += lines
   }
 
@@ -192,8 +192,8 @@ pub fn Board.take_out(edit self, group: GroupId) -> Slot {
   for at, person in slot.picks {
     lines = @work.tasks[group].jobs[at].lines
     review.approvers[person] -= 1
-    review.lines -= lines
-    review.files -= 1
+    review.size.lines -= lines
+    review.size.files -= 1
     @loads[(review.round, person)] -= lines
     if review.approvers[person] == 0 {
       _ = review.approvers.swap_remove(person)

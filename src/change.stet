@@ -39,6 +39,29 @@ pub fn Limits.allow_files(self, count: Int) -> Bool {
   @max_files is not some(most) or count <= most
 }
 
+// What the limits on lines and files count, in a review or in files that might be one.
+pub data ReviewSize { lines: Int = 0, files: Int = 0 }
+
+pub fn ReviewSize.of(change: Change, files: [FileId]) -> ReviewSize {
+  ReviewSize { lines: files.sum(file => change.files[file].lines), files: files.size }
+}
+
+pub fn ReviewSize.plus(self, other: ReviewSize) -> ReviewSize {
+  ReviewSize { lines: @lines + other.lines, files: @files + other.files }
+}
+
+pub fn Limits.allow_size(self, size: ReviewSize) -> Bool {
+  size.lines <= @max_lines and @allow_files(size.files)
+}
+
+test "a review may have just as many lines and files as its limits, and no more" {
+  limits = Limits { max_lines: 9, max_approvers: 1, max_files: 2 }
+  expect limits.allow_size(ReviewSize { lines: 9, files: 2 })
+  expect not limits.allow_size(ReviewSize { lines: 10, files: 2 })
+  expect not limits.allow_size(ReviewSize { lines: 9, files: 3 })
+  expect Limits { ..limits, max_files: none }.allow_size(ReviewSize { lines: 9, files: 3 })
+}
+
 // The lines that they can be given in a round. Someone with no capacity only gets files that nobody
 // else can take. They get a review's worth at a time, since a round for each file would help
 // nobody.

@@ -58,7 +58,7 @@ fn Judge.of(change: Change, limits: Limits) -> Judge {
 }
 
 fn Judge.reason_to_refuse(edit self, group: Group, task_for: fn(Group) -> Task) -> Reason? {
-  if group.lines > @limits.max_lines or not @limits.allow_files(group.files.size) { return :size }
+  if not @limits.allow_size(group.size()) { return :size }
 
   kinds = group.files.map(file => @kinds[file])
   if @refused.get(kinds) is some(reason) { return reason }

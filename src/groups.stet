@@ -1,7 +1,7 @@
 // Files that depend on each other, or that granted wishes keep together, can't be reviewed apart.
 // So the planner moves them as a group.
 import graph
-import ./change { Change, FileId, Lines }
+import ./change { Change, FileId, Lines, ReviewSize }
 import ./grants { Decision }
 
 pub type GroupId = Size  // a position in the list that `groups_of` returns
@@ -14,6 +14,8 @@ pub data Group {
   needed_by: List<GroupId> = [],
   is_wished_for: Bool = false,  // whether a granted wish asks for two or more of its files
 }
+
+pub fn Group.size(self) -> ReviewSize { ReviewSize { lines: @lines, files: @files.size } }
 
 // Each group comes after the groups that it needs, and lists its files in ascending order.
 pub fn groups_of(change: Change, decisions: [Decision]) -> List<Group> {

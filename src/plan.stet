@@ -1,6 +1,6 @@
 // A finished plan. The planner only proposes a Draft, and nothing can be reported until it has
 // passed the check here, so the planner is free to be clever.
-import ./change { Change, FileId, Limits, Person }
+import ./change { Change, FileId, Limits, Person, ReviewSize }
 import ./dependencies { are_inseparable, is_chain }
 import ./grants { Decision }
 import ./loads { Duty }
@@ -107,8 +107,7 @@ pub fn Plan.of(
   reviews = draft.reviews()
   leaders = dependencies.leaders(change.files)
   for review in reviews {
-    is_over_limit = review.files.sum(file => change.files[file].lines) > limits.max_lines
-      or not limits.allow_files(review.files.size)
+    is_over_limit = not limits.allow_size(ReviewSize.of(change, review.files))
       or approvers_of(review, draft.placements).size > limits.max_approvers
     if is_over_limit and review.files.any(file => leaders[file] != leaders[review.files[0]]) {
       return none

@@ -1,6 +1,6 @@
 // A plan as its readers see it: with names and paths, and with reviews and rounds counted from 1.
 import json { Json }
-import ./change { FileId, Limits, Person }
+import ./change { FileId, Limits, Person, ReviewSize }
 import ./dependencies
 import ./grants { Decision, Reason }
 import ./holdups { HoldUp }
@@ -273,7 +273,7 @@ fn review_entry(plan: Plan, id: ReviewId) -> ReviewEntry {
     lines,
     approvers,
     after: needed_reviews(plan, id).map(needed => needed + 1),
-    over_size_limit: lines > plan.limits.max_lines or not plan.limits.allow_files(files.size),
+    over_size_limit: not plan.limits.allow_size(ReviewSize { lines, files: files.size }),
     over_approver_limit: approvers.size > plan.limits.max_approvers,
     files,
   }

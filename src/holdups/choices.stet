@@ -1,7 +1,8 @@
 // What the searches in knapsack.stet and seats.stet have in common. Each goes through pieces of
 // work in order, and keeps the different choices of which ones have joined a review so far.
-import ../change { FileId, Limits, Person }
-import ../plan { Plan, ReviewId, approvers_of }
+import ../change { FileId, Limits, ReviewSize }
+import ./contents { Contents, union }
+import ../plan { Plan, ReviewId }
 
 pub const max_remembered = 2_000  // choices, and the files that tell them apart
 
@@ -12,9 +13,7 @@ pub data Piece { lines: Int, files: List<FileId>, host: ReviewId, may_go_alone: 
 // A review, once some pieces have joined it. The last three lists say where files have gone, but
 // only those that a later piece has too.
 pub data Choice {
-  files: Int,
-  lines: Int = 0,
-  approvers: List<Person> = [],
+  contents: Contents,
   joined: List<FileId> = [],
   apart: List<FileId> = [],      // in reviews of their own
   elsewhere: List<FileId> = [],  // in reviews that were filled before this one
@@ -38,31 +37,18 @@ pub fn last_uses(pieces: [Piece]) -> Map<FileId, Int> {
   last_use
 }
 
-pub fn Choice.of(plan: Plan, host: ReviewId) -> Choice {
-  review = plan.reviews[host]
-  Choice {
-    files: review.files.size,
-    lines: review.files.sum(file => plan.change.files[file].lines),
-    approvers: approvers_of(review, plan.placements).sorted(),
-  }
-}
-
 // Returns none if these files can't all be in the review.
 pub fn Choice.joined_by(self, plan: Plan, limits: Limits, files: [FileId]) -> Choice? {
   added = files.filter(file => not @joined.has(file))
-  lines = @lines + added.sum(file => plan.change.files[file].lines)
-  if lines > limits.max_lines or not limits.allow_files(@files + added.size) { return none }
+  var size = @contents.size.plus(ReviewSize.of(plan.change, added))
+  if not limits.allow_size(size) { return none }
 
-  approvers = union(@approvers, added.map(file => plan.placements[file].approver))
+  approvers = union(@contents.approvers, added.map(file => plan.placements[file].approver))
   if approvers.size > limits.max_approvers or added.any(file => @apart.has(file)) { return none }
 
-  Choice {
-    ..self,
-    files: if limits.max_files is none { @files } else { @files + added.size },
-    lines,
-    approvers,
-    joined: union(@joined, added),
-  }
+  // If nothing limits the files, their count would only tell choices apart for no reason.
+  if limits.max_files is none { size.files = @contents.size.files }
+  Choice { ..self, contents: Contents { size, approvers }, joined: union(@joined, added) }
 }
 
 // Choices that differ only in files that no later piece has are then equal.
@@ -73,10 +59,4 @@ pub fn Choice.remembering(self, is_needed: fn(FileId) -> Bool) -> Choice {
     apart: @apart.filter(is_needed),
     elsewhere: @elsewhere.filter(is_needed),
   }
-}
-
-pub fn union(some_ids: [Size], others: [Size]) -> List<Size> {
-  var ids = (copy some_ids + others).sorted()
-  ids.dedup()
-  ids
 }

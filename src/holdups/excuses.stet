@@ -181,7 +181,7 @@ fn Excuses.has_room(self, person: Person) -> Bool {
 fn Excuses.has_seats(self, host: ReviewId) -> Bool {
   plan = @routes.plan
   guests = @guests[host].filter(id => @cases[id].colleague is not none)
-  var people = copy @routes.reviews[host].approvers
+  var people = Set.of(@routes.reviews[host].approvers)
   people.extend(guests.flat_map(id => @cases[id].wait.joins[host]).map(file => @approver_of(file)))
   if people.size <= plan.limits.max_approvers { return true }
 

@@ -4,10 +4,11 @@
 import graph
 import ../change { Limits }
 import ./choices { Piece }
+import ./contents { Contents }
 import ../groups { GroupId }
 import ./knapsack
 import ../plan { ReviewId }
-import ./routes { Ready, Routes, contents_of }
+import ./routes { Ready, Routes }
 import ./space
 
 const max_listed = 1_000_000  // files in all the pieces, which grow as the square of a chain
@@ -60,18 +61,17 @@ fn linked_groups(routes: Routes, work: [Ready]) -> Map<ReviewId, Set<GroupId>> {
 fn most_among_rivals(routes: Routes, rivals: [Ready], hosts_of: Hosts) -> Int {
   plan = routes.plan
   hosts = Set.of(rivals.flat_map(each => hosts_of[each.group])).keys()
-  all = contents_of(plan, routes.files_to_move(rivals.map(each => each.group)))
-  if hosts.size == 1 and routes.reviews[hosts[0]].fits_with(all, plan.limits) {
-    return rivals.sum(each => each.lines)
-  }
+  all = Contents.of(plan, routes.files_to_move(rivals.map(each => each.group)))
+  if hosts.size == 1 and routes.could_join(hosts[0], all) { return rivals.sum(each => each.lines) }
 
   upper_bound = space.upper_bound(routes, rivals)
   pieces = pieces_of(routes, rivals, hosts_of) else return upper_bound
 
   // There are far fewer choices if files needn't be counted.
-  has_places = hosts.all(host => plan.limits.allow_files(routes.reviews[host].files + all.files))
+  has_places =
+    hosts.all(host => plan.limits.allow_files(routes.reviews[host].size.files + all.size.files))
   limits = if has_places { Limits { ..plan.limits, max_files: none } } else { plan.limits }
-  knapsack.best_total(plan, limits, pieces, upper_bound)
+  knapsack.best_total(routes, limits, pieces, upper_bound)
 }
 
 // Each way that each of these groups could go. Returns none if that's too much to list.

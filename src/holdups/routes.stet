@@ -1,6 +1,7 @@
 // How each group in a plan could have gone a round sooner, if capacity were no obstacle.
 import graph
-import ../change { FileId, Limits, Person }
+import ../change { FileId }
+import ./contents { Contents }
 import ../groups { Group, GroupId }
 import ../plan { Plan, ReviewId, Round }
 
@@ -26,7 +27,7 @@ pub fn Routes.of(plan: Plan) -> Routes {
   var routes = Routes {
     plan,
     groups: groups.groups_of(plan.change, plan.decisions),
-    reviews: plan.reviews.map(review => contents_of(plan, review.files)),
+    reviews: plan.reviews.map(review => Contents.of(plan, review.files)),
   }
 
   // These count a group twice if it's needed in two ways. That's quick, and mostly enough to tell.
@@ -34,21 +35,21 @@ pub fn Routes.of(plan: Plan) -> Routes {
   for id in 0..routes.groups.size {
     round = routes.round_of(id)
     var route = if round == 0 { Route.blocked } else { :alone }
-    var estimate = contents_of(plan, routes.groups[id].files)
+    var estimate = Contents.of(plan, routes.groups[id].files)
     for needed in routes.groups[id].needs {
       match round - routes.round_of(needed) {
         0 => {
           route = route.plus(routes.of_group[needed])
-          estimate.add(estimates[needed])
+          estimate = estimate.plus(estimates[needed])
         }
         1 => route = route.plus(:join(routes.review_of(needed)))
         else => {}
       }
     }
 
-    if route is :join(host) and not routes.reviews[host].fits_with(estimate, plan.limits) {
-      estimate = contents_of(plan, routes.files_to_move([id]))
-      if not routes.reviews[host].fits_with(estimate, plan.limits) { route = :blocked }
+    if route is :join(host) and not routes.could_join(host, estimate) {
+      estimate = Contents.of(plan, routes.files_to_move([id]))
+      if not routes.could_join(host, estimate) { route = :blocked }
     }
 
     routes.of_group.push(route)
@@ -56,6 +57,10 @@ pub fn Routes.of(plan: Plan) -> Routes {
   }
 
   routes
+}
+
+pub fn Routes.could_join(self, host: ReviewId, guests: Contents) -> Bool {
+  @reviews[host].plus(guests).are_within(@plan.limits)
 }
 
 pub fn Routes.review_of(self, id: GroupId) -> ReviewId {
@@ -71,29 +76,4 @@ pub fn Routes.groups_to_move(self, ids: [GroupId]) -> Set<GroupId> {
 
 pub fn Routes.files_to_move(self, ids: [GroupId]) -> List<FileId> {
   @groups_to_move(ids).keys().flat_map(id => @groups[id].files)
-}
-
-// What the limits on a review count.
-pub data Contents { lines: Int, files: Int, approvers: Set<Person> }
-
-pub fn contents_of(plan: Plan, files: [FileId]) -> Contents {
-  Contents {
-    lines: files.sum(file => plan.change.files[file].lines),
-    files: files.size,
-    approvers: Set.of(files.map(file => plan.placements[file].approver)),
-  }
-}
-
-// Counting twice can overflow, and an estimate that's too high only costs an exact count.
-fn Contents.add(edit self, other: Contents) {
-  @lines = @lines.saturating_add(other.lines)
-  @files = @files.saturating_add(other.files)
-  @approvers.add_all(other.approvers)
-}
-
-pub fn Contents.fits_with(self, other: Contents, limits: Limits) -> Bool {
-  newcomers = other.approvers.count(person => not @approvers.has(person))
-  other.lines <= limits.max_lines - @lines
-    and limits.allow_files(@files.saturating_add(other.files))
-    and @approvers.size + newcomers <= limits.max_approvers
 }

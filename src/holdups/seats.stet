@@ -1,7 +1,8 @@
 // Tells whether colleagues would have had seats on a review, among its approvers, for all the work
 // that could have joined it.
 import ../change { FileId, Person }
-import ./choices { Choice, Piece, in_order, last_uses, max_remembered, union }
+import ./choices { Choice, Piece, in_order, last_uses, max_remembered }
+import ./contents { union }
 import ../groups { GroupId }
 import ../plan { ReviewId }
 import ./routes { Routes }
@@ -18,8 +19,8 @@ pub fn may_run_out(
   order =
     in_order(plan, guests.map(id => Piece { lines: 0, files: routes.files_to_move([id]), host }))
   last_use = last_uses(order)
-  start = Choice.of(plan, host)
-  var choices = Set.of([(start, start.approvers)])
+  start = Choice { contents: routes.reviews[host] }
+  var choices = Set.of([(start, start.contents.approvers)])
   for at, piece in order {
     for (choice, people) in choices.keys() {
       // A piece that seats nobody new would only take up space.

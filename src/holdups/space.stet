@@ -6,11 +6,11 @@ const max_sums = 10_000  // different sizes that a set of whole groups may have
 
 // No more lines of this work than this could have gone at once.
 pub fn upper_bound(routes: Routes, work: [Ready]) -> Int {
+  max_lines = routes.plan.limits.max_lines
   var lines = 0
   for route, guests in work.group_by(each => routes.of_group[each.group]) {
     lines += match route {
-      :join(host) =>
-        lines_that_fit(routes, guests, routes.plan.limits.max_lines - routes.reviews[host].lines)
+      :join(host) => lines_that_fit(routes, guests, max_lines - routes.reviews[host].size.lines)
       else => guests.sum(each => each.lines)
     }
   }
