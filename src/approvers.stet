@@ -6,6 +6,7 @@
 import ./balance
 import ./change { Lines, Person }
 import ./packing
+import ./shares { Room }
 import ./teams
 
 const max_backtracks = 500
@@ -13,23 +14,9 @@ const max_backtracks = 500
 // One file to be approved. Its candidates are in order of preference.
 pub data Job { lines: Lines, candidates: List<Person> }
 
-// The lines that someone can still take in a round. Only someone who's idle may be given more.
-pub data Room { lines: Int, is_idle: Bool = true }
-
-pub fn Room.holds(self, lines: Int, max_excess: Int) -> Bool {
-  lines - @lines <= if @is_idle { max_excess } else { 0 }
-}
-
-// The lines that each person gets when job n goes to `picks[n]`.
-pub fn shares_of(jobs: [Job], picks: [Person]) -> Map<Person, Int> {
-  var shares = Map<Person, Int>()
-  for at, person in picks { shares.get_or_insert(person, 0) += jobs[at].lines }
-  shares
-}
-
 // How many lines these picks go over people's room, in all.
 pub fn excess_of(jobs: [Job], picks: [Person], room: fn(Person) -> Int) -> Int {
-  shares_of(jobs, picks).map((person, share) => max(share - room(person), 0)).sum()
+  shares.of_jobs(jobs, picks).map((person, share) => max(share - room(person), 0)).sum()
 }
 
 // Finds an approver for each job, going at most `max_excess` lines over people's `room` in all, and
@@ -122,14 +109,14 @@ fn assign_overloaded(jobs: [Job], room: fn(Person) -> Int, pace: Pace) -> List<P
   packed = packing.of(jobs, room)
   if pace is :quick and packed.best_picks is some(best) { return best }
 
-  var picks = List<Person>(), shares = Map<Person, Int>()
+  var picks = List<Person>(), given = Map<Person, Int>()
   for job in jobs {
     person = job.candidates.min_by(candidate => {
-      excess = (shares.get(candidate) else 0) + job.lines - room(candidate)
-      (max(excess, 0), not shares.has(candidate))
+      excess = (given.get(candidate) else 0) + job.lines - room(candidate)
+      (max(excess, 0), not given.has(candidate))
     }) else panic("every job has a candidate")
 
-    shares.get_or_insert(person, 0) += job.lines
+    given.get_or_insert(person, 0) += job.lines
     picks.push(person)
   }
 

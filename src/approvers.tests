@@ -31,7 +31,7 @@ test "only someone who's idle is overloaded, and the excess is counted in all" {
 test "a hopeless search gives up" {
   jobs = List.filled(41, job(1, [0, 1, 2, 3]))
   expect assign(jobs, [], 4, 0, _ => Room { lines: 10 }) is none
-  expect shares_of(jobs, assign_fewest(jobs, _ => 10)).values().sorted() == [10, 10, 10, 11]
+  expect shares.of_jobs(jobs, assign_fewest(jobs, _ => 10)).values().sorted() == [10, 10, 10, 11]
 }
 
 type Few = Int where 0 <= it <= 9

@@ -1,8 +1,9 @@
 // A plan in the making. It says where a group would fit, and leaves the choice to the planner.
-import ./approvers { Job, Room }
+import ./approvers { Job }
 import ./change { Person, ReviewSize }
 import ./groups { GroupId }
 import ./plan { Draft, Placement, ReviewId, Round }
+import ./shares { Room, Shares }
 import ./workload { Task, Workload }
 
 // Where a group goes, with an approver for each of its task's jobs.
@@ -73,10 +74,18 @@ pub fn Board.groups_of(self, review: ReviewId, person: Person) -> List<GroupId> 
     .sorted()
 }
 
-// Someone who's overloaded gets no more lines in that round.
-fn Board.room(self, round: Round, person: Person) -> Room {
-  load = @load(round, person)
-  Room { lines: max(@work.allowances[person] - load, 0), is_idle: load == 0 }
+pub fn Board.shares_in(self, review: ReviewId) -> Shares {
+  var files = List<(Person, Int)>()
+  for group in @reviews[review].groups {
+    slot = @slots[group] else panic("a review's groups have slots")
+    for at, job in @work.tasks[group].jobs { files.push((slot.picks[at], job.lines)) }
+  }
+
+  shares.add_up(files.size, at => files[at])
+}
+
+pub fn Board.room(self, round: Round, person: Person) -> Room {
+  Room.of(@work.allowances[person], @load(round, person))
 }
 
 // A quick test of whether this person could be one of the task's approvers in a round.
@@ -139,12 +148,12 @@ pub fn Board.open_slot(edit self, group: GroupId, round: Round, seats: Int) -> S
 fn Board.picks_for_new_review(self, task: Task, round: Round, seats: Int) -> List<Person>? {
   if not task.jobs[0].candidates.any(person => @could_start(task, round, person)) { return none }
 
-  shares = approvers.shares_of(task.jobs, task.best_picks)
-  busy = shares.keys().filter(person => not @room(round, person).holds(shares[person], task.excess))
+  best = shares.of_jobs(task.jobs, task.best_picks)
+  busy = best.keys().filter(person => not @room(round, person).holds(best[person], task.excess))
   if busy.is_empty() { return task.best_picks }
 
   // A large cycle has too many ways to try them all, so start by replacing just those who are busy.
-  if busy.size < shares.size {
+  if busy.size < task.seats {
     jobs = List.filled_by(task.jobs.size, at => {
       job = task.jobs[at]
       if busy.has(task.best_picks[at]) {

@@ -131,8 +131,8 @@ pub fn unexcused_waits(plan: Plan, all_loads: Map<Duty, Int>) -> Set<(Person, Re
     })
 
     stalled = open_stalls.filter_map(stall => {
-      wait = stall.wait
-      if waits.has_room(plan, all_loads, (round, wait.owner), wait.lines) { none } else { wait }
+      room = waits.room_in(plan, all_loads, (round, stall.wait.owner))
+      if room.holds_share(stall.wait.lines) { none } else { stall.wait }
     })
 
     // Work that's in the very next round has first call on the colleagues.

@@ -1,10 +1,10 @@
 // Placing each group as early as possible leaves people with scraps in several reviews. These
 // passes gather the scraps, and never add an approval or a round.
-import ./approvers
 import ./board { Board, Bound, Slot }
 import ./change { Person }
 import ./groups { GroupId }
 import ./plan { ReviewId, Round }
+import ./shares { Shares }
 
 pub fn improve(edit board: Board) {
   while drop_approvals(edit board) { advance_reviews(edit board) }
@@ -16,7 +16,10 @@ fn drop_approvals(edit board: Board) -> Bool {
   var approvals = List<(Int, ReviewId, Person)>(), rounds = 0, has_dropped = false
   for review in board.used_reviews() {
     rounds = board.reviews[review].round + 1
-    for person, lines in shares(board, review) { approvals.push((lines, review, person)) }
+    lines = board.shares_in(review)
+    for person, _ in board.reviews[review].approvers {
+      approvals.push((lines.get(person) else 0, review, person))
+    }
   }
 
   for (_, review, person) in approvals.sorted() {
@@ -64,7 +67,7 @@ fn spare_slot(board: Board, group: GroupId, rounds: Int) -> Slot? {
 // Moves each review to the earliest round that its dependencies and approvers now allow.
 pub fn advance_reviews(edit board: Board) {
   for review in board.used_reviews() {
-    lines = shares(board, review)
+    lines = board.shares_in(review)
     groups = board.reviews[review].groups.keys()
     var slots = List<Slot>()
     for group in groups { slots.push(board.take_out(group)) }
@@ -74,30 +77,15 @@ pub fn advance_reviews(edit board: Board) {
         .map(bound => bound.round + 1)
         .max()
       else 0
-    while round < board.reviews[review].round and not has_room(board, round, lines) { round += 1 }
+    while round < board.reviews[review].round and not all_have_room(board, round, lines) {
+      round += 1
+    }
 
     board.move(review, round)
     for at, slot in take slots { board.put(groups[at], slot) }
   }
 }
 
-// A share that's over someone's allowance can't be helped, and needs a round when they're idle.
-fn has_room(board: Board, round: Round, lines: Map<Person, Int>) -> Bool {
-  lines.all((person, share) => {
-    load = board.load(round, person)
-    load == 0 or share == 0 or load + share <= board.work.allowances[person]
-  })
-}
-
-// The lines that each approver has in this review.
-fn shares(board: Board, review: ReviewId) -> Map<Person, Int> {
-  var lines = Map<Person, Int>()
-  for group in board.reviews[review].groups {
-    slot = board.slots[group] else panic("a review's groups have slots")
-    for person, share in approvers.shares_of(board.work.tasks[group].jobs, slot.picks) {
-      lines.get_or_insert(person, 0) += share
-    }
-  }
-
-  lines
+fn all_have_room(board: Board, round: Round, shares: Shares) -> Bool {
+  shares.all((person, lines) => board.room(round, person).holds_share(lines))
 }

@@ -8,6 +8,7 @@ import ../plan { ReviewId, Round }
 import ./rivals
 import ./routes { Ready, Routes }
 import ./seats
+import ../shares
 import ./waits { Wait }
 
 type CaseId = Size  // a position in Excuses.cases
@@ -73,7 +74,7 @@ fn Excuses.carry(edit self, new_waits: [Wait]) {
     files.extend(wait.carried_files)
   }
 
-  for person, lines in waits.shares_of(@routes.plan, files.keys()) {
+  for person, lines in shares.of_files(@routes.plan, files.keys()) {
     @extra_lines.get_or_insert(person, 0) += min(lines, most[person])
   }
 }
@@ -167,12 +168,12 @@ fn Excuses.has_room(self, person: Person) -> Bool {
   guests = @taken[person].keys().filter(id => not @cases[id].wait.joins.is_empty())
   if guests.size < 2 { return false }
 
-  var shares = Map<GroupId, Int>()
+  var by_group = Map<GroupId, Int>()
   for each in guests.flat_map(id => @cases[id].wait.work) {
-    shares.get_or_insert(each.group, 0) += each.lines
+    by_group.get_or_insert(each.group, 0) += each.lines
   }
 
-  together = rivals.most_at_once(@routes, shares.map((group, lines) => Ready { group, lines }))
+  together = rivals.most_at_once(@routes, by_group.map((group, lines) => Ready { group, lines }))
   together <= free + guests.sum(id => @cases[id].wait.lines)
 }
 

@@ -5,6 +5,7 @@ import ../groups { GroupId }
 import ../loads { Duty }
 import ../plan { Round }
 import ./routes { Ready, Routes }
+import ../shares { Shares }
 import ./waits { Wait }
 
 // One approver's part of such a group, which waits in each of these rounds in which they have no
@@ -23,10 +24,10 @@ pub fn find(routes: Routes, all_loads: Map<Duty, Int>) -> List<Stall> {
     last_round = routes.round_of(id) - 2
     if first_round > last_round { continue }
 
-    parts = waits.shares_of(plan, group.files)
+    parts = shares.of_files(plan, group.files)
     for owner, lines in parts {
       for round in reverse first_round..=last_round {
-        if waits.has_room(plan, all_loads, (round, owner), lines) { continue }
+        if waits.room_in(plan, all_loads, (round, owner)).holds_share(lines) { continue }
 
         found.push(Stall { wait: wait_for(owner, routes, id, parts), first_round, last_round })
         break
@@ -38,7 +39,7 @@ pub fn find(routes: Routes, all_loads: Map<Duty, Int>) -> List<Stall> {
 }
 
 // `parts` has the lines of each of the group's approvers.
-fn wait_for(owner: Person, routes: Routes, group: GroupId, take parts: Map<Person, Int>) -> Wait {
+fn wait_for(owner: Person, routes: Routes, group: GroupId, take parts: Shares) -> Wait {
   files = routes.groups[group].files
   lines = parts.swap_remove(owner) else panic("they have a part")
   Wait {

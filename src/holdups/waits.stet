@@ -5,6 +5,7 @@ import ../loads { Duty }
 import ../plan { Placement, Plan, ReviewId, Round }
 import ./rivals
 import ./routes { Ready, Routes }
+import ../shares { Room, Shares }
 
 // Work that its owner had no room for in some round. It could only have gone along with all that it
 // needs from its own reviews, and some of that may be other people's.
@@ -15,7 +16,7 @@ pub data Wait {
   reviews: List<ReviewId>,                     // those that have the work now
   own_files: Set<FileId>,                      // those that a colleague would have to take over
   carried_files: List<FileId>,                 // other people's, which would go along
-  carried_lines: Map<Person, Int>,             // the most of each one's that could have gone
+  carried_lines: Shares,                       // the most of each one's that could have gone
   joins: Map<ReviewId, List<FileId>> = Map(),  // the files that would have to join each review
 }
 
@@ -27,10 +28,11 @@ pub fn by_round(routes: Routes, all_loads: Map<Duty, Int>) -> Map<Round, List<Wa
   plan = routes.plan
   var found = Map<Round, List<Wait>>()
   for (round, owner), work in ready_work(routes) {
-    if has_room(plan, all_loads, (round, owner), work.sum(each => each.lines)) { continue }
+    room = room_in(plan, all_loads, (round, owner))
+    if room.holds_share(work.sum(each => each.lines)) { continue }
 
     lines = rivals.most_at_once(routes, work)
-    if has_room(plan, all_loads, (round, owner), lines) { continue }
+    if room.holds_share(lines) { continue }
 
     found.get_or_insert(round, []).push(Wait.of(routes, owner, work, lines))
   }
@@ -45,7 +47,7 @@ fn ready_work(routes: Routes) -> Map<Duty, List<Ready>> {
   var ready = Map<Duty, List<Ready>>()
   for id, group in routes.groups {
     if routes.of_group[id] is :blocked { continue }
-    for person, lines in shares_of(routes.plan, group.files) {
+    for person, lines in shares.of_files(routes.plan, group.files) {
       ready.get_or_insert((Round(routes.round_of(id) - 1), person), [])
         .push(Ready { group: id, lines })
     }
@@ -69,7 +71,7 @@ fn Wait.of(routes: Routes, owner: Person, work: [Ready], lines: Int) -> Wait {
   }
 
   carried_files = others_files.keys()
-  var carried_lines = shares_of(plan, carried_files)
+  var carried_lines = shares.of_files(plan, carried_files)
   if lines != work.sum(each => each.lines) {
     for person in carried_lines.keys() {
       carried_lines[person] = min(carried_lines[person], most_carried(routes, work, person))
@@ -85,7 +87,7 @@ fn most_carried(routes: Routes, work: [Ready], person: Person) -> Int {
   rivals.most_at_once(routes, work.filter_map(each => {
     Ready {
       ..each,
-      lines: try shares_of(routes.plan, routes.files_to_move([each.group])).get(person),
+      lines: try shares.of_files(routes.plan, routes.files_to_move([each.group])).get(person),
     }
   }))
 }
@@ -101,21 +103,7 @@ fn adopt_carried_files(plan: Plan, edit waits: List<Wait>) {
   }
 }
 
-// Someone who's idle can take anything.
-pub fn has_room(plan: Plan, all_loads: Map<Duty, Int>, duty: Duty, lines: Int) -> Bool {
-  load = all_loads.get(duty) else 0
-  load == 0 or load + lines <= plan.change.reviewers[duty.1].allowance(plan.limits)
-}
-
-// Each approver's lines in these files, if they have any. Someone with none never waits for room.
-pub fn shares_of(plan: Plan, files: [FileId]) -> Map<Person, Int> {
-  var shares = Map<Person, Int>()
-  for file in files {
-    lines = plan.change.files[file].lines
-    if lines > 0 {
-      shares.get_or_insert(plan.placements[file].approver, 0) += lines
-    }
-  }
-
-  shares
+// The room that the plan leaves this person in this round.
+pub fn room_in(plan: Plan, all_loads: Map<Duty, Int>, duty: Duty) -> Room {
+  Room.of(plan.change.reviewers[duty.1].allowance(plan.limits), all_loads.get(duty) else 0)
 }
