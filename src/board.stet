@@ -4,7 +4,8 @@ import ./change { Person, ReviewSize }
 import ./groups { GroupId }
 import ./plan { Draft, Placement, ReviewId, Round }
 import ./shares { Room, Shares }
-import ./workload { Task, Workload }
+import ./staffing { Task }
+import ./workload { Workload }
 
 // Where a group goes, with an approver for each of its task's jobs.
 pub data Slot { review: ReviewId, picks: List<Person> }

@@ -1,10 +1,10 @@
 // Decides which wishes are granted. It does so before anything is placed, so the planner can move
 // the files that are kept together as one group, just as it does a cycle.
 import graph
-import ./change { Change, FileId, Limits, Person }
+import ./change { Change, FileId, Person }
 import ./groups { Group }
+import ./staffing { Staffing }
 import ./wishes { Wish }
-import ./workload { Task }
 
 pub type Reason = size | capacity | approvers
 
@@ -13,24 +13,19 @@ pub data Refusal { reason: Reason, lines: Int, files: Int }
 
 pub data Decision { wish: Wish, refusal: Refusal? = none }
 
-// `task_for` shares a group out in a way that the planner can repeat, so what's granted has a way.
-pub fn decide(
-  change: Change,
-  limits: Limits,
-  all_wishes: [Wish],
-  task_for: fn(Group) -> Task,
-) -> List<Decision> {
+pub fn decide(staffing: Staffing, all_wishes: [Wish]) -> List<Decision> {
   claim result.map(decision => decision.wish) == all_wishes
 
   if all_wishes.is_empty() { return [] }
 
-  var ties = Ties.of(change), judge = Judge.of(change, limits), decisions = List<Decision>()
+  change = staffing.change
+  var ties = Ties.of(change), judge = Judge.of(staffing), decisions = List<Decision>()
   for wish in all_wishes {
     var refusal: Refusal? = none
     if not ties.are_together(wish.files) {
       files = ties.gather(wish.files)
       group = Group { files, lines: files.sum(file => change.files[file].lines) }
-      refusal = judge.reason_to_refuse(group, task_for)
+      refusal = judge.reason_to_refuse(group)
         .map(reason => { Refusal { reason, lines: group.lines, files: files.size } })
 
       if refusal is none { ties.join(files) }
@@ -46,25 +41,26 @@ const max_remembered = 1_000
 
 // A sweep may have hundreds of wishes that are refused alike, each after a long search. Files with
 // the same lines and possible approvers are of one kind, and a refusal is remembered by its kinds.
-type Judge { limits: Limits, kinds: List<Int>, refused: Map<List<Int>, Reason> = Map() }
+type Judge { staffing: read Staffing, kinds: List<Int>, refused: Map<List<Int>, Reason> = Map() }
 
-fn Judge.of(change: Change, limits: Limits) -> Judge {
+fn Judge.of(staffing: Staffing) -> Judge {
   var known = Map<(Int, List<Person>), Int>(), kinds = List<Int>()
-  for id, file in change.files {
+  for id, file in staffing.change.files {
     kinds.push(known.get_or_insert((file.lines, file.entitled()), id))
   }
 
-  Judge { limits, kinds }
+  Judge { staffing, kinds }
 }
 
-fn Judge.reason_to_refuse(edit self, group: Group, task_for: fn(Group) -> Task) -> Reason? {
-  if not @limits.allow_size(group.size()) { return :size }
+fn Judge.reason_to_refuse(edit self, group: Group) -> Reason? {
+  if not @staffing.limits.allow_size(group.size()) { return :size }
 
   kinds = group.files.map(file => @kinds[file])
   if @refused.get(kinds) is some(reason) { return reason }
 
-  task = task_for(group)
-  if task.keeps(@limits) { return none }
+  // The planner can repeat this search, so whatever is granted has a way to be shared.
+  task = @staffing.task_for(group, :quick)
+  if task.keeps(@staffing.limits) { return none }
 
   reason: Reason = if task.excess > 0 { :capacity } else { :approvers }
   if @refused.size == max_remembered { @refused.clear() }

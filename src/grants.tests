@@ -1,4 +1,4 @@
-import ./change { File, Limit, Lines }
+import ./change { File, Limit, Limits, Lines }
 import ./samples { change_of, file, limits_for }
 import ./workload { Workload }
 
@@ -10,8 +10,8 @@ fn refusals(
   max_files: Limit? = none,
 ) -> List<Refusal?> {
   all_wishes = wanted.map(each => Wish { kind: :folder, path: "", files: each })
-  work = Workload.of(change_of(files, capacities), limits_for(max_files), all_wishes)
-  work.decisions.map(each => each.refusal)
+  change = change_of(files, capacities)
+  decide(Staffing.of(change, limits_for(max_files)), all_wishes).map(each => each.refusal)
 }
 
 // The reason to refuse a wish for all of these files.
@@ -99,7 +99,8 @@ test "a wish that only fits if the schema goes to the second owner is granted, a
     + List.filled(190, file(2, [0, 1]))
     + List.filled(100, file(0, [0, 1]))
   wish = Wish { kind: :folder, path: "", files: List.filled_by(files.size, id => FileId(id)) }
-  work =
-    Workload.of(change_of(files, [200, 199]), Limits { max_lines: 400, max_approvers: 2 }, [wish])
-  expect work.decisions[0].refusal is none and work.tasks[0].excess == 0
+  change = change_of(files, [200, 199])
+  staffing = Staffing.of(change, Limits { max_lines: 400, max_approvers: 2 })
+  decisions = decide(staffing, [wish])
+  expect decisions[0].refusal is none and Workload.of(staffing, decisions).tasks[0].excess == 0
 }

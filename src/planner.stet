@@ -3,24 +3,27 @@
 import ./board { Board, Slot }
 import ./change { Change, Limits }
 import ./clusters
+import ./grants { Decision }
 import ./groups { GroupId }
 import ./large_files
 import ./plan { Draft, Plan }
+import ./staffing { Staffing, Task }
 import ./tidy
 import ./wishes
-import ./workload { Task, Workload }
+import ./workload { Workload }
 
 // No one order suits every change, so this tries a few and keeps the best plan.
-// Fails with workload.Unapprovable if there's a file that nobody may approve.
+// Fails with staffing.Unapprovable if there's a file that nobody may approve.
 pub fn split(take change: Change, limits: Limits, by_folder: Bool = false) -> Plan {
   claim if succeeds { result.change == old change and result.limits == limits }
   claim if succeeds {
     result.decisions.map(decision => decision.wish) == wishes.of(old change, by_folder)
   }
 
-  work = Workload.of(change, limits, wishes.of(change, by_folder))
-  best = best_draft(change, work)
-  Plan.of(change, limits, best, work.decisions) else panic("the planner keeps the rules of a plan")
+  staffing = Staffing.of(change, limits)
+  decisions = grants.decide(staffing, wishes.of(change, by_folder))
+  best = best_draft(staffing, decisions)
+  Plan.of(change, limits, best, decisions) else panic("the planner keeps the rules of a plan")
 }
 
 // The rounds that this plan's change would take, with the same limits and wishes. The wishes are
@@ -28,19 +31,20 @@ pub fn split(take change: Change, limits: Limits, by_folder: Bool = false) -> Pl
 pub fn rounds_with_unlimited_capacity(plan: Plan) -> Int {
   var change = copy plan.change
   for edit reviewer in change.reviewers { reviewer.capacity = Int.max_value() }
-  all_wishes = plan.decisions.map(decision => decision.wish)
-  draft = best_draft(change, Workload.of(change, plan.limits, all_wishes)) catch _ {
+  staffing = Staffing.of(change, plan.limits) catch _ {
     panic("every file in a plan has an approver")
   }
 
-  Set.of(draft.rounds).size
+  decisions = grants.decide(staffing, plan.decisions.map(decision => decision.wish))
+  Set.of(best_draft(staffing, decisions).rounds).size
 }
 
-fn best_draft(change: Change, work: Workload) -> Draft {
+fn best_draft(staffing: Staffing, decisions: [Decision]) -> Draft {
+  work = Workload.of(staffing, decisions)
   var drafts = drafts_for(work)
   if drafts.any(draft => runs_out_of_places(draft, work)) {
-    all_wishes = work.decisions.map(decision => decision.wish) + clusters.wishes_for(work)
-    drafts.append(drafts_for(Workload.of(change, work.limits, all_wishes)))
+    all_wishes = decisions.map(decision => decision.wish) + clusters.wishes_for(work)
+    drafts.append(drafts_for(Workload.of(staffing, grants.decide(staffing, all_wishes))))
   }
 
   drafts.min_by(draft => cost(draft)) else panic("there are several attempts")

@@ -1,8 +1,9 @@
-import ./change { File }
 import ./samples { change_of, file, limits }
+import ./workload { Workload }
 
 fn first_task(files: List<File>, capacities: List<Lines>) -> Task {
-  Workload.of(change_of(files, capacities), limits, []).tasks[0]
+  change = change_of(files, capacities)
+  Workload.of(Staffing.of(change, limits), []).tasks[0]
 }
 
 test "every file that nobody may approve is named" {
