@@ -1,14 +1,13 @@
 // A review's last places may go to files whose dependents then have to wait a round. So under a
 // limit on files, the planner also tries keeping each file with all that depend on it.
 import graph
-import ./change { FileId, ReviewSize }
-import ./groups { GroupId }
-import ./wishes { Wish }
+import ./change { ReviewSize }
+import ./groups { Bundle, GroupId }
 import ./workload { Workload }
 
-// A wish for each cluster, which is never reported. Starting from the groups that nothing needs,
-// each is joined to the clusters of all its dependents if they'd fit in a review, or else to none.
-pub fn wishes_for(work: Workload) -> List<Wish> {
+// The files of each cluster. Starting from the groups that nothing needs, each is joined to the
+// clusters of all its dependents if they'd fit in a review, or else to none.
+pub fn of(work: Workload) -> List<Bundle> {
   var clusters = graph.UnionFind.new()
   var sizes = work.tasks.map(task => task.group.size())
   for id, task in reverse work.tasks {
@@ -23,10 +22,10 @@ pub fn wishes_for(work: Workload) -> List<Wish> {
     sizes[clusters.find(id)] = size
   }
 
-  var members = Map<GroupId, List<FileId>>()
+  var members = Map<GroupId, Bundle>()
   for id, task in work.tasks {
     members.get_or_insert(clusters.find(id), []).extend(task.files)
   }
 
-  members.map((_, files) => Wish { kind: :folder, path: "", files })
+  members.values()
 }

@@ -2,7 +2,7 @@
 // the files that are kept together as one group, just as it does a cycle.
 import graph
 import ./change { Change, FileId, Person }
-import ./groups { Group }
+import ./groups { Bundle, Group }
 import ./staffing { Staffing }
 import ./wishes { Wish }
 
@@ -18,30 +18,43 @@ pub fn decide(staffing: Staffing, all_wishes: [Wish]) -> List<Decision> {
 
   if all_wishes.is_empty() { return [] }
 
-  change = staffing.change
-  var ties = Ties.of(change), judge = Judge.of(staffing), decisions = List<Decision>()
+  var judge = Judge.of(staffing), decisions = List<Decision>()
   for wish in all_wishes {
-    var refusal: Refusal? = none
-    if not ties.are_together(wish.files) {
-      files = ties.gather(wish.files)
-      group = Group { files, lines: files.sum(file => change.files[file].lines) }
-      refusal = judge.reason_to_refuse(group)
-        .map(reason => { Refusal { reason, lines: group.lines, files: files.size } })
-
-      if refusal is none { ties.join(files) }
-    }
-
-    decisions.push(Decision { wish, refusal })
+    decisions.push(Decision { wish, refusal: judge.rule_on(wish.files) })
   }
 
   decisions
+}
+
+// The files of each wish that was granted.
+pub fn granted(decisions: [Decision]) -> List<Bundle> {
+  decisions.filter_map(decision => if decision.refusal is none {
+    decision.wish.files
+  } else {
+    none
+  })
+}
+
+// Those of these bundles that can be kept together, if they're decided in turn as wishes are.
+pub fn allowed(staffing: Staffing, bundles: [Bundle]) -> List<Bundle> {
+  var judge = Judge.of(staffing), kept = List<Bundle>()
+  for bundle in bundles {
+    if judge.rule_on(bundle) is none { kept.push(bundle) }
+  }
+
+  kept
 }
 
 const max_remembered = 1_000
 
 // A sweep may have hundreds of wishes that are refused alike, each after a long search. Files with
 // the same lines and possible approvers are of one kind, and a refusal is remembered by its kinds.
-type Judge { staffing: read Staffing, kinds: List<Int>, refused: Map<List<Int>, Reason> = Map() }
+type Judge {
+  staffing: read Staffing,
+  ties: Ties,
+  kinds: List<Int>,
+  refused: Map<List<Int>, Reason> = Map(),
+}
 
 fn Judge.of(staffing: Staffing) -> Judge {
   var known = Map<(Int, List<Person>), Int>(), kinds = List<Int>()
@@ -49,7 +62,21 @@ fn Judge.of(staffing: Staffing) -> Judge {
     kinds.push(known.get_or_insert((file.lines, file.entitled()), id))
   }
 
-  Judge { staffing, kinds }
+  Judge { staffing, ties: Ties.of(staffing.change), kinds }
+}
+
+// Returns none if these files may be kept together, and they then are for every later ruling.
+fn Judge.rule_on(edit self, bundle: Bundle) -> Refusal? {
+  if @ties.are_together(bundle) { return none }
+
+  files = @ties.gather(bundle)
+  group = Group { files, lines: files.sum(file => @staffing.change.files[file].lines) }
+  if @reason_to_refuse(group) is some(reason) {
+    return Refusal { reason, lines: group.lines, files: files.size }
+  }
+
+  @ties.join(files)
+  none
 }
 
 fn Judge.reason_to_refuse(edit self, group: Group) -> Reason? {

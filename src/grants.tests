@@ -102,5 +102,6 @@ test "a wish that only fits if the schema goes to the second owner is granted, a
   change = change_of(files, [200, 199])
   staffing = Staffing.of(change, Limits { max_lines: 400, max_approvers: 2 })
   decisions = decide(staffing, [wish])
-  expect decisions[0].refusal is none and Workload.of(staffing, decisions).tasks[0].excess == 0
+  expect decisions[0].refusal is none
+    and Workload.of(staffing, granted(decisions)).tasks[0].excess == 0
 }

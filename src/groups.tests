@@ -1,5 +1,5 @@
 import ./change { File }
-import ./grants { Refusal }
+import ./grants { Decision, Refusal }
 import ./wishes { Wish }
 
 // A change whose nth file has n + 1 lines, and depends on the files in the nth list.
@@ -31,11 +31,11 @@ expect groups_of(change_with([]), []) == []
 test "a granted wish makes one group of its files and those between, and a refused one doesn't" {
   change = change_with([[], [0], [1], [2]])
   wish = Wish { kind: :file, path: "f0", files: [0, 2] }
-  expect groups_of(change, [Decision { wish }]) == [
-    Group { files: [0, 1, 2], lines: 6, needed_by: [1], is_wished_for: true },
+  expect groups_of(change, grants.granted([Decision { wish }])) == [
+    Group { files: [0, 1, 2], lines: 6, needed_by: [1], is_bundled: true },
     Group { files: [3], lines: 4, needs: [0] },
   ]
 
   refused = Decision { wish, refusal: Refusal { reason: :size, lines: 6, files: 3 } }
-  expect groups_of(change, [refused]) == groups_of(change, [])
+  expect groups_of(change, grants.granted([refused])) == groups_of(change, [])
 }

@@ -3,8 +3,8 @@
 import ./board { Board, Slot }
 import ./change { Change, Limits }
 import ./clusters
-import ./grants { Decision }
-import ./groups { GroupId }
+import ./grants
+import ./groups { Bundle, GroupId }
 import ./large_files
 import ./plan { Draft, Plan }
 import ./staffing { Staffing, Task }
@@ -22,7 +22,7 @@ pub fn split(take change: Change, limits: Limits, by_folder: Bool = false) -> Pl
 
   staffing = Staffing.of(change, limits)
   decisions = grants.decide(staffing, wishes.of(change, by_folder))
-  best = best_draft(staffing, decisions)
+  best = best_draft(staffing, grants.granted(decisions))
   Plan.of(change, limits, best, decisions) else panic("the planner keeps the rules of a plan")
 }
 
@@ -36,15 +36,16 @@ pub fn rounds_with_unlimited_capacity(plan: Plan) -> Int {
   }
 
   decisions = grants.decide(staffing, plan.decisions.map(decision => decision.wish))
-  Set.of(best_draft(staffing, decisions).rounds).size
+  Set.of(best_draft(staffing, grants.granted(decisions)).rounds).size
 }
 
-fn best_draft(staffing: Staffing, decisions: [Decision]) -> Draft {
-  work = Workload.of(staffing, decisions)
+fn best_draft(staffing: Staffing, granted: [Bundle]) -> Draft {
+  work = Workload.of(staffing, granted)
   var drafts = drafts_for(work)
   if drafts.any(draft => runs_out_of_places(draft, work)) {
-    all_wishes = decisions.map(decision => decision.wish) + clusters.wishes_for(work)
-    drafts.append(drafts_for(Workload.of(staffing, grants.decide(staffing, all_wishes))))
+    // The granted wishes come first, so they're all allowed again.
+    bundles = grants.allowed(staffing, granted + clusters.of(work))
+    drafts.append(drafts_for(Workload.of(staffing, bundles)))
   }
 
   drafts.min_by(draft => cost(draft)) else panic("there are several attempts")

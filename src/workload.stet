@@ -1,22 +1,21 @@
 // What the planner knows before it places anything: the groups, and who could take each one.
 import ./change { Limits, Lines, Person }
-import ./grants { Decision }
-import ./groups { Group }
+import ./groups { Bundle, Group }
 import ./staffing { Staffing, Task, expected_rounds }
 
 // `tasks` is indexed by GroupId, and `allowances` by Person.
 pub data Workload { tasks: List<Task>, allowances: List<Lines>, limits: Limits }
 
-pub fn Workload.of(staffing: Staffing, decisions: [Decision]) -> Workload {
-  tasks = groups.groups_of(staffing.change, decisions).map(group => best_task(staffing, group))
+pub fn Workload.of(staffing: Staffing, bundles: [Bundle]) -> Workload {
+  tasks = groups.groups_of(staffing.change, bundles).map(group => best_task(staffing, group))
   Workload { tasks, allowances: staffing.allowances, limits: staffing.limits }
 }
 
-// The patient search usually finds the better way to share a group. But wishes are decided by the
-// quick one, and the patient one may miss the way for which a wish was granted.
+// The patient search usually finds the better way to share a group. But grants.stet goes by the
+// quick one, and the patient one may miss the way for which a bundle was allowed.
 fn best_task(staffing: Staffing, group: Group) -> Task {
   patient = staffing.task_for(group, :patient)
-  if patient.keeps(staffing.limits) or not group.is_wished_for { return patient }
+  if patient.keeps(staffing.limits) or not group.is_bundled { return patient }
 
   quick = staffing.task_for(group, :quick)
   if quick.keeps(staffing.limits) { quick } else { patient }

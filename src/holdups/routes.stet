@@ -2,6 +2,7 @@
 import graph
 import ../change { FileId }
 import ./contents { Contents }
+import ../grants
 import ../groups { Group, GroupId }
 import ../plan { Plan, ReviewId, Round }
 
@@ -26,7 +27,7 @@ pub type Routes {
 pub fn Routes.of(plan: Plan) -> Routes {
   var routes = Routes {
     plan,
-    groups: groups.groups_of(plan.change, plan.decisions),
+    groups: groups.groups_of(plan.change, grants.granted(plan.decisions)),
     reviews: plan.reviews.map(review => Contents.of(plan, review.files)),
   }
 
