@@ -9,7 +9,7 @@ fn refusals(
   wanted: List<List<FileId>>,
   max_files: Limit? = none,
 ) -> List<Refusal?> {
-  all_wishes = wanted.map(each => Wish { kind: :folder, path: "", files: each })
+  all_wishes = wanted.map(each => Wish { kind: :folder, path: ".", files: each })
   change = change_of(files, capacities)
   decide(Staffing.of(change, limits_for(max_files)), all_wishes).map(each => each.refusal)
 }
@@ -98,7 +98,7 @@ test "a wish that only fits if the schema goes to the second owner is granted, a
   files = List.filled(1, file(19, [0, 1]))
     + List.filled(190, file(2, [0, 1]))
     + List.filled(100, file(0, [0, 1]))
-  wish = Wish { kind: :folder, path: "", files: List.filled_by(files.size, id => FileId(id)) }
+  wish = Wish { kind: :folder, path: ".", files: List.filled_by(files.size, id => FileId(id)) }
   change = change_of(files, [200, 199])
   staffing = Staffing.of(change, Limits { max_lines: 400, max_approvers: 2 })
   decisions = decide(staffing, [wish])

@@ -30,7 +30,7 @@ expect groups_of(change_with([]), []) == []
 
 test "a granted wish makes one group of its files and those between, and a refused one doesn't" {
   change = change_with([[], [0], [1], [2]])
-  wish = Wish { kind: :file, path: "f0", files: [0, 2] }
+  wish = Wish { kind: :file(2), path: "f0", files: [0, 2] }
   expect groups_of(change, grants.granted([Decision { wish }])) == [
     Group { files: [0, 1, 2], lines: 6, needed_by: [1], is_bundled: true },
     Group { files: [3], lines: 4, needs: [0] },

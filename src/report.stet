@@ -5,7 +5,7 @@ import ./dependencies
 import ./grants { Decision, Reason }
 import ./holdups { HoldUp }
 import ./plan { Plan, ReviewId, approvers_of }
-import ./wishes { Kind, Wish }
+import ./wishes { Wish }
 
 pub data Report {
   limits: Limits,
@@ -40,9 +40,11 @@ pub data HoldUpEntry {
   overloaded_rounds: List<Int>,
 }
 
+pub type PartedKind = file | folder
+
 // A refused wish whose files are in several reviews. The last three fields are only for the text.
 pub data PartedEntry {
-  kind: Kind,
+  kind: PartedKind,
   path: Text,
   reviews: List<Int>,
   reason: Reason,
@@ -123,7 +125,7 @@ spec fn is_parted(plan: Plan, wish: Wish) -> Bool {
 // Whether the entry has the wish, the reason that it was refused and exactly its files' reviews.
 spec fn shows_refusal(entry: PartedEntry, plan: Plan, decision: Decision) -> Bool {
   refusal = decision.refusal else return false
-  entry.kind == decision.wish.kind
+  (entry.kind is :file) == (decision.wish.kind is :file(_))
     and entry.path == decision.wish.path
     and entry.reason == refusal.reason
     and entry.gathered_lines == refusal.lines
@@ -206,13 +208,13 @@ fn parted_entry(plan: Plan, decision: Decision) -> PartedEntry? {
   if reviews.all(review => review == reviews[0]) { return none }
 
   PartedEntry {
-    kind: wish.kind,
+    kind: if wish.kind is :file(_) { :file } else { :folder },
     path: wish.path,
     reviews: Set.of(reviews).keys().sorted().map(review => review + 1),
     reason: refusal.reason,
     gathered_lines: refusal.lines,
     gathered_files: refusal.files,
-    goes_with: if wish.kind is :file { plan.change.files[wish.files[1]].path } else { none },
+    goes_with: if wish.kind is :file(partner) { plan.change.files[partner].path } else { none },
   }
 }
 

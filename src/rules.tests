@@ -9,8 +9,7 @@ import ./input
 import ./loads
 import ./plan { Draft, Plan }
 import ./planner
-import ./report { FileEntry, PartedEntry, Report, ReviewEntry }
-import ./wishes { Kind }
+import ./report { FileEntry, PartedEntry, PartedKind, Report, ReviewEntry }
 
 data World is Json { files: List<Edit>, rules: List<Rule>, reviewers: List<Member> }
 data Edit { path: Text, lines: Int, author: Text, depends_on: List<Text>, goes_with: Text? = none }
@@ -249,7 +248,7 @@ fn expect_rules(world: World, limits: Limits, by_folder: Bool = false) {
   )
 }
 
-data Wish { kind: Kind, path: Text, paths: List<Text> }
+data Wish { kind: PartedKind, path: Text, paths: List<Text> }
 
 fn World.wishes(self, by_folder: Bool) -> List<Wish> {
   pairs = @files.sorted_by(file => file.path[..]).filter_map(file => {

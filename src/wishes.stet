@@ -1,10 +1,10 @@
 // What the author would like to have in one review, and the order in which that's decided.
 import ./change { Change, File, FileId }
 
-pub type Kind = file | folder
+// A file's wish is for itself and the partner that it goes with.
+pub type Kind = file(partner: FileId) | folder
 
-// `path` is the folder, or the file that has the `goes_with`. That file is then the first of
-// `files`, and the one that it names is the second.
+// `path` is the folder, or the file that has the `goes_with`. `files` is all that it asks for.
 pub data Wish { kind: Kind, path: Text, files: List<FileId> }
 
 // Whether there's a wish for each file that goes with another, for just those two.
@@ -12,7 +12,7 @@ spec fn has_every_pair(files: [File], found: [Wish]) -> Bool {
   every id, file in files {
     if file.goes_with is some(other) {
       any wish in found {
-        wish.kind == :file and wish.path == file.path and wish.files == [id, other]
+        wish.kind == :file(other) and wish.path == file.path and wish.files == [id, other]
       }
     }
   }
@@ -43,7 +43,7 @@ fn for_files(change: Change) -> List<Wish> {
   var found = List<Wish>()
   for id, file in change.files {
     if file.goes_with is some(other) {
-      found.push(Wish { kind: :file, path: file.path, files: [id, other] })
+      found.push(Wish { kind: :file(other), path: file.path, files: [id, other] })
     }
   }
 

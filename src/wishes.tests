@@ -11,8 +11,8 @@ fn wishes_for(files: List<File>, by_folder: Bool) -> List<Wish> {
 test "each goes_with comes first, and folders are only wished for on request" {
   files: List<File> = [file_at("a/x", 9, 2), file_at("a/y", 9), file_at("b/x", 1, 1)]
   pairs: List<Wish> = [
-    Wish { kind: :file, path: "a/x", files: [0, 2] },
-    Wish { kind: :file, path: "b/x", files: [2, 1] },
+    Wish { kind: :file(2), path: "a/x", files: [0, 2] },
+    Wish { kind: :file(1), path: "b/x", files: [2, 1] },
   ]
 
   folders: List<Wish> = [
