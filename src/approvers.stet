@@ -1,8 +1,12 @@
-// Picks a few approvers for files that have to stay together.
+// Picks a few approvers for a group of files that have to stay together, such as a cycle or the
+// files of a wish. There are two questions that it answers:
+// - `fit_within` says whether the group fits in given room and seats, and may find no way.
+// - `share_among_fewest` always finds a way, for a review of the group alone. It starts from
+//   `share_with_least_excess`, which falls back on `share_by_trading` if `fit_within` finds none.
 //
 // This is set cover with capacities, which has no fast exact method. The search tries the greedy
 // choice first, and backtracks for a bounded number of steps. That settles a few files, and where
-// it gives up on a larger cycle, balance.stet and teams.stet take over.
+// it gives up on a larger group, balance.stet and teams.stet take over.
 import ./balance
 import ./change { Lines, Person }
 import ./packing
@@ -21,7 +25,7 @@ pub fn excess_of(jobs: [Job], picks: [Person], room: fn(Person) -> Int) -> Int {
 
 // Finds an approver for each job, going at most `max_excess` lines over people's `room` in all, and
 // using at most `max_new` people besides those who are `seated` on the review already.
-pub fn assign(
+pub fn fit_within(
   jobs: [Job],
   seated: [Person],
   max_new: Int,
@@ -67,7 +71,11 @@ pub type Pace = quick | patient
 
 // Picks approvers for a review of these jobs alone. It goes as few lines over people's room as it
 // can, and then asks as few people as it can.
-pub fn assign_fewest(jobs: [Job], room: fn(Person) -> Int, pace: Pace = :patient) -> List<Person> {
+pub fn share_among_fewest(
+  jobs: [Job],
+  room: fn(Person) -> Int,
+  pace: Pace = :patient,
+) -> List<Person> {
   // Whoever takes a file that's too large for anyone, the part that nobody has room for is over.
   // Leaving it out changes no choice, and lets the searches rule out bad ways much sooner.
   trimmed = jobs.map(job => {
@@ -75,7 +83,7 @@ pub fn assign_fewest(jobs: [Job], room: fn(Person) -> Int, pace: Pace = :patient
     Job { ..job, lines: min(job.lines, most_room) }
   })
 
-  picks = assign_least_over(trimmed, room, pace)
+  picks = share_with_least_excess(trimmed, room, pace)
   if jobs.size == 1 { picks } else { with_fewer_people(trimmed, picks, room, pace) }
 }
 
@@ -98,14 +106,14 @@ fn with_fewer_people(
 }
 
 // Picks that go as few lines over people's room as it can, however many people that takes.
-pub fn assign_least_over(jobs: [Job], room: fn(Person) -> Int, pace: Pace) -> List<Person> {
-  assign(jobs, [], jobs.size, 0, person => Room { lines: room(person) })
-    else assign_overloaded(jobs, room, pace)
+pub fn share_with_least_excess(jobs: [Job], room: fn(Person) -> Int, pace: Pace) -> List<Person> {
+  fit_within(jobs, [], jobs.size, 0, person => Room { lines: room(person) })
+    else share_by_trading(jobs, room, pace)
 }
 
 // For jobs that the search couldn't fit: gives each to whoever it puts least far over their room,
 // and then lets them trade.
-fn assign_overloaded(jobs: [Job], room: fn(Person) -> Int, pace: Pace) -> List<Person> {
+fn share_by_trading(jobs: [Job], room: fn(Person) -> Int, pace: Pace) -> List<Person> {
   packed = packing.of(jobs, room)
   if pace is :quick and packed.best_picks is some(best) { return best }
 

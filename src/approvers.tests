@@ -1,37 +1,38 @@
 fn job(lines: Lines, candidates: List<Person>) -> Job { Job { lines, candidates } }
 
 test "one person who can take everything is better than two favorites" {
-  expect assign_fewest([job(5, [0, 2]), job(5, [1, 2])], _ => 10) == [2, 2]
+  expect share_among_fewest([job(5, [0, 2]), job(5, [1, 2])], _ => 10) == [2, 2]
 }
 
 test "a greedy choice that leaves a later file stranded is undone" {
-  expect assign([job(5, [0, 1]), job(5, [0])], [], 2, 0, _ => Room { lines: 5 }) == [1, 0]
+  expect fit_within([job(5, [0, 1]), job(5, [0])], [], 2, 0, _ => Room { lines: 5 }) == [1, 0]
 }
 
 test "someone who's already on the review needs no seat" {
-  expect assign([job(5, [0, 1])], [1], each(0, 1), 0, _ => Room { lines: 5 }) == [1]
-  expect assign([job(5, [0, 1])], [2], 0, 0, _ => Room { lines: 5 }) is none
+  expect fit_within([job(5, [0, 1])], [1], each(0, 1), 0, _ => Room { lines: 5 }) == [1]
+  expect fit_within([job(5, [0, 1])], [2], 0, 0, _ => Room { lines: 5 }) is none
 }
 
 test "work that can't fit goes where it does least harm" {
   jobs = [job(50, [0, 1]), job(5, [1, 0])]
-  expect assign(jobs, [], 2, 0, person => Room { lines: 10 + person }) is none
-  expect assign_fewest(jobs, person => 10 + person) == [1, 0]
+  expect fit_within(jobs, [], 2, 0, person => Room { lines: 10 + person }) is none
+  expect share_among_fewest(jobs, person => 10 + person) == [1, 0]
 }
 
 test "only someone who's idle is overloaded, and the excess is counted in all" {
-  expect assign([job(9, [0, 1])], [0], 1, 4, person => Room { lines: 5, is_idle: person == 1 })
+  expect fit_within([job(9, [0, 1])], [0], 1, 4, person => Room { lines: 5, is_idle: person == 1 })
     == [1]
 
   jobs = [job(7, [0]), job(7, [1])]
-  expect assign(jobs, [], 2, 4, _ => Room { lines: 5 }) == [0, 1]
-  expect assign(jobs, [], 2, 3, _ => Room { lines: 5 }) is none
+  expect fit_within(jobs, [], 2, 4, _ => Room { lines: 5 }) == [0, 1]
+  expect fit_within(jobs, [], 2, 3, _ => Room { lines: 5 }) is none
 }
 
 test "a hopeless search gives up" {
   jobs = List.filled(41, job(1, [0, 1, 2, 3]))
-  expect assign(jobs, [], 4, 0, _ => Room { lines: 10 }) is none
-  expect shares.of_jobs(jobs, assign_fewest(jobs, _ => 10)).values().sorted() == [10, 10, 10, 11]
+  expect fit_within(jobs, [], 4, 0, _ => Room { lines: 10 }) is none
+  expect shares.of_jobs(jobs, share_among_fewest(jobs, _ => 10)).values().sorted()
+    == [10, 10, 10, 11]
 }
 
 type Few = Int where 0 <= it <= 9
@@ -49,10 +50,10 @@ test "a small search finds the fewest people possible" (
     jobs[n].candidates.has(picks[n]) and given <= 2 * rooms[n]
   }))
 
-  expect (assign(jobs, [], 4, 0, person => Room { lines: 2 * rooms[person] }) is none)
+  expect (fit_within(jobs, [], 4, 0, person => Room { lines: 2 * rooms[person] }) is none)
     == valid.is_empty()
   if valid.is_empty() { return }
 
-  found = assign_fewest(jobs, person => 2 * rooms[person])
+  found = share_among_fewest(jobs, person => 2 * rooms[person])
   expect valid.has(found) and Set.of(found).size == valid.map(picks => Set.of(picks).size).min()
 }

@@ -1,4 +1,5 @@
-// Shares out a cycle that's too large for the search in approvers.stet to try every way.
+// Shares out a group that's too large for the search in approvers.stet to try every way. That may
+// be a cycle, or files that are kept together.
 //
 // It starts from picks that overload somebody, and has them hand over or swap files at random.
 // Whoever stays overloaded grows more urgent, until it pays to pass their excess to a colleague who
@@ -10,7 +11,7 @@ import ./demand
 
 const tries_per_urgency = 30
 
-// How many trades to try. It's enough for a cycle that only just fits, and bounds a hopeless one.
+// How many trades to try. It's enough for a group that only just fits, and bounds a hopeless one.
 fn effort_for(jobs: [Job]) -> Int {
   min(jobs.size * min(200 * jobs.size, 4_000), 1_000_000 + 10 * jobs.size)
 }
@@ -82,7 +83,7 @@ fn Office.try_trade(edit self, edit rng: random.Rng, edit moves: List<(Size, Per
   is_swap = taking.movable.get(exchange) is some(other) and @jobs[other].candidates.has(giver)
   lines = job.lines - if is_swap { @jobs[taking.movable[exchange]].lines } else { 0 }
 
-  // A rare bad trade gets it out of a dead end. In a larger cycle, one takes longer to make up for.
+  // A rare bad trade gets it out of a dead end. In a larger group, one takes longer to make up for.
   is_bad = giving.cost_of(-lines) + taking.cost_of(lines) > 0
   if is_bad and rng.below(@jobs.size * @jobs.size / 4 + 1) > 0 { return }
 

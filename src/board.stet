@@ -103,7 +103,7 @@ pub fn Board.slot_in(self, group: GroupId, id: ReviewId, max_new: Int) -> Slot? 
     return none
   }
 
-  picks = try approvers.assign(
+  picks = try approvers.fit_within(
     task.jobs,
     review.approvers.keys(),
     min(max_new, free_seats),
@@ -153,7 +153,7 @@ fn Board.picks_for_new_review(self, task: Task, round: Round, seats: Int) -> Lis
   busy = best.keys().filter(person => not @room(round, person).holds(best[person], task.excess))
   if busy.is_empty() { return task.best_picks }
 
-  // A large cycle has too many ways to try them all, so start by replacing just those who are busy.
+  // A large group has too many ways to try them all, so start by replacing just those who are busy.
   if busy.size < task.seats {
     jobs = List.filled_by(task.jobs.size, at => {
       job = task.jobs[at]
@@ -171,7 +171,7 @@ fn Board.picks_for_new_review(self, task: Task, round: Round, seats: Int) -> Lis
 }
 
 fn Board.search(self, task: Task, jobs: [Job], round: Round, seats: Int) -> List<Person>? {
-  approvers.assign(jobs, [], seats, task.excess, person => @room(round, person))
+  approvers.fit_within(jobs, [], seats, task.excess, person => @room(round, person))
 }
 
 pub fn Board.put(edit self, group: GroupId, take slot: Slot) {

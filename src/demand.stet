@@ -1,4 +1,5 @@
-// Tells quickly when a cycle can't fit, by asking whether it would if its files could be cut up.
+// Tells quickly when a cycle, or files that are kept together, can't fit in their owners' room. It
+// asks whether they would if the files could be cut up.
 import graph
 import ./approvers { Job }
 import ./change { Person }

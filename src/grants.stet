@@ -28,11 +28,7 @@ pub fn decide(staffing: Staffing, all_wishes: [Wish]) -> List<Decision> {
 
 // The files of each wish that was granted.
 pub fn granted(decisions: [Decision]) -> List<Bundle> {
-  decisions.filter_map(decision => if decision.refusal is none {
-    decision.wish.files
-  } else {
-    none
-  })
+  decisions.filter(decision => decision.refusal is none).map(decision => decision.wish.files)
 }
 
 // Those of these bundles that can be kept together, if they're decided in turn as wishes are.
@@ -47,8 +43,9 @@ pub fn allowed(staffing: Staffing, bundles: [Bundle]) -> List<Bundle> {
 
 const max_remembered = 1_000
 
-// A sweep may have hundreds of wishes that are refused alike, each after a long search. Files with
-// the same lines and possible approvers are of one kind, and a refusal is remembered by its kinds.
+// Rules on one bundle after another. A sweep may have hundreds of wishes that are refused alike,
+// each after a long search. So files with the same lines and possible approvers are of one kind,
+// and a refusal is remembered by its kinds.
 type Judge {
   staffing: read Staffing,
   ties: Ties,

@@ -98,7 +98,7 @@ fn cost(draft: Draft) -> (Int, Int, Int) {
 }
 
 // If `adds_approvers` is set, a group may bring its own approver to the review that it depends on,
-// and a cycle may be shared among more people than it needs, up to the limit. That can save a
+// and its files may be shared among more people than it needs, up to the limit. That can save a
 // round, but where it doesn't, it only makes a review harder to pass.
 fn attempt(work: Workload, order: [GroupId], adds_approvers: Bool) -> Board {
   var board = Board.new(work)

@@ -59,7 +59,7 @@ pub data Task {
 pub fn Staffing.task_for(self, group: Group, pace: Pace) -> Task {
   files = group.files.sorted_by(file => (@jobs[file].candidates.size, -@jobs[file].lines))
   jobs = files.map(file => @jobs[file])
-  best_picks = approvers.assign_fewest(jobs, person => @allowances[person], pace)
+  best_picks = approvers.share_among_fewest(jobs, person => @allowances[person], pace)
   excess = approvers.excess_of(jobs, best_picks, person => @allowances[person])
   Task { group, files, jobs, best_picks, seats: Set.of(best_picks).size, excess }
 }

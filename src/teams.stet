@@ -1,5 +1,6 @@
-// Looks for the fewest people who can share a cycle that's too large for the search in
-// approvers.stet to try every way. It chooses the people first, and the files for them afterward.
+// Looks for the fewest people who can share a cycle, or files that are kept together, if the group
+// is too large for the search in approvers.stet to try every way. It chooses the people first, and
+// the files for them afterward.
 import ./approvers { Job, Pace }
 import ./change { Person }
 import ./demand { Pool }
@@ -34,7 +35,7 @@ pub fn smallest(
         may_fit = (max_excess > 0 or has_room_for_as_many(jobs, team, room))
           and packing.of(theirs, room).least_excess <= max_excess
         if may_fit {
-          picks = approvers.assign_least_over(theirs, room, pace)
+          picks = approvers.share_with_least_excess(theirs, room, pace)
           if approvers.excess_of(jobs, picks, room) <= max_excess { return picks }
         }
 
