@@ -1,31 +1,19 @@
 import ./change { File, FileId, Limit, Limits, Lines }
-import ./grants { Decision }
-import ./plan { Draft, Placement }
 import ./planner
-import ./samples { change_of, file, limits, limits_for }
-import ./wishes
+import ./samples { change_of, file, limits, limits_for, plan_of, spread }
 
 fn hold_ups(files: List<File>, capacities: List<Lines>) -> List<HoldUp> {
   find(planner.split(change_of(files, capacities), limits))
 }
 
-// The hold-ups if each file goes to its first owner, in reviews that have these rounds. Each review
-// has one file, and the last has the rest. Every wish is granted.
+// The hold-ups if these files are spread over reviews in these rounds.
 fn split_in(
   rounds: List<Round>,
   files: List<File>,
   capacities: List<Lines>,
   max_files: Limit? = none,
 ) -> List<HoldUp> {
-  placements = List.filled_by(files.size, id => Placement {
-    review: min(id, rounds.size - 1),
-    approver: files[id].owners[0],
-  })
-
-  change = change_of(files, capacities)
-  decisions = wishes.of(change, by_folder: false).map(wish => Decision { wish })
-  draft = Draft { rounds, placements }
-  find(Plan.of(change, limits_for(max_files), draft, decisions) else panic("it's valid"))
+  find(plan_of(spread(rounds, files), capacities, limits_for(max_files)) else panic("it's valid"))
 }
 
 test "an owner is named when ready work waits for their capacity" {

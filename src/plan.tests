@@ -1,6 +1,6 @@
 import ./change { File, Limit, Lines, Reviewer }
 import ./grants { Refusal }
-import ./samples { change_of, file, limits, limits_for }
+import ./samples { change_of, file, limits, limits_for, plan_of, spread }
 import ./wishes { Wish }
 
 // Ann (0) wrote both files and owns them with Bo (1). Cy (2) owns nothing, and b depends on a.
@@ -37,9 +37,7 @@ test "no file may be left out, or put in a review that doesn't exist" {
 
 // Whether these files may be one review, in which each is approved by its first owner.
 fn may_be_one_review(files: List<File>, max_files: Limit? = none) -> Bool {
-  placements = files.map(each => Placement { review: 0, approver: each.owners[0] })
-  draft = Draft { rounds: [0], placements }
-  Plan.of(change_of(files, [999, 999, 999]), limits_for(max_files), draft) is not none
+  plan_of(spread([0], files), [999, 999, 999], limits_for(max_files)) is not none
 }
 
 test "only a single file or a single cycle may be over the size limit" {
@@ -68,12 +66,7 @@ test "only a single cycle may have too many approvers" {
 
 // Whether these files may all go to their first owners, in the reviews and rounds that are given.
 fn may_be_loaded(files: List<File>, capacities: List<Lines>, rounds: List<Round> = [0]) -> Bool {
-  placements = List.filled_by(files.size, id => Placement {
-    review: min(id, rounds.size - 1),
-    approver: files[id].owners[0],
-  })
-
-  Plan.of(change_of(files, capacities), limits, Draft { rounds, placements }) is not none
+  plan_of(spread(rounds, files), capacities) is not none
 }
 
 test "capacity is for all of a round's reviews together" {

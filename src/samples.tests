@@ -1,5 +1,8 @@
-// Helpers that build changes for tests.
+// Helpers that build changes and plans for tests.
 import ./change { Change, File, FileId, Limit, Limits, Lines, Person, Reviewer }
+import ./grants { Decision }
+import ./plan { Draft, Placement, Plan, Round }
+import ./wishes
 
 pub const limits = Limits { max_lines: 100, max_approvers: 2 }
 
@@ -20,4 +23,33 @@ pub fn change_of(files: List<File>, capacities: List<Lines>) -> Change {
       capacity: capacities[id],
     }),
   }
+}
+
+// A review in a plan that's made by hand. Its round counts from 0.
+pub data Sketch { round: Round, files: List<File> }
+
+// A review in each of these rounds. Each has one of the files, and the last has the rest.
+pub fn spread(rounds: List<Round>, files: List<File>) -> List<Sketch> {
+  List.filled_by(rounds.size, at => {
+    end = if at == rounds.size - 1 { files.size } else { at + 1 }
+    Sketch { round: rounds[at], files: files[at..end] }
+  })
+}
+
+// The plan with just these reviews, or none if it breaks a rule. Files are numbered in the order in
+// which they're listed. Each goes to its first owner, and every `goes_with` is granted.
+pub fn plan_of(
+  reviews: List<Sketch>,
+  capacities: List<Lines>,
+  review_limits: Limits = limits,
+) -> Plan? {
+  var placements = List<Placement>()
+  for review, sketch in reviews {
+    placements.append(sketch.files.map(each => Placement { review, approver: each.owners[0] }))
+  }
+
+  change = change_of(reviews.flat_map(sketch => sketch.files), capacities)
+  draft = Draft { rounds: reviews.map(sketch => sketch.round), placements }
+  decisions = wishes.of(change, by_folder: false).map(wish => Decision { wish })
+  Plan.of(change, review_limits, draft, decisions)
 }

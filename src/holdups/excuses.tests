@@ -1,8 +1,7 @@
 import random
 import ../change { File, Limit, Limits, Lines }
 import ../holdups
-import ../plan { Draft, Placement, Plan }
-import ../samples { change_of, file, limits_for }
+import ../samples { Sketch, file, limits_for, plan_of }
 
 // Who's named for a wait if each file goes to its first owner. The files in `first` are a review
 // each in round 1, and each list in `second` is a review in round 2.
@@ -12,17 +11,9 @@ fn blamed(
   capacities: List<Lines>,
   max_files: Limit? = none,
 ) -> List<Person> {
-  var files = List<File>(), draft = Draft { rounds: [], placements: [] }
-  for review, members in first.map(each => List.filled(1, each)) + second {
-    draft.rounds.push(if review < first.size { 0 } else { 1 })
-    for member in members {
-      files.push(member)
-      draft.placements.push(Placement { review, approver: member.owners[0] })
-    }
-  }
-
-  limits = limits_for(max_files)
-  holdups.find(Plan.of(change_of(files, capacities), limits, draft) else panic("it's valid"))
+  reviews = first.map(each => Sketch { round: 0, files: [each] })
+    + second.map(files => Sketch { round: 1, files })
+  holdups.find(plan_of(reviews, capacities, limits_for(max_files)) else panic("it's valid"))
     .filter(found => not found.delayed_reviews.is_empty())
     .map(found => found.person)
     .sorted()

@@ -2,24 +2,18 @@
 import random
 import ../change { File, FileId, Limit, Limits, Lines, Person }
 import ../loads
-import ../plan { Draft, Placement, Plan, Round }
 import ./routes { Routes }
-import ../samples { change_of, file }
+import ../samples { Sketch, file, plan_of }
 import ./waits
 
 // The lines of person 0's wait, if `work` is a review in round 2 and they're full in round 1. The
 // reviews that it may need have the files in `hosts`, which come first in the change.
 fn wait_for(hosts: List<List<File>>, work: List<File>, limits: Limits) -> Int {
   capacity: Lines = max(limits.max_lines, 9_999)
-  var files = List<File>(), placements = List<Placement>()
-  for review, members in hosts + [work, [file(capacity, [0])]] {
-    files.extend(members)
-    placements.append(members.map(member => Placement { review, approver: member.owners[0] }))
-  }
-
-  draft = Draft { rounds: hosts.map(_ => Round(0)) + [1, 0], placements }
-  plan = Plan.of(change_of(files, List.filled(4, capacity)), limits, draft) else panic("it's valid")
-  found = waits.by_round(Routes.of(plan), loads.add_up(files, plan.duties))
+  reviews = hosts.map(files => Sketch { round: 0, files })
+    + [Sketch { round: 1, files: work }, Sketch { round: 0, files: [file(capacity, [0])] }]
+  plan = plan_of(reviews, List.filled(4, capacity), limits) else panic("it's valid")
+  found = waits.by_round(Routes.of(plan), loads.add_up(plan.change.files, plan.duties))
   found.values().join([]).sum(wait => wait.lines)
 }
 
