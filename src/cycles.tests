@@ -50,12 +50,12 @@ test "nobody is overloaded by a cycle of forty files that can be shared" {
   }
 }
 
-test "nor by any that leaves a tenth to spare" (seed: u64) {
+test "nobody is overloaded by any cycle that leaves a tenth of the capacity to spare" (seed: u64) {
   expect overloaded(planted(seed, forty_files, 10)) == []
   expect overloaded(planted(seed, Shape { ..forty_files, folders: 8, owners_each: 3 }, 10)) == []
 }
 
-test "nor by one of nine hundred files, whose work has to pass along a chain of owners" {
+test "nobody is overloaded by a cycle of 900 files, even if work must pass along a chain of owners" {
   shape = each(
     Shape { files: 900, folders: 40, owners_each: 2, people: 30 },
     Shape { files: 900, folders: 40, owners_each: 2, people: 41, is_chain: true },

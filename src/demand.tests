@@ -4,7 +4,7 @@ test "only those who could take the work that's stuck can help" {
   expect shortfall(pools, _ => 15) == Shortfall {}
 }
 
-test "huge numbers are safe" {
+test "huge lines and rooms don't overflow the shortfall" {
   expect shortfall([Pool { candidates: [0], lines: 5 }], _ => Int.max_value()) == Shortfall {}
   expect shortfall([Pool { candidates: [0], lines: Int.max_value() }], _ => 1) == Shortfall {}
 }

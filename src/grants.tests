@@ -28,12 +28,12 @@ test "a wish may fill a review, a round's capacity and every seat, and no more" 
   expect reason_for([file(60, [0]), file(40, [1]), file(0, [2])], [60, 40, 9]) == :approvers
 }
 
-test "the first reason that applies is given" {
+test "a wish is refused for the first reason that applies" {
   expect reason_for([file(61, [0]), file(40, [1]), file(0, [2])], [9, 9, 9]) == :size
   expect reason_for([file(60, [0]), file(40, [1]), file(0, [2])], [9, 9, 9]) == :capacity
 }
 
-test "the files may be shared among owners, but never with their author" {
+test "a wish's files may be shared among owners, but never with their author" {
   files = List.filled(3, file(30, [0, 1, 2]))
   expect reason_for(files, [30, 60, 30]) is none
   expect reason_for(files, [30, 59, 30]) == :approvers
@@ -45,7 +45,7 @@ test "someone with no capacity takes only what nobody with capacity may approve"
   expect reason_for([file(60, [0]), file(40, [0, 1])], [0, 39]) == :capacity
 }
 
-test "files that have to share a review anyway may, whatever the limits" {
+test "a wish is granted if its files have to share a review anyway, whatever the limits" {
   cycle: List<File> = [file(90, [0], [1]), file(90, [1], [2]), file(90, [2], [0]), file(0, [0])]
   expect refusals(cycle, [9, 9, 9], [[0, 2], [1, 1], [0, 3]]) == [none, none, too_large(270, 4)]
 }
@@ -56,7 +56,7 @@ test "a wish gathers what the dependencies put between its files, and nothing to
     == [too_large(102, 3), too_large(102, 3), none]
 }
 
-test "and what earlier wishes have joined to them, but not what they were refused" {
+test "a wish gathers what earlier wishes have joined to its files, but not what they were refused" {
   files = List.filled(4, file(40, [0]))
   expect refusals(files, [999], [[0, 1], [1, 2], [2, 3], [3, 0]])
     == [none, too_large(120, 3), none, too_large(160, 4)]
@@ -75,7 +75,7 @@ test "a wish is refused for size if it gathers too many files, even ones with no
   expect refusals(chain, [each(20, 19)], [[0, 2]], max_files: 2) == [too_large(20, 3)]
 }
 
-test "but not if they have to share a review anyway" {
+test "a wish for too many files is granted if they have to share a review anyway" {
   cycle: List<File> = [file(1, [0], [1]), file(1, [0], [0]), file(0, [0])]
   expect refusals(cycle, [9], [[0, 1], [2, 2], [0, 2]], max_files: 1)
     == [none, none, too_large(2, 3)]

@@ -21,12 +21,12 @@ test "an owner is named when ready work waits for their capacity" {
     == [HoldUp { person: 0, lines: 80, sole_lines: 80, delayed_reviews: [2] }]
 }
 
-test "a chain that would be one review but for their capacity counts too" {
+test "an owner is named for a chain that would be one review but for their capacity" {
   expect hold_ups([file(40, [0]), file(40, [0], [0])], [50])
     == [HoldUp { person: 0, lines: 80, sole_lines: 80, delayed_reviews: [1] }]
 }
 
-test "and so does work that could have brought them onto a colleague's review" {
+test "an owner is named for work that could have brought them onto a colleague's review" {
   files: List<File> = [file(50, [0]), file(10, [1]), file(40, [0], [1])]
   expect split_in([0, 0, 1], files, [50, 50]).map(each => each.delayed_reviews) == [[2]]
   expect planner.split(change_of(files, [90, 50]), limits).reviews.all(review => review.round == 0)
@@ -37,7 +37,7 @@ test "nobody is blamed for a wait that dependencies or the size limit cause" {
   expect hold_ups([file(40, [0]), file(40, [1]), file(40, [0], [0, 1])], [40, 40]) == []
 }
 
-test "nor for work that couldn't move without more than the limits allow" {
+test "nobody is blamed for work that couldn't move without more than the limits allow" {
   // Owner 0 is full in the first round. Their last file needs the one before, which needs review 1.
   start: List<File> = [file(50, [0]), file(60, [1])]
   last = file(10, [0], [2])
@@ -72,12 +72,12 @@ test "an owner is named if they had room for either of two reviews, but not for 
   expect split_in([0, 1, 1], files, [59]).map(each => each.delayed_reviews) == [[1, 2]]
 }
 
-test "but not if it's the review that they'd both join that has no space for both" {
+test "nobody is named for two reviews' work if the review that it would join has no space for both" {
   files: List<File> = [file(70, [0]), file(20, [0], [0]), file(20, [0], [0])]
   expect split_in([0, 1, 1], files, [100]) == []
 }
 
-test "nobody is named for a file that could only have gone sooner by leaving those that it's kept with" {
+test "nobody is named for a file that could only go sooner by leaving those that it's kept with" {
   // The last file has no space in the review that it needs.
   start: List<File> = [file(50, [0]), file(100, [1]), file(10, [0])]
   last = file(10, [0], [1])
@@ -85,7 +85,7 @@ test "nobody is named for a file that could only have gone sooner by leaving tho
   expect hold_ups(start + [File { ..last, goes_with: 2 }], [50, 100]) == []
 }
 
-test "nor for the part of them that would have fitted in the review that they need" {
+test "nobody is named for just the part of some kept files that would have fitted in a review" {
   // Review 1 has space for 50 lines, and its owner has room for 35. Each pair has 30.
   apart: List<File> = [file(50, [0])] + List.filled(4, file(15, [0], [0]))
   var paired = copy apart
@@ -96,7 +96,7 @@ test "nor for the part of them that would have fitted in the review that they ne
   expect split_in([0, 1], paired, [79]).size == 1
 }
 
-test "and a colleague's part of them takes up space there too" {
+test "a colleague's part of kept files takes up space in the review that they would join" {
   pair: List<File> = [file(10, [0], [0]), File { ..file(20, [1]), goes_with: 1 }]
   rest: List<File> = [file(10, [0], [0]), File { ..file(20, [1]), goes_with: 3 }]
   expect split_in([0, 1], [file(41, [0])] + pair + rest, [55, 99]) == []
@@ -126,7 +126,7 @@ test "nobody is named for work that has too many files for the review that it ne
   expect split_in([0, 1], files, [50, 50], max_files: 2) == []
 }
 
-test "but the limit on files is no excuse if the work could have had its own review" {
+test "the limit on files is no excuse if the work could have had its own review" {
   files = List.filled(2, file(50, [0]))
   expect split_in([0, 1], files, [50], max_files: 1).map(each => each.delayed_reviews) == [[1]]
 }
@@ -138,7 +138,7 @@ test "only as many files count as there are places for in the review that they n
   expect split_in([0, 1], files, [84], max_files: 3).size == 1
 }
 
-test "and they have to fit its lines too" {
+test "the files that count toward a wait have to fit a review's lines as well as its places" {
   // There's space for 50 lines, but any two files that fit have 35.
   files: List<File> = [file(50, [0]), file(30, [0], [0]), file(30, [0], [0]), file(5, [0], [0])]
   expect split_in([0, 1], files, [85], max_files: 3) == []
@@ -169,16 +169,16 @@ test "a cycle waits for an owner who had no room for their part in a round befor
   expect named_for(cycle(2, [0]), [70, 69]) == [1]
 }
 
-test "and so do files that are kept together" {
+test "kept files wait for an owner who had no room for their part in a round before the last" {
   expect named_for([file(10, [0]), File { ..file(10, [1]), goes_with: 2 }], [69, 69]) == [0, 1]
 }
 
-test "but not if they needed a review in that round, or have just one approver" {
+test "a cycle doesn't stall in a round that has a review that it needs, or if it has one approver" {
   expect named_for(cycle(2, [0], needs: [0]), [69, 69]) == [1]
   expect named_for([file(5, [0], [3]), file(5, [0], [2])], [69, 69]) == []
 }
 
-test "a colleague with room in that round excuses it, and needs room for their own part too" {
+test "a colleague with room in its round excuses a stall, and needs room for their own part too" {
   expect named_for(cycle(2, [0, 2]), [69, 69, 10]) == [1]
   expect named_for(cycle(2, [0, 2]), [69, 69, 9]) == [0, 1]
 
@@ -205,13 +205,13 @@ fn three_files(owners: List<Person>) -> List<File> {
   [file(50, owners), file(50, owners), file(50, owners, [0])]
 }
 
-test "a backlog counts only if it's more than its owners' capacity for those rounds" {
+test "a backlog counts only if it's more than its owners can review in the shortest plan" {
   expect hold_ups(three_files([0]), [149]).map(each => each.delayed_reviews) == [[1]]
   expect hold_ups(three_files([0]), [150]) == []
   expect hold_ups(three_files([0, 1]), [Int.max_value(), Int.max_value()]) == []
 }
 
-test "the author's capacity doesn't count toward it, nor that of an owner who has none" {
+test "neither the author nor an owner with no capacity lightens a backlog" {
   files = three_files([0, 1, 2]).map(each => File { ..each, author: 1 })
   expect hold_ups(files, [100, 999, 0]).map(each => each.person) == [0]
 }

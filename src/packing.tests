@@ -17,14 +17,14 @@ test "even sizes can't fill odd rooms, though there are too many ways to try" {
   expect least_excess(jobs_of(40, 4, team) + jobs_of(39, 6, team), _ => 79) == 2
 }
 
-test "huge numbers are safe" {
+test "huge lines and rooms don't overflow a packing" {
   expect least_excess(jobs_of(2, 1, [0, 1]), _ => Int.max_value()) == 0
   expect least_excess(jobs_of(1, 1 << 56, [0]), _ => 1) == (1 << 56) - 1
 }
 
 type PeopleCount = Int where 1 <= it <= 4
 
-test "no way goes fewer lines over, and for two people it finds the best" (
+test "no way goes fewer lines over than a packing, and for two people it finds the best" (
   seed: u64,
   count: PeopleCount,
 ) {

@@ -84,7 +84,7 @@ test "a single file may overload an owner, if nobody has more capacity" {
   expect not may_be_loaded([file(30, [0]), file(1, [0])], [20])
 }
 
-test "or if they have three quarters of the most, and those with more are busy" {
+test "a single file may overload an owner with three quarters of the most, if those with more are busy" {
   files: List<File> = [file(50, [0, 1]), file(1, [1])]
   expect may_be_loaded(files, [30, 40])
   expect not may_be_loaded(files, [30, 41])

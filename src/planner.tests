@@ -63,7 +63,7 @@ test "a small review is folded into a later one for the same approver" {
   expect layout(files, [99, 99]) == [(0, [1]), (1, [0, 2])]
 }
 
-test "it isn't folded if that would pass a file that needs it" {
+test "a small review isn't folded into a later one if it would pass a file that needs it" {
   files: List<File> = [file(10, [0]), file(95, [1], [0]), file(10, [0], [1])]
   expect layout(files, [99, 99]) == [(0, [0]), (1, [1]), (2, [2])]
 }
@@ -91,16 +91,16 @@ test "a file that's too large for anyone may overload those with three quarters 
   expect approvers_of(files, [41, 30, 41]) == [0, 2, 0]
 }
 
-test "but nobody, if one owner has the capacity for it" {
+test "a large file overloads nobody if one owner has the capacity for it" {
   expect approvers_of(List.filled(3, file(50, [0, 1])), [50, 49]) == [0, 0, 0]
 }
 
-test "and a cycle still goes as few lines over as it can" {
+test "a cycle with a file that's too large for anyone goes as few lines over as it can" {
   files = List.filled_by(4, id => file(if id % 2 == 0 { 50 } else { 0 }, [0, 1], [id ^ 1]))
   expect approvers_of(files, [41, 40]) == [0, 0, 0, 0]
 }
 
-test "of those who are idle in its round, one with the most capacity gets it" {
+test "a large file goes to the owner with the most capacity of those who are idle in its round" {
   expect approvers_of([file(50, [0, 1, 2])], [30, 40, 35]) == [1]
   expect approvers_of([file(50, [0, 1, 2]), file(5, [1])], [30, 40, 35]) == [2, 1]
 
@@ -157,7 +157,7 @@ test "a file stays with the one that it goes with, even if that costs a round or
     == [(0, [0]), (1, [1, 2]), (2, [3])]
 }
 
-test "other files may still join their review" {
+test "other files may join the review of files that are kept together" {
   files: List<File> = [file(10, [0]), File { ..file(10, [0]), goes_with: 0 }, file(10, [0])]
   expect layout(files, [99]) == [(0, [0, 1, 2])]
 }
@@ -188,14 +188,14 @@ test "a review's last place isn't filled if that would cost a round" {
   expect layout(forks, [100], max_files: each(3..6)) == [(0, [0, 2, 4]), (0, [1, 3, 5])]
 }
 
-test "nor in a later round, when every source needs the same two files" {
+test "a later review's last place isn't filled at the cost of a round, when all need two files" {
   sources = List.filled(30, file(1, [0], [0, 1]))
   tests = List.filled_by(30, id => file(1, [0], [id + 2]))
   reviews = layout(List.filled(2, file(1, [0])) + sources + tests, [100], max_files: each(3, 5, 7))
   expect reviews.all(((round, _)) => round <= 1)
 }
 
-test "but it is if that saves an approval, and the round is needed anyway" {
+test "a review's last place is filled if that saves an approval, and the round is needed anyway" {
   files = List.filled_by(10, id => file(0, [0], if id % 2 == 0 { [] } else { [id - 1] }))
   reviews = layout(files + List.filled(2, file(9, [1])), [9, 9], max_files: 5)
   expect reviews.map(((round, _)) => round) == [0, 0, 1, 1]

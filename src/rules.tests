@@ -60,7 +60,7 @@ test "plans for small changes keep every rule" (
   expect_rules(random_world(seed, file_count), Limits { max_lines, max_approvers })
 }
 
-test "and so do those with a limit on files" (
+test "plans with a limit on files keep every rule" (
   seed: u64,
   file_count: FileCount,
   max_lines: MaxLines,
@@ -130,14 +130,14 @@ test "plans with wishes keep every rule" (
   expect_rules(with_wishes(seed, heavy_world(seed, file_count)), limits, by_folder)
 }
 
-test "and so do those whose wishes gather cycles that often can't fit" (
+test "plans whose wishes gather cycles that often can't fit keep every rule" (
   seed: u64,
   max_approvers: MaxApprovers,
 ) {
   expect_rules(with_wishes(seed, crowded_world(seed)), Limits { max_lines: 150, max_approvers })
 }
 
-test "even when a stand-in's review has no seat for whoever takes over" {
+test "a plan keeps every rule when a stand-in's review has no seat for whoever takes over" {
   expect_rules(heavy_world(558, 8), Limits { max_lines: 45, max_approvers: 1 })
 }
 
@@ -155,7 +155,7 @@ test "no large file waits while an owner who may take it has nothing to do" (
   expect_no_large_file_queues(world)
 }
 
-test "nor while one has just handed their own large file over" {
+test "no large file waits while an owner has just handed their own large file over" {
   expect_no_large_file_queues(all_large_world(279189125069, 12))
 }
 
@@ -173,13 +173,13 @@ test "owners are named for just the waits that colleagues couldn't have spared t
   })
 }
 
-test "and so are those whom a cycle waits for in any earlier round" (seed: u64) {
+test "owners whom a cycle waits for in any earlier round are named" (seed: u64) {
   limits = Limits { max_lines: 50, max_approvers: 2 }
   expect_rules(stalling_world(seed), limits)
   expect_fair_blame(stalling_world(seed), seed, limits)
 }
 
-test "and those whose capacity sets the plan's length" (seed: u64, by_folder: Bool) {
+test "owners whose capacity sets the plan's length are named" (seed: u64, by_folder: Bool) {
   limits = Limits { max_lines: 40, max_approvers: 2, max_files: each(none, 2) }
   expect_rules(backlogged_world(seed), limits, by_folder)
 }
@@ -194,13 +194,13 @@ test "plans for nine hundred files keep every rule" {
   expect_rules(world, Limits { max_lines: 100, max_approvers: 2 })
 }
 
-test "and so do those with wishes" {
+test "plans for nine hundred files with wishes keep every rule" {
   seed = u64(each(1..4))
   world = with_wishes(seed, random_world(seed, 900))
   expect_rules(world, Limits { max_lines: 100, max_approvers: 2 }, by_folder: true)
 }
 
-test "and those with a limit on files" {
+test "plans for nine hundred files with a limit on files keep every rule" {
   seed = u64(each(1..4))
   world = with_wishes(seed, random_world(seed, 900))
   expect_rules(world, Limits { max_lines: 100, max_approvers: 2, max_files: 5 }, by_folder: true)

@@ -52,7 +52,7 @@ test "work in two reviews, of which its owner had room for one, is excused like 
   expect blamed([file(20, [0])], work, [50, 39]) == [0]
 }
 
-test "such a wait uses up the free lines that could excuse another" {
+test "a wait with work in two reviews uses up the free lines that could excuse another" {
   work: List<List<File>> = [[file(20, [0, 2])], [file(20, [0, 2])], [file(45, [1, 2])]]
   expect blamed([file(20, [0]), full(1)], work, [50, 50, 85]) == []
   expect blamed([file(20, [0]), full(1)], work, [50, 50, 84]) == [1]
@@ -91,14 +91,14 @@ test "nobody is named for the space or seat that only one of two waits could hav
   expect blamed(first, [[file(20, [0, 2], [0])], [file(21, [1, 2], [0])]], capacities) == []
 }
 
-test "but the same seat can't excuse two waits that could both have gone with their owners" {
+test "the same seat can't excuse two waits that could both have gone with their owners" {
   // Person 0 is on the review already.
   second: List<List<File>> = [[file(20, [0, 2], [0])], [file(20, [1, 3], [0])]]
   expect blamed([full(0), full(1)], second, [50, 50, 50, 50]) == [1]
   expect blamed([full(0), full(1)], second, [50, 50, 50, 50], max_files: 2) == []
 }
 
-test "nor can a file be handed over alone, when other work needs it in a full review" {
+test "a file can't be handed over alone when other work needs it in a review with no seat left" {
   // The second file has to join person 1's review, and bring the first.
   work: List<File> = [file(5, [1, 3]), file(5, [0, 2], [1, 2])]
   expect blamed([full(0), full(1)], [work], [50, 50, 50, 50]).size == 1
@@ -110,7 +110,7 @@ test "a colleague only needs room for as much as would fit in the review" {
   expect blamed([file(80, [0])], [work], [80, 19]) == [0]
 }
 
-test "and for only those of their own files that would have gone along" {
+test "a colleague only needs room for those of their own files that would have gone along" {
   // There's space for one of the two pairs.
   pairs: List<List<File>> = [
     [file(10, [1]), file(20, [0, 1], [0, 1])],
@@ -120,7 +120,7 @@ test "and for only those of their own files that would have gone along" {
   expect blamed([full(0)], pairs, [50, 29]) == [0]
 }
 
-test "or for as many files as there are places for" {
+test "a colleague only needs room for as many files as the review has places for" {
   work: List<File> = [file(10, [0, 1], [0]), file(20, [0, 1], [0])]
   expect blamed([full(0)], [work], [50, 20], max_files: 3) == [0]
   expect blamed([full(0)], [work], [50, 20], max_files: 2) == []

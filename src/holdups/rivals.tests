@@ -120,7 +120,7 @@ test "of hundreds of files of one size, only whole ones count" {
   expect wait_for([[file(5_000, [3])]], work, lines_only) == 4_998
 }
 
-test "and so too if they're in long chains" {
+test "of hundreds of files of one size in long chains, only whole ones count" {
   work = List.filled_by(899, id => file(7, [0], [if id % 100 == 0 { 0 } else { FileId(id) }]))
   expect wait_for([[file(5_000, [3])]], work, lines_only) == 4_998
 }
