@@ -1,13 +1,13 @@
-import ./change { File, FileId, Limit, Limits, Lines }
+import ./change { File, Limit, Lines }
 import ./planner
 import ./samples { change_of, file, limits, limits_for, plan_of, spread }
 
-fn hold_ups(files: List<File>, capacities: List<Lines>) -> List<HoldUp> {
+pub fn hold_ups(files: List<File>, capacities: List<Lines>) -> List<HoldUp> {
   find(planner.split(change_of(files, capacities), limits))
 }
 
 // The hold-ups if these files are spread over reviews in these rounds.
-fn split_in(
+pub fn split_in(
   rounds: List<Round>,
   files: List<File>,
   capacities: List<Lines>,
@@ -150,73 +150,4 @@ test "work can't go alone if what it needs has joined a review with no place for
   files: List<File> = [file(50, [0]), file(10, [0]), file(10, [0], [1]), file(10, [0], [0, 1])]
   expect split_in([0, 1], files, [70], max_files: 4).size == 1
   expect split_in([0, 1], files, [70], max_files: 3) == []
-}
-
-// Who's named if the last review is these `cycles`, in round 3. Person 0 has 60 lines in round 1,
-// and person 1 has 60 in round 2, which couldn't have gone sooner.
-fn named_for(cycles: List<File>, capacities: List<Lines>) -> List<Person> {
-  start: List<File> = [file(60, [0]), file(60, [1], [0])]
-  split_in([0, 1, 2], start + cycles, capacities).map(each => each.person).sorted()
-}
-
-// Ten lines for each of people 0 and 1, as files `at` and `at + 1`. `owners` own the first.
-fn cycle(at: FileId, owners: List<Person>, needs: List<FileId> = []) -> List<File> {
-  [file(10, owners, [at + 1]), file(10, [1], needs + [at])]
-}
-
-test "a cycle waits for an owner who had no room for their part in a round before the last" {
-  expect named_for(cycle(2, [0]), [69, 69]) == [0, 1]
-  expect named_for(cycle(2, [0]), [70, 69]) == [1]
-}
-
-test "kept files wait for an owner who had no room for their part in a round before the last" {
-  expect named_for([file(10, [0]), File { ..file(10, [1]), goes_with: 2 }], [69, 69]) == [0, 1]
-}
-
-test "a cycle doesn't stall in a round that has a review that it needs, or if it has one approver" {
-  expect named_for(cycle(2, [0], needs: [0]), [69, 69]) == [1]
-  expect named_for([file(5, [0], [3]), file(5, [0], [2])], [69, 69]) == []
-}
-
-test "a colleague with room in its round excuses a stall, and needs room for their own part too" {
-  expect named_for(cycle(2, [0, 2]), [69, 69, 10]) == [1]
-  expect named_for(cycle(2, [0, 2]), [69, 69, 9]) == [0, 1]
-
-  shared: List<File> = [file(40, [0, 1], [3]), file(21, [1], [2])]
-  expect named_for(shared, [69, 61]) == [1]
-  expect named_for(shared, [69, 60]) == [0, 1]
-}
-
-test "the same free lines can't excuse two cycles, but each may have its own colleague" {
-  expect named_for(cycle(2, [0, 2]) + cycle(4, [0, 2]), [69, 69, 20]) == [1]
-  expect named_for(cycle(2, [0, 2]) + cycle(4, [0, 2]), [69, 69, 19]) == [0, 1]
-  expect named_for(cycle(2, [0, 2]) + cycle(4, [0, 3]), [69, 69, 10, 10]) == [1]
-}
-
-test "thirty chains that fill a review in each round wait for their owner" {
-  files = List.filled_by(900, id => file(10, [0], if id % 30 == 0 { [] } else { [id - 1] }))
-  plan = planner.split(change_of(files, [400]), Limits { max_lines: 400, max_approvers: 2 })
-  expect find(plan).map(each => each.delayed_reviews) == [List.filled_by(21, at => Size(at + 2))]
-}
-
-// Files of 50 lines, of which the third needs the first. They'd take one round with enough
-// capacity.
-fn three_files(owners: List<Person>) -> List<File> {
-  [file(50, owners), file(50, owners), file(50, owners, [0])]
-}
-
-test "a backlog counts only if it's more than its owners can review in the shortest plan" {
-  expect hold_ups(three_files([0]), [149]).map(each => each.delayed_reviews) == [[1]]
-  expect hold_ups(three_files([0]), [150]) == []
-  expect hold_ups(three_files([0, 1]), [Int.max_value(), Int.max_value()]) == []
-}
-
-test "neither the author nor an owner with no capacity lightens a backlog" {
-  files = three_files([0, 1, 2]).map(each => File { ..each, author: 1 })
-  expect hold_ups(files, [100, 999, 0]).map(each => each.person) == [0]
-}
-
-test "nobody is named for a backlog if one of its owners is named on other grounds" {
-  // Person 1 has no capacity, so any file of their own names them.
-  expect hold_ups(three_files([0, 1]) + [file(0, [1])], [100, 0]).map(each => each.person) == [1]
 }
