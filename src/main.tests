@@ -1,12 +1,20 @@
 // These tests run the real main on a simulated machine.
 import json
 import server/scenarios { CommandResult, run_command, start_command }
+import ./command/inputs { file, input_of }
 
 const example: Str = embed "../examples/rename.json"
 const example_plan: Str = embed "../examples/rename.txt"
 
 fn with_tool(scene: fn()) {
   scenarios.run(main, autostart: false, files: [("in", example)], scene)
+}
+
+// Expects the command to succeed, and to print just this.
+fn expect_plan(arguments: Str, input: Str, stdout: Str) {
+  with_tool(() => {
+    expect run_command(arguments, input: input) == CommandResult { stdout }
+  })
 }
 
 test "the example's plan, from a file or standard input" with scenarios {
@@ -109,21 +117,22 @@ test "a reader that goes away ends the tool with 141" with scenarios {
 }
 
 test "a misspelled path exits with 2, and is named" with scenarios {
-  input = `
-    {"author": "me", "files": [{"path": "sec/key.go", "lines": 5}],
-     "rules": [{"folder": ".", "owners": ["top"]}, {"folder": "sec", "owners": ["guard"]}],
-     "reviewers": [{"name": "me", "capacity": 0}, {"name": "top", "capacity": 100},
-                   {"name": "guard", "capacity": 100}]}
-    `
-  cases: List<(Text, Text)> = [
-    (`"sec/key.go"`, `"{old => sec}/key.go"`),
-    (`"sec/key.go"`, `"sec\\key.go"`),
-    (`"sec"`, `"Sec "`),
+  // Each has a file's path, a rule's folder, and which of those is misspelled.
+  cases: List<(Text, Text, Text)> = [
+    (`{old => sec}/key.go`, "sec", `"{old => sec}/key.go"`),
+    (`sec\key.go`, "sec", `"sec\\key.go"`),
+    ("sec/key.go", "Sec ", `"Sec "`),
   ]
 
   with_tool(() => {
-    for (right, wrong) in cases {
-      result = run_command("", input: input.replace(right, wrong))
+    for (path, folder, wrong) in cases {
+      input = input_of(
+        files: [file(path, 5)],
+        rules: [(".", ["top"]), (folder, ["guard"])],
+        capacities: [("top", 100), ("guard", 100)],
+      )
+
+      result = run_command("", input: input)
       expect result.exit_code == 2 and result.stdout == ""
       expect result.stderr.contains(wrong) and result.stderr.contains("key.go")
     }
@@ -131,14 +140,12 @@ test "a misspelled path exits with 2, and is named" with scenarios {
 }
 
 test "Docs and docs go to their own owners" with scenarios {
-  input = `
-    {"author": "me",
-     "files": [{"path": "Docs/a.md", "lines": 5}, {"path": "docs/a.md", "lines": 7}],
-     "rules": [{"folder": "Docs", "owners": ["ann"]}, {"folder": "docs", "owners": ["bo"]},
-               {"folder": "Sec", "owners": ["guard"]}],
-     "reviewers": [{"name": "me", "capacity": 0}, {"name": "ann", "capacity": 100},
-                   {"name": "bo", "capacity": 100}, {"name": "guard", "capacity": 100}]}
-    `
+  input = input_of(
+    files: [file("Docs/a.md", 5), file("docs/a.md", 7)],
+    rules: [("Docs", ["ann"]), ("docs", ["bo"]), ("Sec", ["guard"])],
+    capacities: [("ann", 100), ("bo", 100), ("guard", 100)],
+  )
+
   stdout = """
     Round 1
       Review 1 for ann: 1 file, 5 lines
@@ -152,25 +159,23 @@ test "Docs and docs go to their own owners" with scenarios {
     No owner holds things up.
 
     """
-  with_tool(() => {
-    expect run_command("", input: input) == CommandResult { stdout }
-  })
+  expect_plan("", input, stdout)
 }
 
 // Ann is full in round 1. Her 40 lines in web are in round 2, and Bo may approve them too.
-const web_change = `
-  {"author": "me",
-   "files": [
-     {"path": "api/base.go", "lines": 100},
-     {"path": "api/use.go", "lines": 30, "depends_on": ["api/base.go", "db/schema.go"]},
-     {"path": "db/schema.go", "lines": 400},
-     {"path": "web/a.go", "lines": 20, "depends_on": ["api/base.go"]},
-     {"path": "web/b.go", "lines": 20, "depends_on": ["api/base.go"]}],
-   "rules": [{"folder": "api", "owners": ["ann"]}, {"folder": "db", "owners": ["cy"]},
-             {"folder": "web", "owners": ["ann", "bo"]}],
-   "reviewers": [{"name": "me", "capacity": 0}, {"name": "ann", "capacity": 100},
-                 {"name": "bo", "capacity": 40}, {"name": "cy", "capacity": 400}]}
-  `
+fn web_change(bo_capacity: Int) -> Text {
+  input_of(
+    files: [
+      file("api/base.go", 100),
+      file("api/use.go", 30, ["api/base.go", "db/schema.go"]),
+      file("db/schema.go", 400),
+      file("web/a.go", 20, ["api/base.go"]),
+      file("web/b.go", 20, ["api/base.go"]),
+    ],
+    rules: [("api", ["ann"]), ("db", ["cy"]), ("web", ["ann", "bo"])],
+    capacities: [("ann", 100), ("bo", bo_capacity), ("cy", 400)],
+  )
+}
 
 test "an owner is named for a wait only if no colleague had room for the work" with scenarios {
   reviews = """
@@ -197,22 +202,20 @@ test "an owner is named for a wait only if no colleague had room for the work" w
         Work in review 3 waits for them to have room.
 
     """
-  with_tool(() => {
-    expect run_command("", input: web_change.replace(`: 40}`, `: 39}`))
-      == CommandResult { stdout: "{reviews}\n{blame}" }
-    expect run_command("", input: web_change)
-      == CommandResult { stdout: "{reviews}\nNo owner holds things up.\n" }
-  })
+  expect_plan("", web_change(bo_capacity: 39), "{reviews}\n{blame}")
+  expect_plan("", web_change(bo_capacity: 40), "{reviews}\nNo owner holds things up.\n")
+}
+
+// Both files are too large for anyone, and Bo may approve only the second.
+fn two_large_files(bo_capacity: Int) -> Text {
+  input_of(
+    files: [file("api/gen.go", 350), file("web/gen.go", 350)],
+    rules: [("api", ["ann"]), ("web", ["ann", "bo"])],
+    capacities: [("ann", 320), ("bo", bo_capacity)],
+  )
 }
 
 test "a large file may go to an owner with three quarters of the most capacity" with scenarios {
-  input = `
-    {"author": "me",
-     "files": [{"path": "api/gen.go", "lines": 350}, {"path": "web/gen.go", "lines": 350}],
-     "rules": [{"folder": "api", "owners": ["ann"]}, {"folder": "web", "owners": ["ann", "bo"]}],
-     "reviewers": [{"name": "me", "capacity": 0}, {"name": "ann", "capacity": 320},
-                   {"name": "bo", "capacity": 240}]}
-    `
   side_by_side = """
     Round 1
       Review 1 for ann: 1 file, 350 lines
@@ -249,23 +252,22 @@ test "a large file may go to an owner with three quarters of the most capacity" 
         They're over capacity in rounds 1 and 2.
 
     """
-  with_tool(() => {
-    expect run_command("", input: input.replace("240", "239")) == CommandResult { stdout: queued }
-    expect run_command("", input: input) == CommandResult { stdout: side_by_side }
-  })
+  expect_plan("", two_large_files(bo_capacity: 239), queued)
+  expect_plan("", two_large_files(bo_capacity: 240), side_by_side)
 }
 
 test "--by-folder keeps each folder in one review" with scenarios {
-  input = `
-    {"author": "me",
-     "files": [
-       {"path": "api/a.go", "lines": 200},
-       {"path": "api/b.go", "lines": 100},
-       {"path": "web/a.ts", "lines": 150, "depends_on": ["api/a.go"]},
-       {"path": "web/b.ts", "lines": 100, "depends_on": ["api/a.go"]}],
-     "rules": [{"folder": ".", "owners": ["ann"]}],
-     "reviewers": [{"name": "me", "capacity": 0}, {"name": "ann", "capacity": 350}]}
-    `
+  input = input_of(
+    files: [
+      file("api/a.go", 200),
+      file("api/b.go", 100),
+      file("web/a.ts", 150, ["api/a.go"]),
+      file("web/b.ts", 100, ["api/a.go"]),
+    ],
+    rules: [(".", ["ann"])],
+    capacities: [("ann", 350)],
+  )
+
   stdout = """
     Round 1
       Review 1 for ann: 2 files, 300 lines
@@ -282,25 +284,20 @@ test "--by-folder keeps each folder in one review" with scenarios {
     No owner holds things up.
 
     """
-  with_tool(() => {
-    expect run_command("--by-folder", input: input) == CommandResult { stdout }
-  })
+  expect_plan("--by-folder", input, stdout)
 }
 
 test "a test stays with its source, which waits for it without holding anyone up" with scenarios {
-  input = `
-    {"author": "me",
-     "files": [
-       {"path": "core/money.go", "lines": 100},
-       {"path": "web/cart.ts", "lines": 250},
-       {"path": "web/cart_test.ts", "lines": 150, "depends_on": ["core/money.go", "web/cart.ts"],
-        "goes_with": "web/cart.ts"}],
-     "rules": [{"folder": "core", "owners": ["ann"]}, {"folder": "web", "owners": ["bo"]}],
-     "reviewers": [
-       {"name": "me", "capacity": 0},
-       {"name": "ann", "capacity": 400},
-       {"name": "bo", "capacity": 400}]}
-    `
+  input = input_of(
+    files: [
+      file("core/money.go", 100),
+      file("web/cart.ts", 250),
+      file("web/cart_test.ts", 150, ["core/money.go", "web/cart.ts"], goes_with: "web/cart.ts"),
+    ],
+    rules: [("core", ["ann"]), ("web", ["bo"])],
+    capacities: [("ann", 400), ("bo", 400)],
+  )
+
   stdout = """
     Round 1
       Review 1 for ann: 1 file, 100 lines
@@ -316,25 +313,21 @@ test "a test stays with its source, which waits for it without holding anyone up
     No owner holds things up.
 
     """
-  with_tool(() => {
-    expect run_command("", input: input) == CommandResult { stdout }
-  })
+  expect_plan("", input, stdout)
 }
 
 test "a folder is refused for all the lines that it would gather" with scenarios {
-  input = `
-    {"author": "me",
-     "files": [
-       {"path": "api/a.go", "lines": 50},
-       {"path": "api/b.go", "lines": 60, "depends_on": ["db/x.go"]},
-       {"path": "db/x.go", "lines": 40, "depends_on": ["api/a.go"]},
-       {"path": "db/y.go", "lines": 380, "depends_on": ["api/b.go"]}],
-     "rules": [{"folder": "api", "owners": ["ann"]}, {"folder": "db", "owners": ["bo"]}],
-     "reviewers": [
-       {"name": "me", "capacity": 0},
-       {"name": "ann", "capacity": 400},
-       {"name": "bo", "capacity": 400}]}
-    `
+  input = input_of(
+    files: [
+      file("api/a.go", 50),
+      file("api/b.go", 60, ["db/x.go"]),
+      file("db/x.go", 40, ["api/a.go"]),
+      file("db/y.go", 380, ["api/b.go"]),
+    ],
+    rules: [("api", ["ann"]), ("db", ["bo"])],
+    capacities: [("ann", 400), ("bo", 400)],
+  )
+
   stdout = """
     Round 1
       Review 1 for ann and bo: 3 files, 150 lines
@@ -354,24 +347,23 @@ test "a folder is refused for all the lines that it would gather" with scenarios
     No owner holds things up.
 
     """
-  with_tool(() => {
-    expect run_command("--by-folder", input: input) == CommandResult { stdout }
-  })
+  expect_plan("--by-folder", input, stdout)
 }
 
 test "files stay with those they go with when their folder is too large, which is said after the flags"
     with scenarios {
-  input = `
-    {"author": "me",
-     "files": [
-       {"path": "a.go", "lines": 200},
-       {"path": "a_test.go", "lines": 100, "depends_on": ["a.go"], "goes_with": "a.go"},
-       {"path": "b.go", "lines": 90, "depends_on": ["a.go"]},
-       {"path": "b_test.go", "lines": 60, "depends_on": ["b.go"], "goes_with": "b.go"},
-       {"path": "z.go", "lines": 410, "depends_on": ["b.go"]}],
-     "rules": [{"folder": ".", "owners": ["ann"]}],
-     "reviewers": [{"name": "me", "capacity": 0}, {"name": "ann", "capacity": 1000}]}
-    `
+  input = input_of(
+    files: [
+      file("a.go", 200),
+      file("a_test.go", 100, ["a.go"], goes_with: "a.go"),
+      file("b.go", 90, ["a.go"]),
+      file("b_test.go", 60, ["b.go"], goes_with: "b.go"),
+      file("z.go", 410, ["b.go"]),
+    ],
+    rules: [(".", ["ann"])],
+    capacities: [("ann", 1000)],
+  )
+
   stdout = """
     Round 1
       Review 1 for ann: 2 files, 300 lines
@@ -398,25 +390,20 @@ test "files stay with those they go with when their folder is too large, which i
     No owner holds things up.
 
     """
-  with_tool(() => {
-    expect run_command("--by-folder", input: input) == CommandResult { stdout }
-  })
+  expect_plan("--by-folder", input, stdout)
 }
 
 test "a file is parted from one that it goes with if they'd need too many approvers"
     with scenarios {
-  input = `
-    {"author": "me",
-     "files": [
-       {"path": "api/a.proto", "lines": 30},
-       {"path": "gen/a.go", "lines": 50, "depends_on": ["api/a.proto"],
-        "goes_with": "api/a.proto"}],
-     "rules": [{"folder": "api", "owners": ["ann"]}, {"folder": "gen", "owners": ["bo"]}],
-     "reviewers": [
-       {"name": "me", "capacity": 0},
-       {"name": "ann", "capacity": 400},
-       {"name": "bo", "capacity": 400}]}
-    `
+  input = input_of(
+    files: [
+      file("api/a.proto", 30),
+      file("gen/a.go", 50, ["api/a.proto"], goes_with: "api/a.proto"),
+    ],
+    rules: [("api", ["ann"]), ("gen", ["bo"])],
+    capacities: [("ann", 400), ("bo", 400)],
+  )
+
   stdout = """
     Round 1
       Review 1 for ann: 1 file, 30 lines
@@ -434,20 +421,16 @@ test "a file is parted from one that it goes with if they'd need too many approv
     No owner holds things up.
 
     """
-  with_tool(() => {
-    expect run_command("--max-approvers 1", input: input) == CommandResult { stdout }
-  })
+  expect_plan("--max-approvers 1", input, stdout)
 }
 
 test "a folder is parted if it would put its owner over capacity" with scenarios {
-  input = `
-    {"author": "me",
-     "files": [
-       {"path": "web/a.ts", "lines": 150},
-       {"path": "web/b.ts", "lines": 101, "depends_on": ["web/a.ts"]}],
-     "rules": [{"folder": "web", "owners": ["dee"]}],
-     "reviewers": [{"name": "me", "capacity": 0}, {"name": "dee", "capacity": 250}]}
-    `
+  input = input_of(
+    files: [file("web/a.ts", 150), file("web/b.ts", 101, ["web/a.ts"])],
+    rules: [("web", ["dee"])],
+    capacities: [("dee", 250)],
+  )
+
   stdout = """
     Round 1
       Review 1 for dee: 1 file, 150 lines
@@ -468,22 +451,21 @@ test "a folder is parted if it would put its owner over capacity" with scenarios
         Work in review 2 waits for them to have room.
 
     """
-  with_tool(() => {
-    expect run_command("--by-folder", input: input) == CommandResult { stdout }
-  })
+  expect_plan("--by-folder", input, stdout)
 }
 
 test "--json ends with the wishes that weren't kept" with scenarios {
-  input = `
-    {"author": "me",
-     "files": [
-       {"path": "a/x.go", "lines": 200},
-       {"path": "a/y.go", "lines": 50, "depends_on": ["a/x.go"]},
-       {"path": "b/x.go", "lines": 160},
-       {"path": "b/y.go", "lines": 30, "goes_with": "a/y.go"}],
-     "rules": [{"folder": ".", "owners": ["ann"]}],
-     "reviewers": [{"name": "me", "capacity": 0}, {"name": "ann", "capacity": 1000}]}
-    `
+  input = input_of(
+    files: [
+      file("a/x.go", 200),
+      file("a/y.go", 50, ["a/x.go"]),
+      file("b/x.go", 160),
+      file("b/y.go", 30, goes_with: "a/y.go"),
+    ],
+    rules: [(".", ["ann"])],
+    capacities: [("ann", 1000)],
+  )
+
   expected = `
     {"limits": {"max_lines": 400, "max_approvers": 2},
      "rounds": 2,
@@ -507,14 +489,12 @@ test "--json ends with the wishes that weren't kept" with scenarios {
 }
 
 test "a file that goes with one that isn't listed is bad input" with scenarios {
-  input = `
-    {"author": "me",
-     "files": [
-       {"path": "web/cart_test.ts", "lines": 20, "goes_with": "web/basket.ts"},
-       {"path": "web/cart.ts", "lines": 30}],
-     "rules": [{"folder": "web", "owners": ["dee"]}],
-     "reviewers": [{"name": "me", "capacity": 0}, {"name": "dee", "capacity": 250}]}
-    `
+  input = input_of(
+    files: [file("web/cart_test.ts", 20, goes_with: "web/basket.ts"), file("web/cart.ts", 30)],
+    rules: [("web", ["dee"])],
+    capacities: [("dee", 250)],
+  )
+
   stderr = `split-review: file "web/cart_test.ts" goes with "web/basket.ts", which isn't listed`
   with_tool(() => {
     expect run_command("", input: input) == CommandResult { exit_code: 2, stderr: "{stderr}\n" }
@@ -523,18 +503,12 @@ test "a file that goes with one that isn't listed is bad input" with scenarios {
 
 // Files api/a.go, api/b.go and so on, with these lines. In a chain, each needs the one before.
 fn bo_has(lines: List<Int>, capacity: Int, is_chain: Bool) -> Text {
-  paths = "abcdef".chars.map(letter => json.quote("api/{letter}.go"))
+  paths = "abcdef".chars.map(letter => "api/{letter}.go")
   files = List.filled_by(lines.size, at => {
-    needed = if is_chain and at > 0 { paths[at - 1] } else { "" }
-    `{"path": ` + paths[at] + `, "lines": ` + "{lines[at]}" + `, "depends_on": [` + needed + "]}"
+    file(paths[at], lines[at], if is_chain and at > 0 { [paths[at - 1]] } else { [] })
   })
 
-  `
-    {"author": "ann", "files": [FILES], "rules": [{"folder": "api", "owners": ["bo"]}],
-     "reviewers": [{"name": "ann", "capacity": 0}, {"name": "bo", "capacity": CAPACITY}]}
-    `
-    .replace("FILES", files.join(", "))
-    .replace("CAPACITY", "{capacity}")
+  input_of(files, rules: [("api", ["bo"])], capacities: [("bo", capacity)])
 }
 
 test "--max-files cuts a chain into rounds" with scenarios {
@@ -556,10 +530,7 @@ test "--max-files cuts a chain into rounds" with scenarios {
     No owner holds things up.
 
     """
-  with_tool(() => {
-    expect run_command("--max-files 3", input: bo_has([1, 1, 1, 1, 1, 1], 400, is_chain: true))
-      == CommandResult { stdout }
-  })
+  expect_plan("--max-files 3", bo_has([1, 1, 1, 1, 1, 1], 400, is_chain: true), stdout)
 }
 
 test "files with no lines count toward it" with scenarios {
@@ -579,10 +550,7 @@ test "files with no lines count toward it" with scenarios {
     No owner holds things up.
 
     """
-  with_tool(() => {
-    expect run_command("--max-files 2", input: bo_has([0, 0, 0, 0], 400, is_chain: true))
-      == CommandResult { stdout }
-  })
+  expect_plan("--max-files 2", bo_has([0, 0, 0, 0], 400, is_chain: true), stdout)
 }
 
 test "a review may have just that many files" with scenarios {
@@ -598,10 +566,7 @@ test "a review may have just that many files" with scenarios {
     No owner holds things up.
 
     """
-  with_tool(() => {
-    expect run_command("--max-files 3", input: bo_has([5, 0, 7], 400, is_chain: false))
-      == CommandResult { stdout }
-  })
+  expect_plan("--max-files 3", bo_has([5, 0, 7], 400, is_chain: false), stdout)
 }
 
 test "one owner may have many reviews in a round" with scenarios {
@@ -621,10 +586,7 @@ test "one owner may have many reviews in a round" with scenarios {
     No owner holds things up.
 
     """
-  with_tool(() => {
-    expect run_command("--max-files 1", input: bo_has([5, 5, 5], 400, is_chain: false))
-      == CommandResult { stdout }
-  })
+  expect_plan("--max-files 1", bo_has([5, 5, 5], 400, is_chain: false), stdout)
 }
 
 test "the limit on lines still applies" with scenarios {
@@ -648,10 +610,7 @@ test "the limit on lines still applies" with scenarios {
     No owner holds things up.
 
     """
-  with_tool(() => {
-    expect run_command("--max-files 2", input: bo_has([300, 300, 1, 1, 1], 1000, is_chain: true))
-      == CommandResult { stdout }
-  })
+  expect_plan("--max-files 2", bo_has([300, 300, 1, 1, 1], 1000, is_chain: true), stdout)
 }
 
 test "nobody is named for work that needs a review with no place left" with scenarios {
@@ -671,10 +630,7 @@ test "nobody is named for work that needs a review with no place left" with scen
     No owner holds things up.
 
     """
-  with_tool(() => {
-    expect run_command("--max-files 2", input: bo_has([10, 10, 45, 10], 60, is_chain: true))
-      == CommandResult { stdout }
-  })
+  expect_plan("--max-files 2", bo_has([10, 10, 45, 10], 60, is_chain: true), stdout)
 }
 
 test "but they are if it has one" with scenarios {
@@ -697,10 +653,7 @@ test "but they are if it has one" with scenarios {
         Work in review 2 waits for them to have room.
 
     """
-  with_tool(() => {
-    expect run_command("--max-files 3", input: bo_has([10, 10, 45, 10], 60, is_chain: true))
-      == CommandResult { stdout }
-  })
+  expect_plan("--max-files 3", bo_has([10, 10, 45, 10], 60, is_chain: true), stdout)
 }
 
 test "a bad --max-files is refused just as a bad --max-lines is" with scenarios {
@@ -726,16 +679,17 @@ test "--max-files is in the help, and in --json only if it's given" with scenari
 }
 
 test "a cycle with too many files is flagged, and a folder with too many is parted" with scenarios {
-  input = `
-    {"author": "me",
-     "files": [
-       {"path": "web/a.ts", "lines": 1, "depends_on": ["web/c.ts"]},
-       {"path": "web/b.ts", "lines": 0, "depends_on": ["web/a.ts"]},
-       {"path": "web/c.ts", "lines": 0, "depends_on": ["web/b.ts"]},
-       {"path": "web/d.ts", "lines": 2}],
-     "rules": [{"folder": "web", "owners": ["dee"]}],
-     "reviewers": [{"name": "me", "capacity": 0}, {"name": "dee", "capacity": 250}]}
-    `
+  input = input_of(
+    files: [
+      file("web/a.ts", 1, ["web/c.ts"]),
+      file("web/b.ts", 0, ["web/a.ts"]),
+      file("web/c.ts", 0, ["web/b.ts"]),
+      file("web/d.ts", 2),
+    ],
+    rules: [("web", ["dee"])],
+    capacities: [("dee", 250)],
+  )
+
   stdout = """
     Round 1
       Review 1 for dee: 3 files, 1 line (flagged)
@@ -757,28 +711,23 @@ test "a cycle with too many files is flagged, and a folder with too many is part
     No owner holds things up.
 
     """
-  with_tool(() => {
-    expect run_command("--max-files 2 --by-folder", input: input) == CommandResult { stdout }
-  })
+  expect_plan("--max-files 2 --by-folder", input, stdout)
 }
 
 // A copy of the pattern for each number from `first` up to `end`, with that number in place of #.
-fn numbered(first: Int, end: Int, pattern: Str, separator: Str = "") -> Text {
-  List.filled_by(end - first, at => pattern.replace("#", (first + at).zero_pad(3))).join(separator)
+fn numbered(first: Int, end: Int, pattern: Str) -> Text {
+  List.filled_by(end - first, at => pattern.replace("#", (first + at).zero_pad(3))).join("")
 }
 
 test "files of one size that go with one schema are refused without a long search" with scenarios {
-  input = `
-    {"author": "me", "files": [{"path": "api.proto", "lines": 10}, FILES],
-     "rules": [{"folder": ".", "owners": ["ann", "bo", "cy", "dee", "ed", "flo"]}],
-     "reviewers": [{"name": "me", "capacity": 0}, {"name": "ann", "capacity": 200},
-                   {"name": "bo", "capacity": 200}, {"name": "cy", "capacity": 200},
-                   {"name": "dee", "capacity": 200}, {"name": "ed", "capacity": 200},
-                   {"name": "flo", "capacity": 200}]}
-    `.replace(
-    "FILES",
-    numbered(0, 299, `{"path": "gen/f#", "lines": 3, "goes_with": "api.proto"}`, ","),
+  team: List<Text> = ["ann", "bo", "cy", "dee", "ed", "flo"]
+  generated = List.filled_by(299, id => file("gen/f{id.zero_pad(3)}", 3, goes_with: "api.proto"))
+  input = input_of(
+    files: [file("api.proto", 10)] + generated,
+    rules: [(".", team)],
+    capacities: team.map(name => (name, 200)),
   )
+
   why = "because one review would need too many approvers (limit 2)"
   parts: List<Text> = [
     "Round 1\n  Review 1 for ann and bo: 130 files, 397 lines\n    10  api.proto  ann\n",
@@ -794,24 +743,22 @@ test "files of one size that go with one schema are refused without a long searc
     numbered(129, 299, "  gen/f# is apart from api.proto, {why}.\n"),
     "\nNo owner holds things up.\n",
   ]
-  with_tool(() => {
-    expect run_command("", input: input) == CommandResult { stdout: parts.join("") }
-  })
+  expect_plan("", input, parts.join(""))
 }
 
 test "nobody is named if they had room for the one whole file that could have gone sooner"
     with scenarios {
-  input = `
-    {"author": "me",
-     "files": [
-       {"path": "core/x", "lines": 300},
-       {"path": "bo/big", "lines": 220},
-       {"path": "bo/f1", "lines": 60, "depends_on": ["core/x"]},
-       {"path": "bo/f2", "lines": 60, "depends_on": ["core/x"]}],
-     "rules": [{"folder": "core", "owners": ["ann"]}, {"folder": "bo", "owners": ["bo"]}],
-     "reviewers": [{"name": "me", "capacity": 0}, {"name": "ann", "capacity": 400},
-                   {"name": "bo", "capacity": 300}]}
-    `
+  input = input_of(
+    files: [
+      file("core/x", 300),
+      file("bo/big", 220),
+      file("bo/f1", 60, ["core/x"]),
+      file("bo/f2", 60, ["core/x"]),
+    ],
+    rules: [("core", ["ann"]), ("bo", ["bo"])],
+    capacities: [("ann", 400), ("bo", 300)],
+  )
+
   stdout = """
     Round 1
       Review 1 for ann: 1 file, 300 lines
@@ -830,25 +777,26 @@ test "nobody is named if they had room for the one whole file that could have go
     No owner holds things up.
 
     """
-  with_tool(() => {
-    expect run_command("", input: input) == CommandResult { stdout }
-  })
+  expect_plan("", input, stdout)
+}
+
+// Bo is full in round 1. One of his files in ui could have joined Ann's review, and Cy may approve
+// it.
+fn ui_change(cy_capacity: Int) -> Text {
+  input_of(
+    files: [
+      file("core/x", 300),
+      file("bo/big", 300),
+      file("bo/z", 0, ["bo/big"]),
+      file("ui/f1", 60, ["core/x"]),
+      file("ui/f2", 60, ["core/x"]),
+    ],
+    rules: [("core", ["ann"]), ("bo", ["bo"]), ("ui", ["bo", "cy"])],
+    capacities: [("ann", 400), ("bo", 300), ("cy", cy_capacity)],
+  )
 }
 
 test "or if a colleague had room for it" with scenarios {
-  input = `
-    {"author": "me",
-     "files": [
-       {"path": "core/x", "lines": 300},
-       {"path": "bo/big", "lines": 300},
-       {"path": "bo/z", "lines": 0, "depends_on": ["bo/big"]},
-       {"path": "ui/f1", "lines": 60, "depends_on": ["core/x"]},
-       {"path": "ui/f2", "lines": 60, "depends_on": ["core/x"]}],
-     "rules": [{"folder": "core", "owners": ["ann"]}, {"folder": "bo", "owners": ["bo"]},
-               {"folder": "ui", "owners": ["bo", "cy"]}],
-     "reviewers": [{"name": "me", "capacity": 0}, {"name": "ann", "capacity": 400},
-                   {"name": "bo", "capacity": 300}, {"name": "cy", "capacity": 60}]}
-    `
   reviews = """
     Round 1
       Review 1 for bo: 2 files, 300 lines
@@ -873,37 +821,32 @@ test "or if a colleague had room for it" with scenarios {
         Work in review 3 waits for them to have room.
 
     """
-  with_tool(() => {
-    expect run_command("", input: input.replace(`"capacity": 60`, `"capacity": 59`))
-      == CommandResult { stdout: "{reviews}\n{blame}" }
-    expect run_command("", input: input)
-      == CommandResult { stdout: "{reviews}\nNo owner holds things up.\n" }
-  })
+  expect_plan("", ui_change(cy_capacity: 59), "{reviews}\n{blame}")
+  expect_plan("", ui_change(cy_capacity: 60), "{reviews}\nNo owner holds things up.\n")
 }
 
 test "nobody is named for files that want the one place in a review, if a colleague had room"
     with scenarios {
-  files = List.filled_by(20, id => {
-    path = json.quote("{if id < 10 { "b" } else { "d" }}/f{id % 10}")
-    `{"path": ` + path + `, "lines": 20, "depends_on": ["core/x"]}`
-  })
+  rivals =
+    List.filled_by(20, id => file("{if id < 10 { "b" } else { "d" }}/f{id % 10}", 20, ["core/x"]))
+  input = input_of(
+    files: [
+      file("core/x", 10),
+      file("bo/big", 300),
+      file("bo/z", 0, ["bo/big"]),
+      file("dee/big", 300),
+      file("dee/z", 0, ["dee/big"]),
+    ] + rivals,
+    rules: [
+      ("core", ["ann"]),
+      ("bo", ["bo"]),
+      ("dee", ["dee"]),
+      ("b", ["bo", "cy"]),
+      ("d", ["dee", "cy"]),
+    ],
+    capacities: [("ann", 400), ("bo", 300), ("dee", 300), ("cy", 100)],
+  )
 
-  input = `
-    {"author": "me",
-     "files": [
-       {"path": "core/x", "lines": 10},
-       {"path": "bo/big", "lines": 300},
-       {"path": "bo/z", "lines": 0, "depends_on": ["bo/big"]},
-       {"path": "dee/big", "lines": 300},
-       {"path": "dee/z", "lines": 0, "depends_on": ["dee/big"]},
-       FILES],
-     "rules": [{"folder": "core", "owners": ["ann"]}, {"folder": "bo", "owners": ["bo"]},
-               {"folder": "dee", "owners": ["dee"]}, {"folder": "b", "owners": ["bo", "cy"]},
-               {"folder": "d", "owners": ["dee", "cy"]}],
-     "reviewers": [{"name": "me", "capacity": 0}, {"name": "ann", "capacity": 400},
-                   {"name": "bo", "capacity": 300}, {"name": "dee", "capacity": 300},
-                   {"name": "cy", "capacity": 100}]}
-    `.replace("FILES", files.join(", "))
   first_round = """
     Round 1
       Review 1 for bo: 2 files, 300 lines
@@ -926,28 +869,26 @@ test "nobody is named for files that want the one place in a review, if a collea
 
   summary = "25 files and 1,010 changed lines, in 13 reviews over 2 rounds."
   stdout = "{first_round}\nRound 2\n{pairs.join("")}{summary}\n\nNo owner holds things up.\n"
-  with_tool(() => {
-    expect run_command("--max-files 2", input: input) == CommandResult { stdout }
-  })
+  expect_plan("--max-files 2", input, stdout)
 }
 
 test "a cycle waits for each owner who had no room for it in some earlier round" with scenarios {
-  input = `
-    {"author": "me",
-     "files": [
-       {"path": "a/0", "lines": 400},
-       {"path": "a/1", "lines": 400, "depends_on": ["a/0"]},
-       {"path": "a/2", "lines": 400, "depends_on": ["a/1"]},
-       {"path": "a/3", "lines": 400, "depends_on": ["a/2"]},
-       {"path": "a/4", "lines": 400, "depends_on": ["a/3"]},
-       {"path": "b/last", "lines": 400, "depends_on": ["a/4"]},
-       {"path": "b/z", "lines": 0, "depends_on": ["b/last"]},
-       {"path": "a/x", "lines": 10, "depends_on": ["b/x"]},
-       {"path": "b/x", "lines": 10, "depends_on": ["a/x"]}],
-     "rules": [{"folder": "a", "owners": ["ann"]}, {"folder": "b", "owners": ["bo"]}],
-     "reviewers": [{"name": "me", "capacity": 0}, {"name": "ann", "capacity": 400},
-                   {"name": "bo", "capacity": 400}]}
-    `
+  input = input_of(
+    files: [
+      file("a/0", 400),
+      file("a/1", 400, ["a/0"]),
+      file("a/2", 400, ["a/1"]),
+      file("a/3", 400, ["a/2"]),
+      file("a/4", 400, ["a/3"]),
+      file("b/last", 400, ["a/4"]),
+      file("b/z", 0, ["b/last"]),
+      file("a/x", 10, ["b/x"]),
+      file("b/x", 10, ["a/x"]),
+    ],
+    rules: [("a", ["ann"]), ("b", ["bo"])],
+    capacities: [("ann", 400), ("bo", 400)],
+  )
+
   chain = List.filled_by(5, at => {
     after = if at == 0 { "" } else { ", after review {at}" }
     "Round {at + 1}\n  Review {at + 1} for ann: 1 file, 400 lines{after}\n    400  a/{at}\n\n"
@@ -975,19 +916,16 @@ test "a cycle waits for each owner who had no room for it in some earlier round"
         Work in review 7 waits for them to have room.
 
     """
-  with_tool(() => {
-    expect run_command("", input: input) == CommandResult { stdout: chain.join("") + rest }
-  })
+  expect_plan("", input, chain.join("") + rest)
 }
 
 test "an owner whose capacity sets the plan's length is named" with scenarios {
-  input = `
-    {"author": "me",
-     "files": [{"path": "a", "lines": 200}, {"path": "b", "lines": 200},
-               {"path": "c", "lines": 200, "depends_on": ["a"]}],
-     "rules": [{"folder": ".", "owners": ["bo"]}],
-     "reviewers": [{"name": "me", "capacity": 0}, {"name": "bo", "capacity": 400}]}
-    `
+  input = input_of(
+    files: [file("a", 200), file("b", 200), file("c", 200, ["a"])],
+    rules: [(".", ["bo"])],
+    capacities: [("bo", 400)],
+  )
+
   stdout = """
     Round 1
       Review 1 for bo: 2 files, 400 lines
@@ -1006,18 +944,15 @@ test "an owner whose capacity sets the plan's length is named" with scenarios {
         Work in review 2 waits for them to have room.
 
     """
-  with_tool(() => {
-    expect run_command("", input: input) == CommandResult { stdout }
-  })
+  expect_plan("", input, stdout)
 }
 
 test "and so are owners whose capacity does so together" with scenarios {
-  pair = `{"path": "#/x", "lines": 200}, {"path": "#/y", "lines": 200, "depends_on": ["#/x"]}`
-  input = `
-    {"author": "me", "files": [FILES], "rules": [{"folder": ".", "owners": ["bo", "cy"]}],
-     "reviewers": [{"name": "me", "capacity": 0}, {"name": "bo", "capacity": 400},
-                   {"name": "cy", "capacity": 400}]}
-    `.replace("FILES", "abcd".chars.map(folder => pair.replace("#", "{folder}")).join(", "))
+  pairs = ["a", "b", "c", "d"].flat_map(folder => {
+    [file("{folder}/x", 200), file("{folder}/y", 200, ["{folder}/x"])]
+  })
+
+  input = input_of(pairs, rules: [(".", ["bo", "cy"])], capacities: [("bo", 400), ("cy", 400)])
   stdout = """
     Round 1
       Review 1 for bo: 2 files, 400 lines
@@ -1046,7 +981,5 @@ test "and so are owners whose capacity does so together" with scenarios {
         Work in review 4 waits for them to have room.
 
     """
-  with_tool(() => {
-    expect run_command("", input: input) == CommandResult { stdout }
-  })
+  expect_plan("", input, stdout)
 }
