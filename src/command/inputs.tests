@@ -31,3 +31,13 @@ pub fn input_of(
       + capacities.map(((name, capacity)) => Reviewer { name, capacity }),
   })
 }
+
+// Files api/a.go, api/b.go and so on, with these lines. In a chain, each needs the one before.
+pub fn bo_has(lines: List<Int>, capacity: Int, is_chain: Bool) -> Text {
+  paths = "abcdef".chars.map(letter => "api/{letter}.go")
+  files = List.filled_by(lines.size, at => {
+    file(paths[at], lines[at], if is_chain and at > 0 { [paths[at - 1]] } else { [] })
+  })
+
+  input_of(files, rules: [("api", ["bo"])], capacities: [("bo", capacity)])
+}
