@@ -23,6 +23,9 @@ pub fn expect_plan(arguments: Str, input: Str, stdout: Str) {
   })
 }
 
+// This JSON, which has no spaces in its strings, as --json lays it out.
+pub fn as_printed(source: Str) -> Text { "{json.pretty(source.words().list().join(""))}\n" }
+
 test "the example's plan, from a file or standard input" {
   with_tool(() => {
     expect run_command("in") == CommandResult { stdout: example_plan }
@@ -43,6 +46,33 @@ test "a change with no files has an empty plan" {
     expect run_command("", input: `{"files": [], "rules": [], "reviewers": []}`) == CommandResult {
       stdout: "0 files and 0 changed lines, in 0 reviews over 0 rounds.\n\nNo owner holds things up.\n",
     }
+  })
+}
+
+// This input is written out, since the test is of how it may be written.
+test "a file may have its own author, a rule may inherit, and names may be spelled several ways" {
+  input = `
+    {"author": "@Ann",
+     "files": [{"path": "api/a.go", "lines": 12},
+               {"path": "api/b.go", "lines": 30, "depends_on": ["api/a.go"], "author": "BO"}],
+     "rules": [{"folder": ".", "owners": ["ann"]},
+               {"folder": "api/", "owners": ["bo"], "inherit": true}],
+     "reviewers": [{"name": "ann", "capacity": 300}, {"name": "bo", "capacity": 500}]}
+    `
+  stdout = """
+    Round 1
+      Review 1 for bo and ann: 2 files, 42 lines
+        12  api/a.go  bo
+        30  api/b.go  ann
+
+    2 files and 42 changed lines, in 1 review over 1 round.
+
+    No owner holds things up.
+
+    """
+  with_tool(() => {
+    scenarios.write_file("change.json", input)
+    expect run_command("change.json") == CommandResult { stdout }
   })
 }
 
@@ -112,6 +142,23 @@ test "files that nobody may approve are all listed, and there's no plan" {
       web/cart.ts: nobody owns it
       web/checkout.ts: nobody owns it
       web/receipt.ts: nobody owns it
+
+    """
+  with_tool(() => {
+    expect run_command("", input: input) == CommandResult { exit_code: 1, stderr }
+  })
+}
+
+test "a folder's only owner may not approve their own file, even if the top folder has others" {
+  input = input_of(
+    files: [file("api/a.go", 12), file("web/a.ts", 30)],
+    rules: [(".", ["bo"]), ("web", ["me"])],
+    capacities: [("bo", 400)],
+  )
+
+  stderr = """
+    split-review: there's no plan, because nobody may approve:
+      web/a.ts: its only owner is its author
 
     """
   with_tool(() => {

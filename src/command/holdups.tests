@@ -1,9 +1,31 @@
 // Whom the command names for holding things up, in the order of README.md's grounds.
 import server/scenarios
 import ./inputs { bo_has, file, input_of }
-import ../main { expect_plan }
+import ../main { as_printed, expect_plan }
 
 with scenarios
+
+test "--json gives an owner's figures, waiting reviews and overloaded rounds" {
+  input = input_of(files: [file("a", 350), file("b", 350)], rules: [(".", ["bo"])], capacities: [
+    ("bo", 300),
+  ])
+
+  expected = `
+    {"limits": {"max_lines": 400, "max_approvers": 2, "max_files": 5},
+     "rounds": 2,
+     "reviews": [
+       {"number": 1, "round": 1, "lines": 350, "approvers": ["bo"], "after": [],
+        "over_size_limit": false, "over_approver_limit": false,
+        "files": [{"path": "a", "lines": 350, "approver": "bo"}]},
+       {"number": 2, "round": 2, "lines": 350, "approvers": ["bo"], "after": [],
+        "over_size_limit": false, "over_approver_limit": false,
+        "files": [{"path": "b", "lines": 350, "approver": "bo"}]}],
+     "hold_ups": [{"name": "bo", "capacity": 300, "lines": 700, "sole_lines": 700,
+                   "delayed_reviews": [2], "overloaded_rounds": [1, 2]}],
+     "parted": []}
+    `
+  expect_plan("--json --max-files 5", input, as_printed(expected))
+}
 
 test "nobody is named for work that needs a review with no place left" {
   stdout = """
@@ -214,6 +236,59 @@ test "nobody is named for files that want the one place in a review, if a collea
   summary = "25 files and 1,010 changed lines, in 13 reviews over 2 rounds."
   stdout = "{first_round}\nRound 2\n{pairs.join("")}{summary}\n\nNo owner holds things up.\n"
   expect_plan("--max-files 2", input, stdout)
+}
+
+test "a colleague with room for one of two waits excuses both, if a review could take only one" {
+  input = input_of(
+    files: [
+      file("core/x", 300),
+      file("bo/big", 300),
+      file("bo/z", 0, ["bo/big"]),
+      file("dee/big", 300),
+      file("dee/z", 0, ["dee/big"]),
+      file("b/f", 60, ["core/x"]),
+      file("d/f", 60, ["core/x"]),
+      file("bo/late", 150, ["core/x"]),
+      file("dee/late", 150, ["core/x"]),
+    ],
+    rules: [
+      ("core", ["ann"]),
+      ("bo", ["bo"]),
+      ("dee", ["dee"]),
+      ("b", ["bo", "cy"]),
+      ("d", ["dee", "cy"]),
+    ],
+    capacities: [("ann", 400), ("bo", 300), ("dee", 300), ("cy", 60)],
+  )
+
+  stdout = """
+    Round 1
+      Review 1 for bo: 2 files, 300 lines
+        300  bo/big
+          0  bo/z
+
+      Review 2 for ann: 1 file, 300 lines
+        300  core/x
+
+      Review 3 for dee: 2 files, 300 lines
+        300  dee/big
+          0  dee/z
+
+    Round 2
+      Review 4 for bo: 2 files, 210 lines, after review 2
+         60  b/f
+        150  bo/late
+
+      Review 5 for dee: 2 files, 210 lines, after review 2
+         60  d/f
+        150  dee/late
+
+    9 files and 1,320 changed lines, in 5 reviews over 2 rounds.
+
+    No owner holds things up.
+
+    """
+  expect_plan("", input, stdout)
 }
 
 test "a cycle waits for each owner who had no room for it in some earlier round" {

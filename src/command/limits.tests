@@ -154,6 +154,59 @@ test "a cycle with too many files is flagged, and a folder with too many is part
   expect_plan("--max-files 2 --by-folder", input, stdout)
 }
 
+test "a cycle that's over all three limits is flagged for each" {
+  input = input_of(
+    files: [file("a/x", 150, ["b/x"]), file("b/x", 150, ["c/x"]), file("c/x", 150, ["a/x"])],
+    rules: [("a", ["ann"]), ("b", ["bo"]), ("c", ["cy"])],
+    capacities: [("ann", 150), ("bo", 150), ("cy", 150)],
+  )
+
+  stdout = """
+    Round 1
+      Review 1 for ann, bo and cy: 3 files, 450 lines (flagged)
+        150  a/x  ann
+        150  b/x  bo
+        150  c/x  cy
+
+    3 files and 450 changed lines, in 1 review over 1 round.
+
+    Flagged:
+      Review 1 has 450 lines (limit 400), 3 files (limit 2) and 3 approvers (limit 2), because its 3 files depend on each other.
+
+    No owner holds things up.
+
+    """
+  expect_plan("--max-files 2", input, stdout)
+}
+
+test "an only owner with no capacity gets a review's worth in each round, and is named" {
+  input = input_of(
+    files: [file("a", 200), file("b", 200, ["a"]), file("c", 200, ["b"])],
+    rules: [(".", ["dee"])],
+    capacities: [("dee", 0)],
+  )
+
+  stdout = """
+    Round 1
+      Review 1 for dee: 2 files, 400 lines
+        200  a
+        200  b
+
+    Round 2
+      Review 2 for dee: 1 file, 200 lines, after review 1
+        200  c
+
+    3 files and 600 changed lines, in 2 reviews over 2 rounds.
+
+    Owners who will hold things up:
+      dee has 600 lines to review, and no free capacity.
+        Nobody else may approve 600 of those lines.
+        They're over capacity in rounds 1 and 2.
+
+    """
+  expect_plan("", input, stdout)
+}
+
 // Both files are too large for anyone, and Bo may approve only the second.
 fn two_large_files(bo_capacity: Int) -> Text {
   input_of(

@@ -1,8 +1,7 @@
 // What the command prints for `goes_with` and --by-folder.
-import json
 import server/scenarios { CommandResult, run_command }
 import ./inputs { file, input_of }
-import ../main { expect_plan, with_tool }
+import ../main { as_printed, expect_plan, with_tool }
 
 with scenarios
 
@@ -142,6 +141,34 @@ test "a folder is refused for all the lines that it would gather" {
   expect_plan("--by-folder", input, stdout)
 }
 
+test "a folder of files with no lines is parted if it has too many" {
+  input = input_of(
+    files: [file("web/a", 0), file("web/b", 0, ["web/a"]), file("web/c", 0, ["web/b"])],
+    rules: [("web", ["dee"])],
+    capacities: [("dee", 100)],
+  )
+
+  stdout = """
+    Round 1
+      Review 1 for dee: 2 files, 0 lines
+        0  web/a
+        0  web/b
+
+    Round 2
+      Review 2 for dee: 1 file, 0 lines, after review 1
+        0  web/c
+
+    3 files and 0 changed lines, in 2 reviews over 2 rounds.
+
+    Not kept together:
+      Folder web is in reviews 1 and 2, because one review would have 3 files (limit 2).
+
+    No owner holds things up.
+
+    """
+  expect_plan("--by-folder --max-files 2", input, stdout)
+}
+
 test "a folder is parted if it would put its owner over capacity" {
   input = input_of(
     files: [file("web/a.ts", 150), file("web/b.ts", 101, ["web/a.ts"])],
@@ -263,7 +290,7 @@ test "--json ends with the wishes that weren't kept" {
     `
   with_tool(() => {
     expect run_command("--by-folder --json", input: input)
-      == CommandResult { stdout: "{json.pretty(expected.words().list().join(""))}\n" }
+      == CommandResult { stdout: as_printed(expected) }
     expect run_command("--json", input: input).stdout.ends_with("\"parted\": []\n}\n")
   })
 }
