@@ -10,6 +10,9 @@
 // colleague who could have taken it. `unexcused_waits`, below, puts those three together. They rest
 // on holdups/routes.stet, which says how each group could have gone sooner, and
 // holdups/rivals.stet, which says how much could have gone at once.
+//
+// In all of them, a person has room for lines. A review has space for lines, places for files and
+// seats for approvers.
 import ./change { Person }
 import ./holdups/backlogs
 import ./holdups/excuses { Excuses }
