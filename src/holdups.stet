@@ -17,7 +17,7 @@ import ./change { Person }
 import ./holdups/backlogs
 import ./holdups/excuses { Excuses }
 import ./holdups/routes { Routes }
-import ./holdups/stalls { Stall }
+import ./holdups/stalls { Stalls }
 import ./holdups/waits
 import ./loads { Duty }
 import ./plan { Plan, ReviewId, Round }
@@ -123,20 +123,9 @@ fn delayed_reviews(
 pub fn unexcused_waits(plan: Plan, all_loads: Map<Duty, Int>) -> Set<(Person, ReviewId)> {
   routes = Routes.of(plan)
   var waits_by_round = waits.by_round(routes, all_loads)
-  var stalls_by_last_round = stalls.find(routes, all_loads).group_by(stall => stall.last_round)
-
-  // A stall needs no more excuses once its review is listed. That's usually in the latest rounds.
-  var found = Set<(Person, ReviewId)>(), open_stalls = List<Stall>()
+  var all_stalls = Stalls.of(routes, all_loads), found = Set<(Person, ReviewId)>()
   for round in reverse 0..(plan.reviews.map(review => review.round).max() else 0) {
-    open_stalls.append(stalls_by_last_round.swap_remove(round) else [])
-    open_stalls.retain(stall => {
-      stall.first_round <= round and not found.has((stall.wait.owner, stall.wait.reviews[0]))
-    })
-
-    stalled = open_stalls.filter_map(stall => {
-      room = waits.room_in(plan, all_loads, (round, stall.wait.owner))
-      if room.holds_share(stall.wait.lines) { none } else { stall.wait }
-    })
+    stalled = all_stalls.waits_in(round, listed: found)
 
     // Work that's in the very next round has first call on the colleagues.
     var excuses = Excuses.new(routes, all_loads, round)

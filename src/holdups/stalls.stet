@@ -3,39 +3,76 @@
 import ../change { Person }
 import ../groups { GroupId }
 import ../loads { Duty }
-import ../plan { Round }
+import ../plan { ReviewId, Round }
 import ./routes { Ready, Routes }
 import ../shares { Shares }
 import ./waits { Wait }
 
-// One approver's part of such a group, which waits in each of these rounds in which they have no
-// room for it. They're the rounds in which the group could have been a review by itself, except the
-// one just before its own, which waits.stet covers.
-pub data Stall { wait: Wait, first_round: Round, last_round: Round }
+// One approver's part of such a group, which waits in each round in which they have no room for it.
+// That counts from the first round in which the group could have been a review by itself, and stops
+// short of the round just before its own, which waits.stet covers.
+data Stall { wait: Wait, first_round: Round }
 
-// A part that its approver had room for in all of those rounds is left out.
-pub fn find(routes: Routes, all_loads: Map<Duty, Int>) -> List<Stall> {
-  plan = routes.plan
-  var found = List<Stall>()
+// A plan's stalls, which are gone through from its last round to its first.
+pub type Stalls {
+  routes: read Routes,
+  loads: read Map<Duty, Int>,
+  groups_by_last_round: Map<Round, List<GroupId>>,
+  open: List<Stall> = [],  // those that may wait in a round that hasn't been reached yet
+}
+
+pub fn Stalls.of(routes: Routes, loads: Map<Duty, Int>) -> Stalls {
+  var groups_by_last_round = Map<Round, List<GroupId>>()
   for id, group in routes.groups {
-    if Set.of(group.files.map(file => plan.placements[file].approver)).size < 2 { continue }
+    if Set.of(group.files.map(file => routes.plan.placements[file].approver)).size < 2 { continue }
 
-    first_round = group.needs.map(needed => routes.round_of(needed) + 1).max() else 0
     last_round = routes.round_of(id) - 2
-    if first_round > last_round { continue }
-
-    parts = shares.of_files(plan, group.files)
-    for owner, lines in parts {
-      for round in reverse first_round..=last_round {
-        if waits.room_in(plan, all_loads, (round, owner)).holds_share(lines) { continue }
-
-        found.push(Stall { wait: wait_for(owner, routes, id, parts), first_round, last_round })
-        break
-      }
+    if first_round_for(routes, id) <= last_round {
+      groups_by_last_round.get_or_insert(last_round, []).push(id)
     }
   }
 
-  found
+  Stalls { routes, loads, groups_by_last_round }
+}
+
+// The stalls that wait in this round. Call it for each round in turn, from the last. A stall is
+// left out once its owner and review are `listed`, which is usually in the latest rounds.
+pub fn Stalls.waits_in(edit self, round: Round, listed: Set<(Person, ReviewId)>) -> List<Wait> {
+  @open.retain(stall => {
+    stall.first_round <= round and not listed.has((stall.wait.owner, stall.wait.reviews[0]))
+  })
+
+  for group in @groups_by_last_round.swap_remove(round) else [] {
+    first_round = first_round_for(@routes, group)
+    parts = shares.of_files(@routes.plan, @routes.groups[group].files)
+    for owner, lines in parts {
+      // A Wait lists the whole group's files, so none is made for a part that doesn't need it.
+      if listed.has((owner, @routes.review_of(group))) { continue }
+      if @always_has_room(owner, lines, first_round, round) { continue }
+      @open.push(Stall { wait: wait_for(owner, @routes, group, parts), first_round })
+    }
+  }
+
+  @open.filter_map(stall => {
+    if @has_room(stall.wait.owner, stall.wait.lines, round) { none } else { stall.wait }
+  })
+}
+
+fn Stalls.has_room(self, owner: Person, lines: Int, round: Round) -> Bool {
+  waits.room_in(@routes.plan, @loads, (round, owner)).holds_share(lines)
+}
+
+fn Stalls.always_has_room(self, owner: Person, lines: Int, first: Round, last: Round) -> Bool {
+  for round in reverse first..=last {
+    if not @has_room(owner, lines, round) { return false }
+  }
+
+  true
+}
+
+// The first round in which this group could have been a review by itself.
+fn first_round_for(routes: Routes, group: GroupId) -> Round {
+  routes.groups[group].needs.map(needed => routes.round_of(needed) + 1).max() else 0
 }
 
 // `parts` has the lines of each of the group's approvers.

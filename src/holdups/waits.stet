@@ -95,7 +95,10 @@ fn most_carried(routes: Routes, work: [Ready], person: Person) -> Int {
 // A colleague who takes over an owner's work in a review also has to take their files there that
 // the round's other waits would carry along.
 fn adopt_carried_files(plan: Plan, edit waits: List<Wait>) {
-  carried = waits.flat_map(wait => wait.carried_files).group_by(file => plan.placements[file])
+  var files = Set<FileId>()
+  for wait in waits { files.extend(wait.carried_files) }
+
+  carried = files.keys().group_by(file => plan.placements[file])
   for edit wait in waits {
     for review in wait.reviews {
       wait.own_files.extend(carried.get(Placement { review, approver: wait.owner }) else continue)
