@@ -207,10 +207,15 @@ fn parted_entry(plan: Plan, decision: Decision) -> PartedEntry? {
   reviews = wish.files.map(file => plan.placements[file].review)
   if reviews.all(review => review == reviews[0]) { return none }
 
+  numbers = Set.of(reviews).keys().sorted().map(review => review + 1)
+  prove every file in wish.files { numbers.has(plan.placements[file].review + 1) } by {
+    prove reviews.has(plan.placements[file].review)
+  }
+
   PartedEntry {
     kind: if wish.kind is :file(_) { :file } else { :folder },
     path: wish.path,
-    reviews: Set.of(reviews).keys().sorted().map(review => review + 1),
+    reviews: numbers,
     reason: refusal.reason,
     gathered_lines: refusal.lines,
     gathered_files: refusal.files,
